@@ -1,0 +1,34 @@
+// The names of the projects. Other modules know a project by its index in `names`.
+import unicode
+
+pub table BadName | message: LogLine {
+  blank           | "a project needs a name"
+  unprintable     | "a name can't have control characters"
+  taken           | "that project is already on the list"
+}
+
+pub type Projects { pub readonly names: List<Text> = [], by_key: Map<Text, Size> = Map() }
+  claim every _, index in @by_key { index < @names.size }
+
+pub fn Projects.new() -> Projects { Projects {} }
+
+pub fn Projects.add(edit self, typed: Str) {
+  claim @names.size == old @names.size + if succeeds { 1 } else { 0 }
+
+  name = tidy(typed)
+  if name.is_empty() { fail BadName.blank }
+  if name.chars.any(char => char.is_unsafe_to_print()) { fail BadName.unprintable }
+  if @find(name) is not none { fail BadName.taken }
+
+  @by_key[unicode.name_key(name)] = @names.size
+  @names.push(name)
+}
+
+// Ignores case and spacing, since nobody could choose between names that differ only in those.
+pub fn Projects.find(self, name: Str) -> Size? {
+  claim if result is some(index) { index < @names.size }
+
+  @by_key.get(unicode.name_key(tidy(name)))
+}
+
+fn tidy(typed: Str) -> Text { unicode.words(typed).join(" ") }
