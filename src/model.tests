@@ -49,3 +49,7 @@ pub fn relation(possible: [List<Int>], a: Size, b: Size) -> Relation {
   if possible.all(scores => scores[a] < scores[b]) { return :below }
   if possible.all(scores => scores[a] == scores[b]) { :equal } else { :open }
 }
+
+pub fn place(scores: [Int], project: Size) -> Int {
+  1 + scores.count(score => score > scores[project])
+}

@@ -1,15 +1,5 @@
 import ./model { Step }
-
-fn order_of(count: Int, answers: [Answer]) -> Order {
-  var order = Order.new()
-  for _ in 0..count { order.add_project() }
-  for answer in answers { order.record(answer) }
-  order
-}
-
-fn over(first: Size, second: Size) -> Answer { Answer { first, second } }
-
-fn tie(first: Size, second: Size) -> Answer { Answer { first, second, is_tie: true } }
+import ./samples { order_of, over, tie }
 
 test "conclusions follow through chains and ties" {
   order = order_of(6, [over(0, 1), over(3, 4), tie(1, 2), tie(3, 2)])

@@ -1,0 +1,47 @@
+part of ranking
+
+pub proof fn places_descend(known: Order, a: Int, b: Int) {
+  require 0 <= a < known.count(), follows(known.answers, a, b)
+
+  claim beaten_by(known, a) <= beaten_by(known, b)
+  claim meaning.reach(known, a) >= meaning.reach(known, b)
+  claim if not follows(known.answers, b, a) {
+    beaten_by(known, a) < beaten_by(known, b) and meaning.reach(known, a) > meaning.reach(known, b)
+  }
+
+  meaning.reach_descends(known, a, b)
+  meaning.count_grows(
+    known.count(),
+    other => follows(known.answers, other, a) and not follows(known.answers, a, other),
+    other => follows(known.answers, other, b) and not follows(known.answers, b, other),
+    a,
+  )
+}
+
+proof fn standings_agree(known: Order, a: Standing, b: Standing) {
+  about is_right(known, a), is_right(known, b)
+
+  require is_right(known, a), is_right(known, b)
+
+  claim if known.relation(a.project, b.project) is :above { a.best < b.best and a.worst < b.worst }
+
+  if follows(known.answers, a.project, b.project) { places_descend(known, a.project, b.project) }
+}
+
+proof fn higher_scores_are_bounded(known: Order, scores: [Int], project: Int, end: Int) {
+  require meaning.fits(scores, known.answers), 0 <= project < scores.size, 0 <= end <= scores.size
+  decreases end
+
+  claim range_list(0, end).count(other => {
+    follows(known.answers, other, project) and not follows(known.answers, project, other)
+  }) <= range_list(0, end).count(other => scores[other] > scores[project])
+
+  claim range_list(0, end).count(other => scores[other] > scores[project])
+    <= end - range_list(0, end).count(other => follows(known.answers, project, other))
+
+  if end > 0 {
+    higher_scores_are_bounded(known, scores, project, end - 1)
+    meaning.chains_descend(known.answers, scores, end - 1, project)
+    meaning.chains_descend(known.answers, scores, project, end - 1)
+  }
+}

@@ -1,0 +1,103 @@
+// Where each project stands. A project's place is one more than the number of projects above it, so
+// two that tie for third are followed by the fifth.
+part proofs/ranking
+
+import ./meaning
+import ./order { Order, follows }
+
+// Further answers can only put the project at a place from `best` to `worst`.
+pub data Standing { project: Size, best: Int, worst: Int, is_tied: Bool }
+
+pub fn Standing.is_settled(self) -> Bool { @best == @worst }
+
+// How many projects are known to be above this one.
+pub spec fn beaten_by(known: Order, project: Int) -> Int {
+  range_list(0, known.count()).count(other => {
+    follows(known.answers, other, project) and not follows(known.answers, project, other)
+  })
+}
+
+pub spec fn is_right(known: Order, standing: Standing) -> Bool {
+  standing.project < known.count()
+    and standing.best == 1 + beaten_by(known, standing.project)
+    and standing.worst == 1 + known.count() - meaning.reach(known, standing.project)
+}
+
+pub fn standing_of(known: Order, project: Size) -> Standing {
+  require project < known.count()
+
+  claim result.project == project and is_right(known, result)
+  claim result.is_settled()
+    == every other in 0..known.count() { known.relation(project, other) is not :open }
+
+  var best = 1, worst = 1, is_tied = false
+  for other in 0..known.count() {
+    invariant best
+      == 1 + range_list(0, other).count(seen => {
+        follows(known.answers, seen, project) and not follows(known.answers, project, seen)
+      })
+
+    invariant worst
+      == 1 + other - range_list(0, other).count(seen => follows(known.answers, project, seen))
+
+    match known.relation(other, project) {
+      :above => (best, worst) = (best + 1, worst + 1)
+      :open => worst += 1
+      :equal => if other != project { is_tied = true }
+      :below => {}
+    }
+  }
+
+  Standing { project, best, worst, is_tied }
+}
+
+// Lists every project, the most important first. An unsettled one goes by the middle of its range.
+pub fn rank(known: Order) -> List<Standing> {
+  claim result.size == known.count()
+  claim every project in 0..known.count() {
+    any standing in result { standing.project == project }
+  }
+
+  claim every standing in result { is_right(known, standing) }
+
+  // No project is listed after one that it's known to be above.
+  claim every later in 0..result.size {
+    every earlier in 0..later {
+      known.relation(result[later].project, result[earlier].project) is not :above
+    }
+  }
+
+  var standings = List.filled_by(known.count(), project => standing_of(known, project))
+  standings.sort_by(standing => (standing.best + standing.worst, standing.best))
+  standings
+}
+
+// The standings never contradict an answer that still stands.
+pub proof fn answers_are_kept(known: Order, answer: order.Answer) {
+  require known.answers.has(answer)
+
+  claim {
+    (first, second) = (standing_of(known, answer.first), standing_of(known, answer.second))
+    if answer.is_tie {
+      first.best == second.best and first.worst == second.worst
+    } else {
+      first.best < second.best and first.worst < second.worst
+    }
+  }
+
+  order.answers_follow(known.answers)
+  places_descend(known, answer.first, answer.second)
+  if answer.is_tie { places_descend(known, answer.second, answer.first) }
+}
+
+// Whatever ranking the user has in mind, each project's place in it is within the range shown.
+pub proof fn true_place_is_in_range(known: Order, scores: [Int], standing: Standing) {
+  require scores.size == known.count(), meaning.fits(scores, known.answers)
+  require is_right(known, standing)
+
+  claim standing.best
+    <= 1 + range_list(0, scores.size).count(other => scores[other] > scores[standing.project])
+    <= standing.worst
+
+  higher_scores_are_bounded(known, scores, standing.project, scores.size)
+}

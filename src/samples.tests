@@ -1,0 +1,13 @@
+// Short ways to write the tests' examples.
+import ./order { Answer, Order }
+
+pub fn order_of(count: Int, answers: [Answer]) -> Order {
+  var order = Order.new()
+  for _ in 0..count { order.add_project() }
+  for answer in answers { order.record(answer) }
+  order
+}
+
+pub fn over(first: Size, second: Size) -> Answer { Answer { first, second } }
+
+pub fn tie(first: Size, second: Size) -> Answer { Answer { first, second, is_tie: true } }
