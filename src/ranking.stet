@@ -10,6 +10,8 @@ pub data Standing { project: Size, best: Int, worst: Int, is_tied: Bool }
 
 pub fn Standing.is_settled(self) -> Bool { @best == @worst }
 
+pub fn Standing.middle_doubled(self) -> Int { @best + @worst }
+
 // How many projects are known to be above this one.
 pub spec fn beaten_by(known: Order, project: Int) -> Int {
   range_list(0, known.count()).count(other => {
@@ -68,7 +70,7 @@ pub fn rank(known: Order) -> List<Standing> {
   }
 
   var standings = List.filled_by(known.count(), project => standing_of(known, project))
-  standings.sort_by(standing => (standing.best + standing.worst, standing.best))
+  standings.sort_by(standing => (standing.middle_doubled(), standing.best))
   standings
 }
 

@@ -11,3 +11,9 @@ pub fn order_of(count: Int, answers: [Answer]) -> Order {
 pub fn over(first: Size, second: Size) -> Answer { Answer { first, second } }
 
 pub fn tie(first: Size, second: Size) -> Answer { Answer { first, second, is_tie: true } }
+
+// The answer of someone who has these scores in mind.
+pub fn answer_by(scores: [Int], a: Size, b: Size) -> Answer {
+  if scores[a] == scores[b] { return tie(a, b) }
+  if scores[a] > scores[b] { over(a, b) } else { over(b, a) }
+}

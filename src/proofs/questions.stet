@@ -1,0 +1,46 @@
+part of questions
+
+// If a contender has an open pair, then so do two contenders.
+proof fn enough_to_ask_contenders(known: Order, top: Int) {
+  require every a in 0..known.count() {
+    every b in 0..known.count() { not is_worth_asking(known, top, a, b) }
+  }
+
+  claim is_top_settled(known, top)
+
+  prove every a in 0..known.count() {
+    every b in 0..known.count() {
+      beaten_by(known, a) >= top or known.relation(a, b) is not :open
+    }
+  } by {
+    contender_is_compared(known, top, a, b)
+  }
+}
+
+// Suppose that a and b are an open pair. By induction, all that's above b has been compared with a,
+// and so it's above a too. That makes b a contender.
+proof fn contender_is_compared(known: Order, top: Int, a: Int, b: Int) {
+  require 0 <= a < known.count(), 0 <= b < known.count()
+  require every other in 0..known.count() { not is_worth_asking(known, top, a, other) }
+  decreases beaten_by(known, b)
+
+  claim beaten_by(known, a) >= top or known.relation(a, b) is not :open
+
+  if beaten_by(known, a) < top and known.relation(a, b) is :open {
+    prove every other in 0..known.count() {
+      if known.relation(other, b) is :above { known.relation(other, a) is :above }
+    } by {
+      ranking.places_descend(known, other, b)
+      contender_is_compared(known, top, a, other)
+    }
+
+    meaning.count_grows(
+      known.count(),
+      other => order.follows(known.answers, other, b)
+        and not order.follows(known.answers, b, other),
+      other => order.follows(known.answers, other, a)
+        and not order.follows(known.answers, a, other),
+      a,
+    )
+  }
+}

@@ -1,0 +1,72 @@
+import random
+import ./model { Step }
+import ./samples { order_of, over, tie }
+
+// Answers by these scores until the questions stop, and returns how many there were.
+fn interview(edit known: Order, scores: [Int], top: Top) -> Int {
+  var asked = 0
+  while next_pair(known, top) is some(pair) {
+    known.record(samples.answer_by(scores, pair.left, pair.right))
+    asked += 1
+  }
+
+  asked
+}
+
+fn expect_true_top(known: Order, scores: [Int], top: Top) {
+  for standing in ranking.rank(known) {
+    place = model.place(scores, standing.project)
+    expect if place <= top { standing.best == place == standing.worst } else { standing.best > top }
+  }
+}
+
+test "there's nothing to ask about fewer than two projects" {
+  expect next_pair(order_of(each(0, 1), []), 10) is none
+}
+
+test "projects that are out of the top aren't compared" {
+  known = order_of(3, [over(0, 1), over(0, 2)])
+  expect next_pair(known, 1) is none and next_pair(known, 2) == Pair(1, 2)
+}
+
+test "a tie can fill the top places" {
+  expect next_pair(order_of(4, [tie(0, 1), over(0, 2), over(1, 3)]), 2) is none
+}
+
+// Sorting all sixty would take about 280.
+test "the top ten of sixty take about a hundred questions" {
+  var rng = random.new(each(0..20)), scores = List.filled_by(60, project => project)
+  rng.shuffle(edit scores)
+  var known = order_of(60, [])
+  expect interview(edit known, scores, 10) <= 106
+  expect_true_top(known, scores, 10)
+}
+
+test "a project that's added to a settled top ten takes five questions at most" {
+  var scores = List.filled_by(60, project => project * 37 % 60 * 2), known = order_of(60, [])
+  _ = interview(edit known, scores, 10)
+  known.add_project()
+  scores.push(each(95..121))
+  expect interview(edit known, scores, 10) <= 5
+  expect_true_top(known, scores, 10)
+}
+
+test "the questions find the true top, even with ties" (drawn: List<u8>, top_drawn: u8) {
+  scores = drawn.first_items(30).map(score => Int(score) % 12)
+  top = Int(top_drawn) % 12 + 1
+  var known = order_of(scores.size, [])
+  _ = interview(edit known, scores, top)
+  expect_true_top(known, scores, top)
+}
+
+test "no pair is asked that all rankings that fit the answers agree on" (steps: List<Step>) {
+  known = model.order_after(steps)
+  possible = model.rankings(known.count(), known.answers)
+  for top in 1..=known.count() {
+    if next_pair(known, top) is some(pair) {
+      expect model.relation(possible, pair.left, pair.right) == :open
+    } else {
+      for scores in possible { expect_true_top(known, scores, top) }
+    }
+  }
+}
