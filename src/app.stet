@@ -1,10 +1,11 @@
 // The state of the interface, and what the user can do to it. Nothing here draws or saves.
-import ./projects { Projects }
+import ./report
+import ./survey { Choice, Survey }
 
 pub type Dialog = closed | adding
 
 pub data App {
-  projects: Projects = Projects.new(),
+  work: Survey = Survey.new(),
   dialog: Dialog = :closed,
   // What has been typed in the open dialog.
   typed: Text = "",
@@ -27,11 +28,25 @@ pub fn App.add_typed(edit self) {
   var refused = List<Text>()
   @notice = if lines.size == 1 { "Added {lines[0]}." } else { "Added {lines.size} projects." }
   for line in lines {
-    @projects.add(line) catch problem {
+    @work.add_project(line) catch problem {
       if refused.is_empty() { @notice = "Not added: {problem.message}." }
       refused.push(line)
     }
   }
 
   @typed = refused.join("\n")
+}
+
+pub fn App.answer(edit self, choice: Choice) {
+  given = @work.answer(choice) else return
+  @notice = report.answer_text(@work, given)
+}
+
+pub fn App.widen_top(edit self) {
+  if @work.top < @work.known.count() { @work.top += 1 }
+}
+
+pub fn App.narrow_top(edit self) {
+  shown = min(@work.top, @work.known.count())
+  if shown > 1 { @work.top = shown - 1 }
 }

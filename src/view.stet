@@ -1,24 +1,101 @@
 // What the screen shows, and what each key does.
 import extra/term_ui as ui
-import extra/tui { Style }
+import extra/tui { Run, Style }
 import ./app { App }
+import ./questions { Pair }
+import ./ranking { Standing }
+import ./report
+import ./survey { Survey }
 
+const bold = Style { bold: true }
+const muted = Style { dim: true }
 const notice_style = Style { color: :cyan }
+const settled_style = Style { color: :green }
+const unsettled_style = Style { color: :yellow }
 
 pub fn show(edit state: App) {
-  names = state.projects.names
-  ui.panel("Projects", height: :fill, padding: (1, 0), () => {
-    ui.scroll_list("projects", names.size, row => ui.label(names[row]))
+  standings = ranking.rank(state.work.known)
+  ui.row(gap: 2, padding: (1, 0), () => {
+    ui.label("This One or That", style: bold)
+    ui.label(report.progress(state.work, standings), align: :right, width: :fill)
   })
 
+  ui.separator()
+  if state.work.question() is some(pair) {
+    question(state.work, pair)
+  } else {
+    no_question(state.work)
+  }
+
+  ui.label(
+    if state.dialog is :closed { state.notice } else { "" },
+    style: notice_style,
+    align: :center,
+  )
+  ranking_panel(state.work, standings)
   ui.key_help()
-  if ui.is_pressed(:char('a'), help: "add") { state.open(:adding) }
-  if ui.is_pressed(:char('q'), help: "quit") { ui.quit() }
 
   match state.dialog {
-    :closed => {}
+    :closed => main_keys(edit state)
     :adding => add_dialog(edit state)
   }
+}
+
+fn main_keys(edit state: App) {
+  if ui.is_pressed(:left) or ui.is_pressed(:char('1')) { state.answer(:left) }
+  if ui.is_pressed(:right) or ui.is_pressed(:char('2')) { state.answer(:right) }
+  if ui.is_pressed(:char('=')) or ui.is_pressed(:char('e')) { state.answer(:equal) }
+  if ui.is_pressed(:char('a'), help: "add") { state.open(:adding) }
+  if ui.is_pressed(:char('+'), help: "more places") { state.widen_top() }
+  if ui.is_pressed(:char('-'), help: "fewer") { state.narrow_top() }
+  if ui.is_pressed(:char('q'), help: "quit") { ui.quit() }
+}
+
+fn question(work: Survey, pair: Pair) {
+  ui.label("Which matters more?", align: :center)
+  ui.row(gap: 1, () => {
+    card("← or 1", work.name(pair.left))
+    card("→ or 2", work.name(pair.right))
+  })
+
+  ui.label("= they're equal", style: muted, align: :center)
+}
+
+fn card(keys: Str, name: Str) {
+  ui.panel(keys, width: :fill, padding: (1, 1), () => ui.text(name, style: bold, align: :center))
+}
+
+fn no_question(work: Survey) {
+  (headline, advice) = if work.known.count() < 2 {
+    ("It takes two projects to choose between.", "Press a to add some.")
+  } else if work.top < work.known.count() {
+    ("The top {work.top} is settled.", "Press + to settle one more place.")
+  } else {
+    ("Every place is settled.", "Press a to add more projects.")
+  }
+
+  ui.column(gap: 1, padding: (1, 2), () => {
+    ui.label(headline, style: bold, align: :center)
+    ui.label(advice, align: :center)
+  })
+}
+
+fn ranking_panel(work: Survey, standings: [Standing]) {
+  places = report.place_column(standings)
+  ui.panel("Ranking (? is unsettled, = is a tie)", height: :fill, padding: (1, 0), () => {
+    ui.scroll_list("ranking", standings.size, row => {
+      standing = standings[row]
+      is_out = standing.best > work.top
+      place_style = if standing.is_settled() { settled_style } else { unsettled_style }
+      ui.styled_text(
+        runs: [
+          Run { text: "{places[row]}  ", style: Style { ..place_style, dim: is_out } },
+          Run { text: work.name(standing.project), style: Style { dim: is_out } },
+        ],
+        wraps: false,
+      )
+    })
+  })
 }
 
 fn add_dialog(edit state: App) {
@@ -26,7 +103,7 @@ fn add_dialog(edit state: App) {
     hint = "Type a name, or paste a list"
     if ui.text_input("name", edit state.typed, placeholder: hint, max_rows: 5) { state.add_typed() }
     ui.text(state.notice, style: notice_style)
-    ui.label("Enter add  Esc done", style: ui.theme().muted)
+    ui.label("Enter add  Esc done", style: muted)
     if ui.is_pressed(:escape) { state.open(:closed) }
   })
 }

@@ -1,5 +1,24 @@
 // A Session runs the view with no terminal.
 const escape = "\x1b"
+const left = "\x1b[D"
+const right = "\x1b[C"
+
+fn app_with(names: [Str]) -> App {
+  var state = App {}
+  for name in names { state.work.add_project(name) }
+  state
+}
+
+fn answers(state: App) -> List<Text> {
+  state.work.known.answers.map(answer => report.answer_text(state.work, answer))
+}
+
+// Returns the rows of the screen's ranking, with single spaces.
+fn ranking_rows(screen: Str) -> List<Text> {
+  panel = screen.cut_text("Ranking").1 else panic("there's no ranking in {screen}")
+  rows = panel.lines().filter_map(line => line.strip_prefix("│"))
+  rows.map(row => row.replace("│", "").words().list().join(" ")).filter(row => not row.is_empty())
+}
 
 fn render(edit session: ui.Session, edit state: App) -> Text {
   session.render((edit provider) => with ui.View = edit provider { show(edit state) }).text()
@@ -15,18 +34,60 @@ fn press(edit state: App, keys: Str) -> Text {
 test "projects are added one after another, and a q in a name doesn't quit" {
   var state = App {}
   screen = press(edit state, "aSearch\rquotas\r{escape}")
-  expect state.projects.names == ["Search", "quotas"]
+  expect state.work.list.names == ["Search", "quotas"]
   expect screen.contains("quotas") and not screen.contains("Add projects")
 }
 
 test "each line of a pasted list is a project, and one that's refused stays to be corrected" {
   var state = App {}
   screen = press(edit state, "a\x1b[200~Search\r\rBilling\rsearch\rExport\r\x1b[201~\r")
-  expect state.projects.names == ["Search", "Billing", "Export"] and state.typed == "search"
+  expect state.work.list.names == ["Search", "Billing", "Export"] and state.typed == "search"
   expect screen.contains("Not added: that project is already on the list.")
 }
 
 test "entering nothing closes the dialog" {
   var state = App {}
   expect not press(edit state, "a\r").contains("Add projects")
+}
+
+test "each key gives the answer that it's shown beside" {
+  (key, expected) = each(
+    (left, "Search > Billing"),
+    ("1", "Search > Billing"),
+    (right, "Billing > Search"),
+    ("2", "Billing > Search"),
+    ("=", "Search = Billing"),
+    ("e", "Search = Billing"),
+  )
+  var state = app_with(["Search", "Billing"])
+  cards = press(edit state, "").lines().map(line => line.words().list().join(" "))
+  expect cards.has("│ Search │ │ Billing │")
+  expect cards.any(line => line.cut_text("← or 1").1?.contains("→ or 2") == true)
+  expect press(edit state, key).contains(expected) and answers(state) == [expected]
+}
+
+test "the ranking marks unsettled places and ties" {
+  var state = app_with(["A", "B", "C", "D"])
+  screen = press(edit state, "121")
+  expect answers(state) == ["A > B", "D > C", "A > D"]
+  expect ranking_rows(screen) == ["1 A", "2-3? D", "2-4? B", "3-4? C"]
+  expect screen.contains("4 projects, 3 answers, 1 of the top 4 settled")
+
+  finished = press(edit state, "=")
+  expect ranking_rows(finished) == ["1 A", "2= B", "2= D", "4 C"]
+  expect finished.contains("Every place is settled.")
+}
+
+test "the questions stop at the top places, and + asks for another" {
+  var state = app_with(["A", "B", "C", "D"])
+  expect press(edit state, "-----121222").contains("The top 1 is settled.")
+  expect answers(state).size == 3
+  expect press(edit state, "+").contains("Which matters more?")
+  expect press(edit state, "+++++").contains("of the top 4") and state.work.top == 4
+}
+
+test "a digit in a new name isn't an answer" {
+  var state = app_with(["A", "B"])
+  _ = press(edit state, "aV2{left}{right}\r")
+  expect answers(state).is_empty() and state.work.name(2) == "V2"
 }

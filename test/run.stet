@@ -29,9 +29,9 @@ fn main() {
   :started(child) = exec.start(program, options) else panic("it didn't start")
   terminal = Exec.stream(child, :input) else panic("it has no terminal")
   var screen = tui.Pane.new(80, 24, 0)
-  wait_for(terminal, edit screen, "Projects")
-  terminal.add("aSearch\r\r".bytes)
-  wait_for(terminal, edit screen, "Search")
+  wait_for(terminal, edit screen, "two projects")
+  terminal.add("aSearch\rBilling\r\r2".bytes)
+  wait_for(terminal, edit screen, "Billing > Search")
   terminal.add("q".bytes)
 
   // Read to the end, since it can't end while the terminal's buffer is full.

@@ -1,0 +1,30 @@
+// The words for places, answers and progress.
+import ./order { Answer }
+import ./ranking { Standing }
+import ./survey { Survey }
+
+// A settled place is "3", or "3=" if it's shared. One that's unsettled is "3-7?".
+pub fn place_label(standing: Standing) -> Text {
+  if not standing.is_settled() { return "{standing.best}-{standing.worst}?" }
+  if standing.is_tied { "{standing.best}=" } else { "{standing.best}" }
+}
+
+// Returns each standing's label, padded so that the names after them line up.
+pub fn place_column(standings: [Standing]) -> List<Text> {
+  labels = standings.map(standing => place_label(standing))
+  width = labels.map(label => label.size).max() else return []
+  labels.map(label => label.pad_end(width))
+}
+
+pub fn answer_text(work: Survey, answer: Answer) -> Text {
+  sign = if answer.is_tie { "=" } else { ">" }
+  "{work.name(answer.first)} {sign} {work.name(answer.second)}"
+}
+
+pub fn progress(work: Survey, standings: [Standing]) -> Text {
+  wanted = min(work.top, standings.size)
+  settled = standings.first_items(wanted).count(standing => standing.is_settled())
+  project_count = standings.size.with_noun("project", "projects")
+  answer_count = work.known.answers.size.with_noun("answer", "answers")
+  "{project_count}, {answer_count}, {settled} of the top {wanted} settled"
+}
