@@ -42,6 +42,16 @@ pub fn App.answer(edit self, choice: Choice) {
   @notice = report.answer_text(@work, given)
 }
 
+pub fn App.postpone(edit self) {
+  pair = @work.question() else return
+  @work.postpone(pair)
+  @notice = if @work.question() == pair {
+    "No other question can help until this one is answered."
+  } else {
+    "Postponed: {@work.name(pair.left)} or {@work.name(pair.right)}"
+  }
+}
+
 pub fn App.widen_top(edit self) {
   if @work.top < @work.known.count() { @work.top += 1 }
 }

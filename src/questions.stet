@@ -34,25 +34,89 @@ pub spec fn is_top_settled(known: Order, top: Int) -> Bool {
   }
 }
 
-pub fn next_pair(known: Order, top: Top) -> Pair? {
+// `postponed` has the pair that has waited longest first.
+pub fn next_pair(known: Order, top: Top, postponed: [Pair] = []) -> Pair? {
+  require postponed.all(pair => pair.right < known.count())
+
   claim if result is some(pair) { is_worth_asking(known, top, pair.left, pair.right) }
   claim (result is none) == is_top_settled(known, top)
 
-  // The least beaten go first, and of those the ones that have won least. That makes a balanced
-  // knockout, after which each further place takes a playoff among those who lost to the winners.
-  var contenders = ranking.rank(known).filter(standing => standing.best <= top)
-  contenders.sort_by(standing => (standing.best, -standing.worst))
-  for challenger in contenders {
-    opponents =
-      contenders.filter(other => { known.relation(challenger.project, other.project) is :open })
+  // A postponed pair comes back only when no other is worth asking.
+  claim if result is some(pair) and postponed.has(pair) { are_all_postponed(known, top, postponed) }
+
+  waiting = postponed.filter(pair => is_useful(known, top, pair))
+  if fresh_pair(known, top, waiting) is some(pair) { return pair }
+  if waiting.is_empty() {
+    proof enough_to_ask_contenders(known, top)
+  }
+
+  waiting.first()
+}
+
+pub spec fn are_all_postponed(known: Order, top: Int, postponed: [Pair]) -> Bool {
+  every a in 0..known.count() {
+    every b in 0..known.count() {
+      not is_worth_asking(known, top, a, b) or has_pair(postponed, a, b)
+    }
+  }
+}
+
+pub spec fn has_pair(pairs: [Pair], a: Int, b: Int) -> Bool {
+  any pair in pairs { pair.left == min(a, b) and pair.right == max(a, b) }
+}
+
+fn is_useful(known: Order, top: Top, pair: Pair) -> Bool {
+  require pair.right < known.count()
+
+  claim result == is_worth_asking(known, top, pair.left, pair.right)
+
+  known.relation(pair.left, pair.right) is :open
+    and ranking.standing_of(known, pair.left).best <= top
+    and ranking.standing_of(known, pair.right).best <= top
+}
+
+fn fresh_pair(known: Order, top: Top, waiting: [Pair]) -> Pair? {
+  claim if result is some(pair) {
+    is_worth_asking(known, top, pair.left, pair.right) and not waiting.has(pair)
+  }
+
+  claim if result is none { are_all_postponed(known, top, waiting) }
+
+  contenders = contenders_in_turn(known, top, waiting)
+  for turn, challenger in contenders {
+    invariant every done in contenders[..turn] {
+      every other in contenders {
+        known.relation(done.project, other.project) is not :open
+          or has_pair(waiting, done.project, other.project)
+      }
+    }
+
+    opponents = contenders.filter(other => {
+      known.relation(challenger.project, other.project) is :open
+        and not waiting.has(Pair(challenger.project, other.project))
+    })
 
     if choose_opponent(challenger, opponents) is some(opponent) {
       return Pair(challenger.project, opponent.project)
     }
   }
 
-  proof enough_to_ask_contenders(known, top)
   none
+}
+
+// The least beaten go first, and of those the ones that have won least. That makes a balanced
+// knockout, after which each further place takes a playoff among those who lost to the winners.
+// A project in a postponed pair goes last, since it may be the one that the user can't judge yet.
+fn contenders_in_turn(known: Order, top: Top, waiting: [Pair]) -> List<Standing> {
+  claim every standing in result { ranking.is_right(known, standing) and standing.best <= top }
+  claim every project in 0..known.count() {
+    beaten_by(known, project) >= top or any standing in result { standing.project == project }
+  }
+
+  ranking.rank(known).filter(standing => standing.best <= top).sorted_by(standing => {
+    delays = waiting.count(pair => pair.left == standing.project or pair.right == standing.project)
+    (delays, standing.best, -standing.worst)
+  })
 }
 
 // Projects whose ranges are this narrow form a ladder. The number was chosen by trial.

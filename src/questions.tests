@@ -70,3 +70,12 @@ test "no pair is asked that all rankings that fit the answers agree on" (steps: 
     }
   }
 }
+
+test "after a pair is postponed, other projects go first" {
+  expect next_pair(order_of(4, []), 4, [Pair(0, 1)]) == Pair(2, 3)
+}
+
+test "a postponed pair isn't asked once it's implied, or no longer matters" {
+  expect next_pair(order_of(3, [over(0, 1), over(1, 2)]), 3, [Pair(0, 2)]) is none
+  expect next_pair(order_of(3, [over(0, 1), over(0, 2)]), 1, [Pair(1, 2)]) is none
+}

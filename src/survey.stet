@@ -8,9 +8,12 @@ pub type Choice = left | right | equal
 pub type Survey {
   pub readonly list: Projects = Projects.new(),
   pub readonly known: Order = Order.new(),
+  // The pair that has waited longest is first.
+  pub readonly postponed: List<Pair> = [],
   pub top: Top = 10,
 }
   claim @known.count() == @list.names.size
+  claim every pair in @postponed { pair.right < @known.count() }
 
 pub fn Survey.new() -> Survey { Survey {} }
 
@@ -30,7 +33,7 @@ pub fn Survey.question(self) -> Pair? {
 
   claim (result is none) == questions.is_top_settled(@known, @top)
 
-  questions.next_pair(@known, @top)
+  questions.next_pair(@known, @top, @postponed)
 }
 
 // Answers the current question, and returns the answer. Returns none if there's no question.
@@ -50,5 +53,16 @@ pub fn Survey.answer(edit self, choice: Choice) -> Answer? {
   }
 
   @known.record(given)
+  @postponed.retain(waiting => @known.relation(waiting.left, waiting.right) is :open)
   given
+}
+
+// Sends the pair to the back of the queue.
+pub fn Survey.postpone(edit self, pair: Pair) {
+  require pair.right < @known.count()
+
+  claim @known.answers == old @known.answers and @postponed.last() == pair
+
+  @postponed.retain(waiting => waiting != pair)
+  @postponed.push(pair)
 }

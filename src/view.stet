@@ -45,6 +45,7 @@ fn main_keys(edit state: App) {
   if ui.is_pressed(:left) or ui.is_pressed(:char('1')) { state.answer(:left) }
   if ui.is_pressed(:right) or ui.is_pressed(:char('2')) { state.answer(:right) }
   if ui.is_pressed(:char('=')) or ui.is_pressed(:char('e')) { state.answer(:equal) }
+  if ui.is_pressed(:char('p')) or ui.is_pressed(:char(' ')) { state.postpone() }
   if ui.is_pressed(:char('a'), help: "add") { state.open(:adding) }
   if ui.is_pressed(:char('+'), help: "more places") { state.widen_top() }
   if ui.is_pressed(:char('-'), help: "fewer") { state.narrow_top() }
@@ -52,13 +53,14 @@ fn main_keys(edit state: App) {
 }
 
 fn question(work: Survey, pair: Pair) {
-  ui.label("Which matters more?", align: :center)
+  reminder = if work.postponed.has(pair) { " (Only postponed pairs are left.)" } else { "" }
+  ui.label("Which matters more?{reminder}", align: :center)
   ui.row(gap: 1, () => {
     card("← or 1", work.name(pair.left))
     card("→ or 2", work.name(pair.right))
   })
 
-  ui.label("= they're equal", style: muted, align: :center)
+  ui.label("= they're equal    p postpone", style: muted, align: :center)
 }
 
 fn card(keys: Str, name: Str) {

@@ -91,3 +91,22 @@ test "a digit in a new name isn't an answer" {
   _ = press(edit state, "aV2{left}{right}\r")
   expect answers(state).is_empty() and state.work.name(2) == "V2"
 }
+
+test "postponed pairs come back in turn when nothing else is left" {
+  var state = app_with(["A", "B", "C"])
+  expect not press(edit state, "pp").contains("Only postponed pairs")
+  expect press(edit state, " ").contains("Only postponed pairs")
+  queue = state.work.postponed
+  expect queue.size == 3 and answers(state).is_empty()
+  for pair in queue + queue {
+    expect state.work.question() == pair
+    _ = press(edit state, "p")
+  }
+}
+
+test "the last question can't be got rid of by postponing it" {
+  var state = app_with(["A", "B"])
+  expect press(edit state, "p").contains("No other question can help")
+  expect press(edit state, "1").contains("Every place is settled.")
+  expect state.work.postponed.is_empty()
+}
