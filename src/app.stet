@@ -1,14 +1,18 @@
 // The state of the interface, and what the user can do to it. Nothing here draws or saves.
+import unicode
+import ./ranking
 import ./report
 import ./survey { Choice, Survey }
 
-pub type Dialog = closed | adding
+pub type Dialog = closed | adding | withdrawing
 
 pub data App {
   work: Survey = Survey.new(),
   dialog: Dialog = :closed,
   // What has been typed in the open dialog.
   typed: Text = "",
+  // A position in `matching_answers`.
+  selected: Size = 0,
   // What came of the last thing that the user did.
   notice: Text = "",
 }
@@ -16,6 +20,7 @@ pub data App {
 pub fn App.open(edit self, dialog: Dialog) {
   @dialog = dialog
   @typed.clear()
+  @selected = 0
   @notice.clear()
 }
 
@@ -49,6 +54,41 @@ pub fn App.postpone(edit self) {
     "No other question can help until this one is answered."
   } else {
     "Postponed: {@work.name(pair.left)} or {@work.name(pair.right)}"
+  }
+}
+
+// Returns the indexes of the answers that have every typed word, the newest first.
+pub fn App.matching_answers(self) -> List<Size> {
+  search = unicode.name_key(@typed)
+  var matching = List<Size>()
+  for index, given in reverse @work.known.answers {
+    text = unicode.name_key(report.answer_text(@work, given))
+    if unicode.words(search).all(word => text.contains(word)) { matching.push(index) }
+  }
+
+  matching
+}
+
+pub fn App.withdraw_selected(edit self) {
+  index = @matching_answers().get(@selected) else return
+  @open(:closed)
+  @withdraw(index)
+}
+
+pub fn App.withdraw_newest(edit self) {
+  count = @work.known.answers.size
+  if count == 0 { @notice = "There's no answer to withdraw." } else { @withdraw(count - 1) }
+}
+
+fn App.withdraw(edit self, index: Size) {
+  withdrawn = report.answer_text(@work, @work.known.answers[index])
+  open_before = ranking.open_pair_count(@work.known)
+  @work.withdraw(index)
+  reopened = ranking.open_pair_count(@work.known) - open_before
+  @notice = if reopened == 0 {
+    "Withdrew {withdrawn}, but it still follows from your other answers."
+  } else {
+    "Withdrew {withdrawn}. {reopened.with_noun("pair is", "pairs are")} open again."
   }
 }
 

@@ -128,10 +128,8 @@ fn choose_opponent(challenger: Standing, opponents: [Standing]) -> Standing? {
   claim (result is none) == opponents.is_empty()
   claim if result is some(chosen) { opponents.has(chosen) }
 
-  widest = min(max_rung_spread, spread(challenger) / 2)
-  ladder = opponents.filter(opponent => spread(opponent) <= widest)
+  widest = min(max_rung_spread, challenger.spread() / 2)
+  ladder = opponents.filter(opponent => opponent.spread() <= widest)
   ladder.min_by(rung => (rung.middle_doubled() - challenger.middle_doubled()).abs())
     else opponents.first()
 }
-
-fn spread(standing: Standing) -> Int { standing.worst - standing.best }

@@ -10,6 +10,8 @@ pub data Standing { project: Size, best: Int, worst: Int, is_tied: Bool }
 
 pub fn Standing.is_settled(self) -> Bool { @best == @worst }
 
+pub fn Standing.spread(self) -> Int { @worst - @best }
+
 pub fn Standing.middle_doubled(self) -> Int { @best + @worst }
 
 // How many projects are known to be above this one.
@@ -72,6 +74,11 @@ pub fn rank(known: Order) -> List<Standing> {
   var standings = List.filled_by(known.count(), project => standing_of(known, project))
   standings.sort_by(standing => (standing.middle_doubled(), standing.best))
   standings
+}
+
+pub fn open_pair_count(known: Order) -> Int {
+  // Each open pair widens the ranges of its two projects by one.
+  rank(known).sum(standing => standing.spread()) / 2
 }
 
 // The standings never contradict an answer that still stands.

@@ -66,3 +66,11 @@ pub fn Survey.postpone(edit self, pair: Pair) {
   @postponed.retain(waiting => waiting != pair)
   @postponed.push(pair)
 }
+
+pub fn Survey.withdraw(edit self, index: Size) {
+  require index < @known.answers.size
+
+  claim @known.answers == (old @known.answers).without(index)
+
+  @known.withdraw(index)
+}

@@ -27,7 +27,7 @@ pub fn show(edit state: App) {
     no_question(state.work)
   }
 
-  ui.label(
+  ui.text(
     if state.dialog is :closed { state.notice } else { "" },
     style: notice_style,
     align: :center,
@@ -38,6 +38,7 @@ pub fn show(edit state: App) {
   match state.dialog {
     :closed => main_keys(edit state)
     :adding => add_dialog(edit state)
+    :withdrawing => withdraw_dialog(edit state)
   }
 }
 
@@ -47,6 +48,8 @@ fn main_keys(edit state: App) {
   if ui.is_pressed(:char('=')) or ui.is_pressed(:char('e')) { state.answer(:equal) }
   if ui.is_pressed(:char('p')) or ui.is_pressed(:char(' ')) { state.postpone() }
   if ui.is_pressed(:char('a'), help: "add") { state.open(:adding) }
+  if ui.is_pressed(:char('u'), help: "undo") { state.withdraw_newest() }
+  if ui.is_pressed(:char('w'), help: "withdraw") { state.open(:withdrawing) }
   if ui.is_pressed(:char('+'), help: "more places") { state.widen_top() }
   if ui.is_pressed(:char('-'), help: "fewer") { state.narrow_top() }
   if ui.is_pressed(:char('q'), help: "quit") { ui.quit() }
@@ -106,6 +109,26 @@ fn add_dialog(edit state: App) {
     if ui.text_input("name", edit state.typed, placeholder: hint, max_rows: 5) { state.add_typed() }
     ui.text(state.notice, style: notice_style)
     ui.label("Enter add  Esc done", style: muted)
+    if ui.is_pressed(:escape) { state.open(:closed) }
+  })
+}
+
+fn withdraw_dialog(edit state: App) {
+  ui.dialog("withdraw", "Withdraw an answer", width: :percent(90), height: :percent(80), () => {
+    is_entered = ui.text_input("search", edit state.typed, placeholder: "Type to search")
+    if ui.has_changed("searched", state.typed) { state.selected = 0 }
+    ui.separator()
+
+    matching = state.matching_answers()
+    if matching.is_empty() { ui.label("No answers found.") }
+    state.selected = ui.list("answers", matching.size, state.selected, takes_focus: false, row => {
+      index = matching[row]
+      text = report.answer_text(state.work, state.work.known.answers[index])
+      ui.text("{"{index + 1}".pad_start(4)}  {text}")
+    })
+
+    ui.label("↑ ↓ choose  Enter withdraw  Esc cancel", style: muted)
+    if is_entered { state.withdraw_selected() }
     if ui.is_pressed(:escape) { state.open(:closed) }
   })
 }

@@ -1,5 +1,6 @@
 // A Session runs the view with no terminal.
 const escape = "\x1b"
+const down = "\x1b[B"
 const left = "\x1b[D"
 const right = "\x1b[C"
 
@@ -109,4 +110,52 @@ test "the last question can't be got rid of by postponing it" {
   expect press(edit state, "p").contains("No other question can help")
   expect press(edit state, "1").contains("Every place is settled.")
   expect state.work.postponed.is_empty()
+}
+
+test "u withdraws the newest answer, and its question comes back" {
+  var state = app_with(["A", "B", "C", "D"])
+  expect press(edit state, "u").contains("There's no answer to withdraw.")
+  _ = press(edit state, "12")
+  asked = state.work.question()
+  expect press(edit state, "1u").contains("Withdrew A > D. 2 pairs are open again.")
+  expect answers(state) == ["A > B", "D > C"] and state.work.question() == asked
+}
+
+test "an old answer is chosen from the list, or found by searching" {
+  var state = app_with(["Search", "Billing", "Export", "Quotas"])
+  screen = press(
+    edit state,
+    "121w" + each("{down}{down}{down}\r", "{down}BILL sea\r", "{down}s{down}{down}\r"),
+  )
+  expect answers(state) == ["Quotas > Export", "Search > Quotas"]
+  expect screen.contains("Withdrew Search > Billing. 1 pair is open again.")
+  expect ranking_rows(screen) == ["1-2? Search", "1-4? Billing", "2-3? Quotas", "3-4? Export"]
+}
+
+test "nothing is withdrawn after Esc, or if the search finds nothing" {
+  var state = app_with(["A", "B"])
+  expect press(edit state, "1w{escape}wzebra\r").contains("No answers found.")
+  expect answers(state) == ["A > B"]
+}
+
+test "it says so if a withdrawn answer has other support" {
+  var state = app_with(["A", "B", "C"])
+  _ = press(edit state, "1p22")
+  expect answers(state) == ["A > B", "C > B", "C > A"]
+  expect press(edit state, "w{down}\r").contains("Withdrew C > B, but it still follows")
+}
+
+test "no keys or clicks break the screen, whatever its size" (
+  choices: List<u8>,
+  columns: u8,
+  rows: u8,
+) {
+  var state = app_with(["A", "B", "日本語", "a long name ".repeat(20)])
+  var session = ui.Session.new((Int(columns), Int(rows) % 50))
+  _ = render(edit session, edit state)
+  for choice in choices.first_items(40) {
+    events = session.active_events()
+    session.send_event(events[choice % events.size])
+    _ = render(edit session, edit state)
+  }
 }
