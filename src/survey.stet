@@ -52,9 +52,18 @@ pub fn Survey.answer(edit self, choice: Choice) -> Answer? {
     :equal => Answer { first: pair.left, second: pair.right, is_tie: true }
   }
 
+  @record(given)
+  given
+}
+
+pub fn Survey.record(edit self, given: Answer) {
+  require given.first < @known.count(), given.second < @known.count()
+  require @known.relation(given.first, given.second) is :open
+
+  claim @known.answers == old @known.answers + [given]
+
   @known.record(given)
   @postponed.retain(waiting => @known.relation(waiting.left, waiting.right) is :open)
-  given
 }
 
 // Sends the pair to the back of the queue.

@@ -1,0 +1,50 @@
+import ./survey { Choice }
+
+type Step = add(Text) | answer(Choice) | postpone | withdraw(u8) | aim_for(Top)
+
+const example = """
+  \{"top": 2, "projects": ["A", "B", "C"],
+   "answers": [\{"first": "B", "second": "A", "is_tie": false},
+               \{"first": "A", "second": "C", "is_tie": true}],
+   "postponed": []}
+  """
+
+fn refusal(contents: Str) -> Text {
+  _ = decode(contents) catch e { return "{e.reason}" }
+  "accepted"
+}
+
+test "a survey is the same after it's saved and read back" (steps: List<Step>) {
+  var work = Survey.new()
+  for name in ["A", "B", `"C" \ é`, "D", "E"] { work.add_project(name) }
+  for step in steps {
+    match step {
+      :add(name) => work.add_project(name) catch _ {}
+      :answer(choice) => _ = work.answer(choice)
+      :postpone => if work.question() is some(pair) { work.postpone(pair) }
+      :withdraw(index) => if index < work.known.answers.size { work.withdraw(Size(index)) }
+      :aim_for(top) => work.top = top
+    }
+  }
+
+  expect decode(encode(work)) == work
+}
+
+test "conclusions are drawn from a file's answers" {
+  work = decode(example)
+  expect work.top == 2 and work.known.relation(1, 2) == :above
+}
+
+test "a file that breaks the rules is refused, with the reason" {
+  expect refusal(example.replace(`"second": "C"`, each(`"second": "B"`, `"second": "A"`)))
+    == "answer 2 is about a pair that earlier answers decide"
+  expect refusal(example.replace(`"first": "B"`, `"first": "Z"`))
+    == `"Z" isn't in the list of projects`
+  expect refusal(example.replace(`"C"]`, `"a"]`))
+    == "project 3: that project is already on the list"
+  expect refusal(example.replace("[]", `[{"left": "A", "right": "A"}]`))
+    == `"A" is paired with itself`
+  expect refusal(example.replace(`"top": 2`, `"top": 0`)).contains("top")
+  expect decode(example.replace(`"top": 2`, `"top": 2, "notes": ""`)) fails Invalid { .. }
+  expect decode(each("", "\{}", "shopping list")) fails Invalid { .. }
+}
