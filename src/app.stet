@@ -15,6 +15,8 @@ pub data App {
   selected: Size = 0,
   // What came of the last thing that the user did.
   notice: Text = "",
+  // Why the latest changes aren't on the disk.
+  save_problem: Text? = none,
 }
 
 pub fn App.open(edit self, dialog: Dialog) {

@@ -1,40 +1,83 @@
-// thisorthat
+// thisorthat FOLDER
 //
-// Ranks projects by asking which of two matters more.
+// Ranks projects by asking which of two matters more. Every change is saved in FOLDER at once, and
+// a later run on the same folder carries on from there.
 import cli
 import io
 import screen_io { ScreenIo }
 import terminal
 import extra/term_ui as ui
 import ./app { App }
+import ./saved
 import ./view
+import ./workspace { Unusable }
 
-// Ranks projects by asking which of two matters more.
-data Options is cli.Cli {}
+// Ranks projects by asking which of two matters more, and keeps the work in FOLDER.
+data Options { folder: cli.File }
+
+Options is cli.Cli { folder as "FOLDER" }
 
 // How long the program has to finish after a signal such as SIGTERM.
 const time_to_stop = 5s
+const save_retry_interval = 1s
 
-// Takes over the terminal, runs the view until it ends, and then puts the terminal back.
-fn run_on_screen(edit app: App) -> ui.Ending {
+type State { app: App, on_disk: Text? = none }
+
+// Saving comes before drawing, so an answer that the screen confirms is already on the disk. After
+// a failure the user can go on, under a warning, while the save is tried again.
+fn autosave(folder: Path, edit state: State) {
+  if state.app.save_problem is none { try_saving(folder, edit state) }
+
+  // This isn't an `else`, since the timer has to start in the same pass as the failure.
+  if state.app.save_problem is not none and ui.every("retry", save_retry_interval) {
+    try_saving(folder, edit state)
+  }
+}
+
+fn try_saving(folder: Path, edit state: State) {
+  state.app.save_problem = none
+  workspace.save_changes(folder, state.app.work, edit state.on_disk) catch e {
+    state.app.save_problem = e.unquoted()
+  }
+}
+
+fn run_on_screen(folder: Path, edit state: State) -> ui.Ending {
   (ending, received) = terminal.full_screen(time_to_stop, screen => with ScreenIo = screen.io() {
-    ui.run(
-      edit app,
-      ui.Options { uses_alt: false },
-      (edit draft, edit provider) => with ui.View = edit provider { view.show(edit draft) },
-    )
-  })
+    options = ui.Options { uses_alt: false }
+    ui.run(edit state, options, (edit draft, edit provider) => with ui.View = edit provider {
+      autosave(folder, edit draft)
+      view.show(edit draft.app)
+    })
+  }) catch e {
+    fail Unusable { message: "can't use the terminal: {e}" }
+  }
 
   // If a signal stopped the program, it exits by that signal once main has returned.
   if received is some(signal) { Signals.exit_with_signal(signal) }
   ending
 }
 
+fn run(options: Options) -> ui.Ending {
+  folder = options.folder.path()
+  _lock = workspace.lock(folder)
+  var state = State { app: App { work: workspace.load(folder) } }
+  ending = run_on_screen(folder, edit state)
+
+  workspace.save_changes(folder, state.app.work, edit state.on_disk) catch e {
+    Console.print(saved.encode(state.app.work))
+    fail Unusable { message: "can't save the answers, so they're printed above: {e}" }
+  }
+
+  ending
+}
+
 fn main() -> u8 {
-  _ = cli.read<Options>("thisorthat") catch e { return cli.report(e) }
-  var app = App {}
-  ending = run_on_screen(edit app) catch e {
-    return io.report(1, "thisorthat: can't use the terminal: {e}")
+  options = cli.read<Options>("thisorthat") catch e { return cli.report(e) }
+  ending = run(options) catch e {
+    return match e {
+      Unusable(problem) => io.report(1, "thisorthat: {problem.message}")
+      io.Error(problem) => io.report(1, "thisorthat: {problem}")
+    }
   }
 
   match ending {

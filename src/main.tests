@@ -1,38 +1,131 @@
-// These tests run the real main on a fake terminal. Time is simulated, so waiting takes no time.
-import sockets { FakeSignals }
-import system { FakeEnv, FakeLog, FakeStdin, FakeStdout }
-import unix { FakeTerminal }
+// These tests run the real main on a simulated machine, with a terminal and a disk.
+import extra/tui
+import server/scenarios {
+  HostProcess, becomes_true, power_loss, read_file, run_command, set_disk_fault, start_command,
+  write_file,
+}
+import ./report
 
-with Env = FakeEnv.new(),
-  Log = FakeLog.new(),
-  Signals = FakeSignals.new(),
-  Stdin = FakeStdin { input: [], stays_open: true },
-  Stdout, Console = FakeStdout.new(),
-  Terminal = FakeTerminal.new()
+const add_three = "aSearch\rBilling\rExport\r\r"
+const leave_full_screen = "\x1b[?1049l"
 
-test "q quits, and the terminal is put back" {
-  // If the q were lost, the program would rightly keep running.
-  run_as_written()
-  Stdin.after(1s, "aSearch\r\r")
-  Stdin.after(2s, "q")
-  expect main() == 0 and Terminal.mode is :normal
-  expect Stdout.out.contains("Search")
+fn screen(process: HostProcess) -> Text {
+  var pane = tui.Pane.new(80, 24, 0)
+  _ = pane.push(process.terminal_output().bytes)
+  pane.frame(0).text()
 }
 
-test "Ctrl-C isn't a success" {
-  run_as_written()
-  Stdin.after(1s, "\x03")
-  expect main() == 130
+// Types the keys, and waits for the screen to show the text.
+fn press(process: HostProcess, keys: Str, expected: Str) {
+  process.type_text(keys)
+  expect becomes_true(3s, () => screen(process).contains(expected))
 }
 
-test "the terminal is put back after SIGTERM" {
-  run_as_written()  // If the signal were lost, the program would rightly keep running.
-  Signals.after(1s, :term)
-  _ = main()
-  expect Terminal.mode is :normal and Signals.exit_signal == :term
+fn launch(arguments: Str = "plans") -> HostProcess {
+  process = start_command(arguments, has_terminal: true)
+  press(process, "", "This One or That")
+  process
 }
 
-test "it says so if there's no terminal" {
-  Terminal.attached = false
-  expect main() == 1 and Log.lines.any(line => line.contains("can't use the terminal"))
+fn quit(process: HostProcess) -> Int? {
+  process.type_text("q")
+  process.wait_for_exit(10s)
+}
+
+fn saved_answers() -> List<Text> {
+  work = saved.decode(read_file("plans/answers.json") else panic("nothing was saved"))
+  work.known.answers.map(answer => report.answer_text(work, answer))
+}
+
+test "however it's stopped, the next run carries on with every answer" with scenarios {
+  scenarios.run(main, autostart: false, () => {
+    first = launch()
+    press(first, "{add_three}2", "Billing > Search")
+    way = each(0..5)
+    match way {
+      0 => expect quit(first) == 0
+      1 => {
+        first.type_text("\x03")
+        expect first.wait_for_exit(1s) == 130
+      }
+      2 => first.signal(each(:term, :hup))
+      3 => first.signal(:kill)
+      else => power_loss()
+    }
+
+    expect first.wait_for_exit(10s) is not none
+    if way <= 2 { expect first.terminal_output().contains(leave_full_screen) }
+    second = launch()
+    press(second, "1", "Billing > Export")
+    expect quit(second) == 0 and saved_answers() == ["Billing > Search", "Billing > Export"]
+  })
+}
+
+test "whatever fails, an answer that's confirmed with no warning is kept" with scenarios {
+  scenarios.run(main, autostart: false, () => {
+    process = launch()
+    press(process, "{add_three}2", "Billing > Search")
+    simulate(() => {
+      process.type_text("1")
+      scenarios.wait(200ms)
+    })
+
+    shown = screen(process)
+    process.signal(:kill)
+    power_loss()
+    both: List<Text> = ["Billing > Search", "Billing > Export"]
+    if shown.contains("Billing > Export") and not shown.contains("Not saved") {
+      expect saved_answers() == both
+    } else {
+      expect saved_answers() == both or saved_answers() == both[..1]
+    }
+  })
+}
+
+test "on a full disk it warns, and saves once there's room" with scenarios {
+  scenarios.run(main, autostart: false, () => {
+    process = launch()
+    press(process, add_three, "3 projects")
+    set_disk_fault(:full)
+    press(process, "2", "Not saved")
+    set_disk_fault(:ok)
+    expect becomes_true(3s, () => not screen(process).contains("Not saved"))
+    expect saved_answers() == ["Billing > Search"] and quit(process) == 0
+  })
+}
+
+test "answers that can't be saved are printed at the end" with scenarios {
+  scenarios.run(main, autostart: false, () => {
+    process = launch()
+    set_disk_fault(:full)
+    press(process, "{add_three}2", "Not saved")
+    expect quit(process) == 1 and process.terminal_output().contains(`"first": "Billing"`)
+  })
+}
+
+test "of two runs that start on one folder at once, one is turned away" with scenarios {
+  scenarios.run(main, autostart: false, () => {
+    runs = [0, 1].map(_ => start_command("plans", has_terminal: true))
+    scenarios.wait(1s)
+    refused = runs.find_where(process => process.exit_code() == 1) else panic("both are running")
+    expect runs[refused].terminal_output().contains("another run is using")
+    press(runs[1 - refused], "{add_three}2", "Billing > Search")
+    expect quit(runs[1 - refused]) == 0 and saved_answers() == ["Billing > Search"]
+  })
+}
+
+test "a damaged file is left alone" with scenarios {
+  scenarios.run(main, autostart: false, () => {
+    write_file("plans/answers.json", "shopping list")
+    result = run_command("plans")
+    expect result.exit_code == 1 and result.stderr.contains("plans/answers.json")
+    expect read_file("plans/answers.json") == "shopping list"
+  })
+}
+
+test "it says so if there's no terminal" with scenarios {
+  scenarios.run(main, autostart: false, () => {
+    result = run_command("plans")
+    expect result.exit_code == 1 and result.stderr.contains("can't use the terminal")
+  })
 }

@@ -10,6 +10,7 @@ import ./survey { Survey }
 const bold = Style { bold: true }
 const muted = Style { dim: true }
 const notice_style = Style { color: :cyan }
+const warning_style = Style { color: :red, bold: true }
 const settled_style = Style { color: :green }
 const unsettled_style = Style { color: :yellow }
 
@@ -21,6 +22,7 @@ pub fn show(edit state: App) {
   })
 
   ui.separator()
+  if state.save_problem is some(problem) { ui.text("Not saved: {problem}", style: warning_style) }
   if state.work.question() is some(pair) {
     question(state.work, pair)
   } else {

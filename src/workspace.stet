@@ -1,0 +1,33 @@
+// The folder that holds a survey's files.
+import io
+import ./saved
+import ./survey { Survey }
+
+pub data Unusable { message: LogLine }
+
+// Creates the folder if it's new. The lock keeps a second run from overwriting this one's answers.
+pub fn lock(folder: Path) -> io.Lock {
+  io.make_folders(folder)
+  io.lock("{folder}/", 0s) catch io.Error { reason: :busy, .. } {
+    fail Unusable { message: "another run is using {folder.display()}" }
+  }
+}
+
+pub fn load(folder: Path) -> Survey {
+  path = answers_path(folder)
+  contents = io.read(path) catch io.Error { reason: :missing, .. } { return Survey.new() }
+  saved.decode(contents) catch e { fail Unusable { message: "{path.display()}: {e.reason}" } }
+}
+
+// `on_disk` is what the last save wrote. It's none after a failure, which may have left either the
+// old contents or the new.
+pub fn save_changes(folder: Path, work: Survey, edit on_disk: Text?) {
+  contents = saved.encode(work)
+  if on_disk == contents { return }
+
+  on_disk = none
+  io.save(answers_path(folder), contents)
+  on_disk = contents
+}
+
+fn answers_path(folder: Path) -> Path { "{folder}/answers.json" }
