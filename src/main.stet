@@ -9,6 +9,7 @@ import terminal
 import extra/term_ui as ui
 import ./app { App }
 import ./saved
+import ./survey { Survey }
 import ./view
 import ./workspace { Unusable }
 
@@ -41,12 +42,17 @@ fn try_saving(folder: Path, edit state: State) {
   }
 }
 
+fn save_ranking(folder: Path, work: Survey) -> Text {
+  workspace.save_ranking(folder, work) catch e { return "Can't save the ranking: {e.unquoted()}" }
+  "Saved the ranking in {workspace.ranking_path(folder).display()}"
+}
+
 fn run_on_screen(folder: Path, edit state: State) -> ui.Ending {
   (ending, received) = terminal.full_screen(time_to_stop, screen => with ScreenIo = screen.io() {
     options = ui.Options { uses_alt: false }
     ui.run(edit state, options, (edit draft, edit provider) => with ui.View = edit provider {
       autosave(folder, edit draft)
-      view.show(edit draft.app)
+      view.show(edit draft.app, work => save_ranking(folder, work))
     })
   }) catch e {
     fail Unusable { message: "can't use the terminal: {e}" }
@@ -66,6 +72,12 @@ fn run(options: Options) -> ui.Ending {
   workspace.save_changes(folder, state.app.work, edit state.on_disk) catch e {
     Console.print(saved.encode(state.app.work))
     fail Unusable { message: "can't save the answers, so they're printed above: {e}" }
+  }
+
+  // A ranking that was saved earlier might contradict the answers that stand now.
+  workspace.save_ranking(folder, state.app.work)
+  if ending is :quit {
+    Console.print("The ranking is in {workspace.ranking_path(folder).display()}")
   }
 
   ending

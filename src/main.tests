@@ -129,3 +129,26 @@ test "it says so if there's no terminal" with scenarios {
     expect result.exit_code == 1 and result.stderr.contains("can't use the terminal")
   })
 }
+
+test "s saves the ranking, and leaving brings it up to date" with scenarios {
+  scenarios.run(main, autostart: false, () => {
+    process = launch()
+    press(process, "{add_three}21s", "Saved the ranking in plans/ranking.txt")
+    expect scenarios.holds(read_file("plans/ranking.txt"), "1     Billing\n2-3?  Search\n")
+
+    press(process, "uu11", "Search > Export")
+    if each(true, false) { process.type_text("q") } else { process.signal(:term) }
+    expect process.wait_for_exit(10s) is not none
+    expect scenarios.holds(read_file("plans/ranking.txt"), "1     Search\n2-3?  Billing\n")
+  })
+}
+
+test "it says so if the ranking can't be saved" with scenarios {
+  scenarios.run(main, autostart: false, () => {
+    process = launch()
+    press(process, add_three, "3 projects")
+    set_disk_fault(:full)
+    press(process, "s", "Can't save the ranking")
+    expect quit(process) == 1 and process.terminal_output().contains("thisorthat: ")
+  })
+}

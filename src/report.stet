@@ -28,3 +28,22 @@ pub fn progress(work: Survey, standings: [Standing]) -> Text {
   answer_count = work.known.answers.size.with_noun("answer", "answers")
   "{project_count}, {answer_count}, {settled} of the top {wanted} settled"
 }
+
+// The whole ranking as a text file, with a line for each project.
+pub fn document(work: Survey) -> Text {
+  standings = ranking.rank(work.known)
+  places = place_column(standings)
+  var text = "{progress(work, standings)}\n\n"
+  for row, standing in standings { text.add("{places[row]}  {work.name(standing.project)}\n") }
+
+  var legend = ""
+  if standings.any(standing => not standing.is_settled()) {
+    legend.add("? marks an unsettled place, which could be anywhere in the range shown.\n")
+  }
+
+  if standings.any(standing => standing.is_settled() and standing.is_tied) {
+    legend.add("= marks a tie.\n")
+  }
+
+  if legend.is_empty() { text } else { "{text}\n{legend}" }
+}

@@ -14,7 +14,8 @@ const warning_style = Style { color: :red, bold: true }
 const settled_style = Style { color: :green }
 const unsettled_style = Style { color: :yellow }
 
-pub fn show(edit state: App) {
+// `save_ranking` returns a notice of how it went.
+pub fn show(edit state: App, save_ranking: fn(Survey) -> Text) {
   standings = ranking.rank(state.work.known)
   ui.row(gap: 2, padding: (1, 0), () => {
     ui.label("This One or That", style: bold)
@@ -38,13 +39,13 @@ pub fn show(edit state: App) {
   ui.key_help()
 
   match state.dialog {
-    :closed => main_keys(edit state)
+    :closed => main_keys(edit state, save_ranking)
     :adding => add_dialog(edit state)
     :withdrawing => withdraw_dialog(edit state)
   }
 }
 
-fn main_keys(edit state: App) {
+fn main_keys(edit state: App, save_ranking: fn(Survey) -> Text) {
   if ui.is_pressed(:left) or ui.is_pressed(:char('1')) { state.answer(:left) }
   if ui.is_pressed(:right) or ui.is_pressed(:char('2')) { state.answer(:right) }
   if ui.is_pressed(:char('=')) or ui.is_pressed(:char('e')) { state.answer(:equal) }
@@ -54,6 +55,7 @@ fn main_keys(edit state: App) {
   if ui.is_pressed(:char('w'), help: "withdraw") { state.open(:withdrawing) }
   if ui.is_pressed(:char('+'), help: "more places") { state.widen_top() }
   if ui.is_pressed(:char('-'), help: "fewer") { state.narrow_top() }
+  if ui.is_pressed(:char('s'), help: "save") { state.notice = save_ranking(state.work) }
   if ui.is_pressed(:char('q'), help: "quit") { ui.quit() }
 }
 

@@ -22,7 +22,9 @@ fn ranking_rows(screen: Str) -> List<Text> {
 }
 
 fn render(edit session: ui.Session, edit state: App) -> Text {
-  session.render((edit provider) => with ui.View = edit provider { show(edit state) }).text()
+  session
+    .render((edit provider) => with ui.View = edit provider { show(edit state, _ => "Saved.") })
+    .text()
 }
 
 // Types the keys, and returns the text on the screen.

@@ -1,5 +1,6 @@
 // The folder that holds a survey's files.
 import io
+import ./report
 import ./saved
 import ./survey { Survey }
 
@@ -29,5 +30,11 @@ pub fn save_changes(folder: Path, work: Survey, edit on_disk: Text?) {
   io.save(answers_path(folder), contents)
   on_disk = contents
 }
+
+pub fn save_ranking(folder: Path, work: Survey) {
+  io.save(ranking_path(folder), report.document(work))
+}
+
+pub fn ranking_path(folder: Path) -> Path { "{folder}/ranking.txt" }
 
 fn answers_path(folder: Path) -> Path { "{folder}/answers.json" }
