@@ -1,4 +1,4 @@
-// thisorthat FOLDER
+// thisorthat FOLDER [--add LIST] [--top N]
 //
 // Ranks projects by asking which of two matters more. Every change is saved in FOLDER at once, and
 // a later run on the same folder carries on from there.
@@ -8,15 +8,20 @@ import screen_io { ScreenIo }
 import terminal
 import extra/term_ui as ui
 import ./app { App }
+import ./questions { Top }
 import ./saved
 import ./survey { Survey }
 import ./view
 import ./workspace { Unusable }
 
 // Ranks projects by asking which of two matters more, and keeps the work in FOLDER.
-data Options { folder: cli.File }
+data Options {
+  folder: cli.File,
+  add: cli.File?,  // add the projects in LIST, which has one on each line
+  top: Top?,       // settle the first N places (10 in a new folder)
+}
 
-Options is cli.Cli { folder as "FOLDER" }
+Options is cli.Cli { folder as "FOLDER", add as "--add LIST" }
 
 // How long the program has to finish after a signal such as SIGTERM.
 const time_to_stop = 5s
@@ -67,6 +72,11 @@ fn run(options: Options) -> ui.Ending {
   folder = options.folder.path()
   _lock = workspace.lock(folder)
   var state = State { app: App { work: workspace.load(folder) } }
+  if options.top is some(top) { state.app.work.top = top }
+  if options.add is some(list) {
+    state.app.notice = workspace.add_list(folder, list.path(), edit state.app.work)
+  }
+
   ending = run_on_screen(folder, edit state)
 
   workspace.save_changes(folder, state.app.work, edit state.on_disk) catch e {

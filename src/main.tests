@@ -152,3 +152,37 @@ test "it says so if the ranking can't be saved" with scenarios {
     expect quit(process) == 1 and process.terminal_output().contains("thisorthat: ")
   })
 }
+
+test "a list can be added again after it has grown, and --top is remembered" with scenarios {
+  scenarios.run(main, autostart: false, () => {
+    write_file("list.txt", "\u{feff}Search\r\n\r\nBilling\r\n")
+    first = launch("plans --add list.txt --top 1")
+    press(first, "", "Added 2 projects.")
+    press(first, "2", "The top 1 is settled.")
+    expect quit(first) == 0
+
+    write_file("list.txt", "Export\nsearch\nBilling")
+    second = launch("plans --add list.txt")
+    press(second, "", "Added 1 project, and skipped 2 already on the list.")
+    press(second, "1", "The top 1 is settled.")
+    expect quit(second) == 0 and saved_answers() == ["Billing > Search", "Billing > Export"]
+  })
+}
+
+test "a bad list or option is reported, and nothing is saved" with scenarios {
+  scenarios.run(main, autostart: false, () => {
+    write_file("escape.txt", "Search\n\x1b[2J\n")
+    write_file("binary.txt", [0xff, 0xfe])
+    write_file("plans/ranking.txt", "Search\n")
+    (arguments, exit_code, message) = each(
+      ("--add escape.txt", 1, "line 2 of escape.txt: a name can't have control characters"),
+      ("--add binary.txt", 1, "UTF-8"),
+      ("--add missing.txt", 1, "no such file"),
+      ("--add plans/ranking.txt", 1, "would be overwritten"),
+      ("--top 0", 2, "--top"),
+    )
+    result = run_command("plans {arguments}")
+    expect result.exit_code == exit_code and result.stderr.contains(message)
+    expect read_file("plans/answers.json") is none and read_file("plans/ranking.txt") == "Search\n"
+  })
+}

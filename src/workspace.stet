@@ -1,8 +1,10 @@
-// The folder that holds a survey's files.
+// The folder that holds a survey's files, and the lists that are added to it.
 import io
 import ./report
 import ./saved
 import ./survey { Survey }
+
+const byte_order_mark = "\u{feff}"
 
 pub data Unusable { message: LogLine }
 
@@ -18,6 +20,34 @@ pub fn load(folder: Path) -> Survey {
   path = answers_path(folder)
   contents = io.read(path) catch io.Error { reason: :missing, .. } { return Survey.new() }
   saved.decode(contents) catch e { fail Unusable { message: "{path.display()}: {e.reason}" } }
+}
+
+// Adds a project for each line of the file, and returns a notice. It skips those that are already
+// there, so the same list can be added again after it has grown.
+pub fn add_list(folder: Path, list: Path, edit work: Survey) -> Text {
+  if io.is_same_file(list, ranking_path(folder)) {
+    fail Unusable { message: "{list.display()} would be overwritten by the ranking" }
+  }
+
+  var added = 0, skipped = 0
+  for index, line in io.read_text(list).trim_prefix(byte_order_mark).lines() {
+    work.add_project(line) catch problem {
+      match problem {
+        :blank => {}
+        :taken => skipped += 1
+        :unprintable => fail Unusable {
+          message: "line {index + 1} of {list.display()}: {problem.message}",
+        }
+      }
+
+      continue
+    }
+
+    added += 1
+  }
+
+  notice = "Added {added.with_noun("project", "projects")}"
+  if skipped == 0 { "{notice}." } else { "{notice}, and skipped {skipped} already on the list." }
 }
 
 // `on_disk` is what the last save wrote. It's none after a failure, which may have left either the
