@@ -18,7 +18,7 @@ import ./workspace { Unusable }
 data Options {
   folder: cli.File,
   add: cli.File?,  // add the projects in LIST, which has one on each line
-  top: Top?,       // settle the first N places (10 in a new folder)
+  top: Top?,       // settle the first N places, which is 10 in a new folder
 }
 
 Options is cli.Cli { folder as "FOLDER", add as "--add LIST" }

@@ -73,9 +73,8 @@ pub fn Order.add_project(edit self) {
 
   added = @count()
   proof stranger_is_unrelated(@answers, added)
-  @at_least = List.filled_by(added + 1, a => List.filled_by(added + 1, b => {
-    if a < added and b < added { @at_least[a][b] } else { a == b }
-  }))
+  for edit row in @at_least { row.push(false) }
+  @at_least.push(List.filled_by(added + 1, other => other == added))
 }
 
 // Only an open pair can be answered, which is why answers never conflict.
