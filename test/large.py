@@ -1,0 +1,71 @@
+#!/usr/bin/env python3
+"""Settles the top ten of a long list in the built program, and then resumes and withdraws."""
+import fcntl
+import json
+import os
+import pty
+import select
+import struct
+import subprocess
+import sys
+import termios
+import threading
+import time
+
+COUNT = int(sys.argv[1]) if len(sys.argv) > 1 else 300
+PATIENCE_SECONDS = 300
+
+
+def run(keys, *options):
+    """Types the keys and then q, and checks that the terminal is put back."""
+    keyboard, terminal = pty.openpty()
+    fcntl.ioctl(terminal, termios.TIOCSWINSZ, struct.pack("HHHH", 24, 80, 0, 0))
+    mode = termios.tcgetattr(terminal)
+    started = time.monotonic()
+    child = subprocess.Popen(
+        [os.environ["PROGRAM"], "plans", *options],
+        stdin=terminal, stdout=terminal, stderr=terminal, start_new_session=True,
+        preexec_fn=lambda: fcntl.ioctl(0, termios.TIOCSCTTY, 0),
+    )
+    typist = threading.Thread(target=os.write, args=(keyboard, (keys + "q").encode()), daemon=True)
+    output = b""
+    try:
+        while child.poll() is None:
+            assert time.monotonic() - started < PATIENCE_SECONDS, output[-2000:]
+            if select.select([keyboard], [], [], 0.05)[0]:
+                output += os.read(keyboard, 1 << 16)
+            if typist.ident is None and b"Ranking" in output:
+                typist.start()
+    finally:
+        child.kill()
+
+    assert child.returncode == 0 and b"panic" not in output, output[-2000:]
+    assert termios.tcgetattr(terminal) == mode
+    print(f"{len(keys)} keys on {COUNT} projects took {time.monotonic() - started:.2f} s")
+
+
+def ranking():
+    with open("plans/ranking.txt") as file:
+        return [line.split() for line in file.read().splitlines()[2:2 + COUNT]]
+
+
+def answers():
+    with open("plans/answers.json") as file:
+        return json.load(file)["answers"]
+
+
+names = [f"project-{number}" for number in range(COUNT)]
+with open("list.txt", "w") as file:
+    file.write("\n".join(names))
+
+# The project that was added later is on the right, so always choosing it reverses the list.
+run("2" * (COUNT + 120), "--add", "list.txt")
+true_top = [[str(index + 1), name] for index, name in enumerate(names[::-1][:10])]
+assert ranking()[:10] == true_top and len({name for _, name in ranking()}) == COUNT
+given = answers()
+
+run("u")
+assert answers() == given[:-1] and ranking()[9][0].endswith("?")
+
+run("2")
+assert answers() == given and ranking()[:10] == true_top
