@@ -32,6 +32,9 @@ pub fn Survey.question(self) -> Pair? {
   }
 
   claim (result is none) == questions.is_top_settled(@known, @top)
+  claim if result is some(pair) and @postponed.has(pair) {
+    questions.are_all_postponed(@known, @top, @postponed)
+  }
 
   questions.next_pair(@known, @top, @postponed)
 }
