@@ -13,3 +13,16 @@
 5. A place is shown as settled only if no further answer could change it.
 6. The questions go on until the top places are settled, and then they stop.
 7. I don't lose my answers, however the program stops.
+
+## Other rules
+- A question is only ever about two projects that could both still take a top place.
+- After a pair is postponed, questions about other projects come first. Postponed pairs come back oldest first, and never if they've become implied or no longer matter.
+- A withdrawn answer's order still holds if other answers imply it, and the screen says so.
+- Unsettled projects are listed by the middle of their ranges. Two that are equal have the same range, and get `=` only once it's settled.
+- Names that differ only in case or spacing are one project. Spacing is tidied, and a name with control characters or direction marks is refused.
+- `--add` skips blank lines and projects that are already there. If any other line is refused, nothing is added.
+- ranking.txt is overwritten at `s` and on leaving. After a kill or a power cut it's as it was last saved, until the next run.
+- If the answers can't be saved, a warning stays on the screen and the save is tried each second. If that still fails on leaving, they're printed.
+- A second run on a folder that's in use is refused.
+- An answers.json that's damaged, has unknown fields or has an answer that earlier ones already decide is refused, and left as it is.
+- The exit code is 0 after `q`, 130 after Ctrl-C, 2 for a wrong command line and 1 for any other failure.
