@@ -106,6 +106,8 @@ pub proof fn favoring_fits(known: Order, favorite: Int) {
   claim fits(favoring(known, favorite), known.answers)
 
   order.answers_follow(known.answers)
+
+  // The reaches alone fit the answers. A winner gets the bonus whenever its loser does.
   prove every answer in known.answers {
     if answer.is_tie {
       reach(known, answer.first) == reach(known, answer.second)

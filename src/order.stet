@@ -106,11 +106,7 @@ fn conclusions(count: Size, answers: [Answer]) -> List<List<Bool>> {
   claim result.size == count and is_square(result) and matches(result, answers)
 
   var table = List.filled_by(count, a => List.filled_by(count, b => a == b))
-  for index, answer in answers {
-    invariant table.size == count and is_square(table) and matches(table, answers[..index])
-
-    conclude(edit table, answers[..index], answer)
-  }
+  for index, answer in answers { conclude(edit table, answers[..index], answer) }
 
   table
 }

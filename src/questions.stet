@@ -1,7 +1,6 @@
 // Chooses the next pair to ask about. A contender is a project that could still take a top place.
 part proofs/questions
 
-import ./meaning
 import ./order { Order }
 import ./ranking { Standing, beaten_by }
 

@@ -36,11 +36,7 @@ pub fn standing_of(known: Order, project: Size) -> Standing {
 
   var best = 1, worst = 1, is_tied = false
   for other in 0..known.count() {
-    invariant best
-      == 1 + range_list(0, other).count(seen => {
-        follows(known.answers, seen, project) and not follows(known.answers, project, seen)
-      })
-
+    // The worst place is behind every project that this one isn't known to match or beat.
     invariant worst
       == 1 + other - range_list(0, other).count(seen => follows(known.answers, project, seen))
 
@@ -96,7 +92,6 @@ pub proof fn answers_are_kept(known: Order, answer: order.Answer) {
 
   order.answers_follow(known.answers)
   places_descend(known, answer.first, answer.second)
-  if answer.is_tie { places_descend(known, answer.second, answer.first) }
 }
 
 // Whatever ranking the user has in mind, each project's place in it is within the range shown.

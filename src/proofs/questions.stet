@@ -30,17 +30,7 @@ proof fn contender_is_compared(known: Order, top: Int, a: Int, b: Int) {
     prove every other in 0..known.count() {
       if known.relation(other, b) is :above { known.relation(other, a) is :above }
     } by {
-      ranking.places_descend(known, other, b)
       contender_is_compared(known, top, a, other)
     }
-
-    meaning.count_grows(
-      known.count(),
-      other => order.follows(known.answers, other, b)
-        and not order.follows(known.answers, b, other),
-      other => order.follows(known.answers, other, a)
-        and not order.follows(known.answers, a, other),
-      a,
-    )
   }
 }
