@@ -1,11 +1,4 @@
-import ./samples { over, tie }
-
-fn survey_of(names: [Str], answers: [Answer]) -> Survey {
-  var work = Survey.new()
-  for name in names { work.add_project(name) }
-  for answer in answers { work.record(answer) }
-  work
-}
+import ./samples { over, survey_of, tie }
 
 test "the saved ranking marks ties and unsettled places, and explains the marks" {
   names = ["Export", "Search", "Quotas", "Billing", "Themes"]

@@ -1,11 +1,19 @@
 // Short ways to write the tests' examples.
 import ./order { Answer, Order }
+import ./survey { Survey }
 
 pub fn order_of(count: Int, answers: [Answer]) -> Order {
   var order = Order.new()
   for _ in 0..count { order.add_project() }
   for answer in answers { order.record(answer) }
   order
+}
+
+pub fn survey_of(names: [Str], answers: [Answer]) -> Survey {
+  var work = Survey.new()
+  for name in names { work.add_project(name) }
+  for answer in answers { work.record(answer) }
+  work
 }
 
 pub fn over(first: Size, second: Size) -> Answer { Answer { first, second } }

@@ -1,5 +1,5 @@
 // All of the user's work: the projects, the answers, and how many places she wants settled.
-import ./order { Answer, Order }
+import ./order { Answer, Order, follows }
 import ./projects { Projects }
 import ./questions { Pair, Top }
 
@@ -15,12 +15,21 @@ pub type Survey {
   claim @known.count() == @list.names.size
   claim every pair in @postponed { pair.right < @known.count() }
 
+// An answer ends a postponement only by deciding that pair, and the others keep their turns.
+pub spec fn still_open(known: Order, pairs: [Pair]) -> [Pair] {
+  pairs.filter(pair => {
+    not follows(known.answers, pair.left, pair.right)
+      and not follows(known.answers, pair.right, pair.left)
+  })
+}
+
 pub fn Survey.new() -> Survey { Survey {} }
 
 pub fn Survey.name(self, project: Size) -> Str { @list.names[project] }
 
 pub fn Survey.add_project(edit self, name: Str) {
   claim @known.answers == old @known.answers
+  claim @postponed == old @postponed and @top == old @top
 
   @list.add(name)
   @known.add_project()
@@ -44,9 +53,12 @@ pub fn Survey.answer(edit self, choice: Choice) -> Answer? {
   claim (result is none) == ((old self).question() is none)
   claim if result is some(given) {
     @known.answers == old @known.answers + [given]
+      and @postponed == still_open(@known, old @postponed)
   } else {
-    @known.answers == old @known.answers
+    identical(self, old self)
   }
+
+  claim identical(@list, old @list) and @top == old @top
 
   pair = try @question()
   given = match choice {
@@ -64,6 +76,8 @@ pub fn Survey.record(edit self, given: Answer) {
   require @known.relation(given.first, given.second) is :open
 
   claim @known.answers == old @known.answers + [given]
+  claim @postponed == still_open(@known, old @postponed)
+  claim identical(@list, old @list) and @top == old @top
 
   @known.record(given)
   @postponed.retain(waiting => @known.relation(waiting.left, waiting.right) is :open)
@@ -73,7 +87,8 @@ pub fn Survey.record(edit self, given: Answer) {
 pub fn Survey.postpone(edit self, pair: Pair) {
   require pair.right < @known.count()
 
-  claim @known.answers == old @known.answers and @postponed.last() == pair
+  claim @postponed == (old @postponed).filter(waiting => waiting != pair) + [pair]
+  claim identical(self, Survey { ..old self, postponed: @postponed })
 
   @postponed.retain(waiting => waiting != pair)
   @postponed.push(pair)
@@ -83,6 +98,7 @@ pub fn Survey.withdraw(edit self, index: Size) {
   require index < @known.answers.size
 
   claim @known.answers == (old @known.answers).without(index)
+  claim identical(self, Survey { ..old self, known: @known })
 
   @known.withdraw(index)
 }

@@ -1,0 +1,20 @@
+import ./samples { over, survey_of }
+
+test "a postponement outlasts other answers, withdrawals and new projects" {
+  var work = survey_of(["A", "B", "C", "D"], [])
+  work.postpone(Pair(0, 1))
+  work.postpone(Pair(0, 2))
+  expect work.answer(:left) is not none and work.postponed == [Pair(0, 1), Pair(0, 2)]
+  work.withdraw(0)
+  work.add_project("E")
+  expect work.postponed == [Pair(0, 1), Pair(0, 2)]
+}
+
+test "a postponement ends when its pair is decided, even if that's withdrawn later" {
+  var work = survey_of(["A", "B", "C", "D"], [over(0, 2)])
+  for pair in [Pair(2, 3), Pair(0, 1), Pair(0, 3)] { work.postpone(pair) }
+  work.record(over(2, 1))
+  expect work.postponed == [Pair(2, 3), Pair(0, 3)]
+  work.withdraw(1)
+  expect work.postponed == [Pair(2, 3), Pair(0, 3)]
+}
