@@ -45,11 +45,24 @@ pub fn App.add_typed(edit self) {
 }
 
 pub fn App.answer(edit self, choice: Choice) {
+  claim if (old @work).question() is some(asked) {
+    @work.known.answers.last() is some(given)
+      and survey.expresses(given, asked, choice)
+      and @work.known.answers == old @work.known.answers + [given]
+  } else {
+    identical(self, old self)
+  }
+
   given = @work.answer(choice) else return
   @notice = report.answer_text(@work, given)
 }
 
 pub fn App.postpone(edit self) {
+  claim @work.known.answers == old @work.known.answers
+  claim if (old @work).question() is some(asked) {
+    @work.postponed == (old @work.postponed).filter(waiting => waiting != asked) + [asked]
+  }
+
   pair = @work.question() else return
   @work.postpone(pair)
   @notice = if @work.question() == pair {

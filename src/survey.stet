@@ -48,9 +48,32 @@ pub fn Survey.question(self) -> Pair? {
   questions.next_pair(@known, @top, @postponed)
 }
 
+// Whether `given` is about this pair, and says what the user chose.
+pub spec fn expresses(given: Answer, pair: Pair, choice: Choice) -> Bool {
+  given.is_tie == (choice is :equal)
+    and if choice is :right {
+      given.first == pair.right and given.second == pair.left
+    } else {
+      given.first == pair.left and given.second == pair.right
+    }
+}
+
 // Answers the current question, and returns the answer. Returns none if there's no question.
 pub fn Survey.answer(edit self, choice: Choice) -> Answer? {
   claim (result is none) == ((old self).question() is none)
+  claim if (old self).question() is some(asked) and result is some(given) {
+    expresses(given, asked, choice)
+  }
+
+  // Whatever an answer's fields mean, the chosen project ends up above the other.
+  claim if (old self).question() is some(asked) {
+    @known.relation(asked.left, asked.right) == match choice {
+      :left => :above
+      :right => :below
+      :equal => :equal
+    }
+  }
+
   claim if result is some(given) {
     @known.answers == old @known.answers + [given]
       and @postponed == still_open(@known, old @postponed)
