@@ -20,6 +20,8 @@ pub data App {
 }
 
 pub fn App.open(edit self, dialog: Dialog) {
+  claim identical(@work, old @work)
+
   @dialog = dialog
   @typed.clear()
   @selected = 0
@@ -29,6 +31,9 @@ pub fn App.open(edit self, dialog: Dialog) {
 // Adds a project for each typed line, so that a list can be pasted. A line that's refused stays in
 // the input to be corrected. Entering nothing closes the dialog.
 pub fn App.add_typed(edit self) {
+  claim @work.known.answers == old @work.known.answers and @work.postponed == old @work.postponed
+  claim (old @work.list.names).is_prefix_of(@work.list.names)
+
   lines = @typed.lines().filter(line => not line.is_blank()).map(line => Text(line))
   if lines.is_empty() { return @open(:closed) }
 
@@ -84,18 +89,41 @@ pub fn App.matching_answers(self) -> List<Size> {
   matching
 }
 
+// Whether the only change is that the answer at `index` is gone.
+pub spec fn is_withdrawal(before: Survey, index: Int, after: Survey) -> Bool {
+  0 <= index < before.known.answers.size
+    and after.known.answers == before.known.answers.without(index)
+    and identical(after.list, before.list)
+    and after.postponed == before.postponed
+    and after.top == before.top
+}
+
 pub fn App.withdraw_selected(edit self) {
+  claim if (old self).matching_answers().get(old @selected) is some(index) {
+    is_withdrawal(old @work, index, @work)
+  } else {
+    identical(self, old self)
+  }
+
   index = @matching_answers().get(@selected) else return
   @open(:closed)
   @withdraw(index)
 }
 
 pub fn App.withdraw_newest(edit self) {
+  claim if (old @work.known.answers).is_empty() {
+    identical(@work, old @work)
+  } else {
+    is_withdrawal(old @work, old @work.known.answers.size - 1, @work)
+  }
+
   count = @work.known.answers.size
   if count == 0 { @notice = "There's no answer to withdraw." } else { @withdraw(count - 1) }
 }
 
 fn App.withdraw(edit self, index: Size) {
+  claim is_withdrawal(old @work, index, @work)
+
   withdrawn = report.answer_text(@work, @work.known.answers[index])
   open_before = ranking.open_pair_count(@work.known)
   @work.withdraw(index)
@@ -108,10 +136,14 @@ fn App.withdraw(edit self, index: Size) {
 }
 
 pub fn App.widen_top(edit self) {
+  claim identical(@work.known, old @work.known) and @work.postponed == old @work.postponed
+
   if @work.top < @work.known.count() { @work.top += 1 }
 }
 
 pub fn App.narrow_top(edit self) {
+  claim identical(@work.known, old @work.known) and @work.postponed == old @work.postponed
+
   shown = min(@work.top, @work.known.count())
   if shown > 1 { @work.top = shown - 1 }
 }

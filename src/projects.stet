@@ -13,7 +13,8 @@ pub type Projects { pub readonly names: List<Text> = [], by_key: Map<Text, Size>
 pub fn Projects.new() -> Projects { Projects {} }
 
 pub fn Projects.add(edit self, typed: Str) {
-  claim @names.size == old @names.size + if succeeds { 1 } else { 0 }
+  // Answers refer to projects by index, so the earlier names must stay where they are.
+  claim if succeeds { @names == old @names + [tidy(typed)] } else { identical(self, old self) }
 
   name = tidy(typed)
   if name.is_empty() { fail BadName.blank }

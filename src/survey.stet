@@ -30,6 +30,7 @@ pub fn Survey.name(self, project: Size) -> Str { @list.names[project] }
 pub fn Survey.add_project(edit self, name: Str) {
   claim @known.answers == old @known.answers
   claim @postponed == old @postponed and @top == old @top
+  claim (old @list.names).is_prefix_of(@list.names)
 
   @list.add(name)
   @known.add_project()
