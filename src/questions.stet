@@ -16,6 +16,8 @@ pub fn Pair.new(a: Size, b: Size) -> Pair {
   Pair { left: min(a, b), right: max(a, b) }
 }
 
+pub fn Pair.has(self, project: Int) -> Bool { @left == project or @right == project }
+
 pub spec fn is_worth_asking(known: Order, top: Int, a: Int, b: Int) -> Bool {
   0 <= a < known.count()
     and 0 <= b < known.count()
@@ -42,8 +44,13 @@ pub fn next_pair(known: Order, top: Top, postponed: [Pair] = []) -> Pair? {
 
   // A postponed pair comes back only when no other is worth asking.
   claim if result is some(pair) and postponed.has(pair) { are_all_postponed(known, top, postponed) }
+  claim if result is some(pair) { puts_others_first(known, top, postponed, pair) }
 
   waiting = postponed.filter(pair => is_useful(known, top, pair))
+  prove every project in 0..known.count() {
+    is_delayed(known, top, waiting, project) == is_delayed(known, top, postponed, project)
+  }
+
   if fresh_pair(known, top, waiting) is some(pair) { return pair }
   if waiting.is_empty() {
     proof enough_to_ask_contenders(known, top)
@@ -56,6 +63,26 @@ pub spec fn are_all_postponed(known: Order, top: Int, postponed: [Pair]) -> Bool
   every a in 0..known.count() {
     every b in 0..known.count() {
       not is_worth_asking(known, top, a, b) or has_pair(postponed, a, b)
+    }
+  }
+}
+
+// A project in a postponed pair that still matters may be one that the user can't judge yet.
+pub spec fn is_delayed(known: Order, top: Int, postponed: [Pair], project: Int) -> Bool {
+  any pair in postponed {
+    pair.has(project) and is_worth_asking(known, top, pair.left, pair.right)
+  }
+}
+
+pub spec fn avoids_delays(known: Order, top: Int, postponed: [Pair], a: Int, b: Int) -> Bool {
+  not is_delayed(known, top, postponed, a) and not is_delayed(known, top, postponed, b)
+}
+
+// The pair that's asked has a delayed project only if every pair that's worth asking has one.
+pub spec fn puts_others_first(known: Order, top: Int, postponed: [Pair], asked: Pair) -> Bool {
+  avoids_delays(known, top, postponed, asked.left, asked.right) or every a in 0..known.count() {
+    every b in 0..known.count() {
+      not is_worth_asking(known, top, a, b) or not avoids_delays(known, top, postponed, a, b)
     }
   }
 }
@@ -75,6 +102,9 @@ fn is_useful(known: Order, top: Top, pair: Pair) -> Bool {
 }
 
 fn fresh_pair(known: Order, top: Top, waiting: [Pair]) -> Pair? {
+  proved require every pair in waiting { is_worth_asking(known, top, pair.left, pair.right) }
+
+  claim if result is some(pair) { puts_others_first(known, top, waiting, pair) }
   claim if result is some(pair) {
     is_worth_asking(known, top, pair.left, pair.right) and not waiting.has(pair)
   }
@@ -82,6 +112,35 @@ fn fresh_pair(known: Order, top: Top, waiting: [Pair]) -> Pair? {
   claim if result is none { are_all_postponed(known, top, waiting) }
 
   contenders = contenders_in_turn(known, top, waiting)
+  undelayed = contenders.filter(standing => not waiting.any(pair => pair.has(standing.project)))
+  prove every project in 0..known.count() {
+    if beaten_by(known, project) < top and not is_delayed(known, top, waiting, project) {
+      any standing in undelayed { standing.project == project }
+    }
+  }
+
+  pair_among(known, undelayed, waiting) else pair_among(known, contenders, waiting)
+}
+
+// Finds an open pair of these contenders that isn't waiting. They challenge in the order given.
+fn pair_among(known: Order, contenders: [Standing], waiting: [Pair]) -> Pair? {
+  proved require every standing in contenders { standing.project < known.count() }
+
+  claim if result is some(pair) {
+    (any standing in contenders { standing.project == pair.left })
+      and (any standing in contenders { standing.project == pair.right })
+      and known.relation(pair.left, pair.right) is :open
+      and not waiting.has(pair)
+  }
+
+  claim if result is none {
+    every a in contenders {
+      every b in contenders {
+        known.relation(a.project, b.project) is not :open or has_pair(waiting, a.project, b.project)
+      }
+    }
+  }
+
   for turn, challenger in contenders {
     invariant every done in contenders[..turn] {
       every other in contenders {
@@ -105,7 +164,7 @@ fn fresh_pair(known: Order, top: Top, waiting: [Pair]) -> Pair? {
 
 // The least beaten go first, and of those the ones that have won least. That makes a balanced
 // knockout, after which each further place takes a playoff among those who lost to the winners.
-// A project in a postponed pair goes last, since it may be the one that the user can't judge yet.
+// A project in a postponed pair goes last.
 fn contenders_in_turn(known: Order, top: Top, waiting: [Pair]) -> List<Standing> {
   claim every standing in result { ranking.is_right(known, standing) and standing.best <= top }
   claim every project in 0..known.count() {
@@ -113,7 +172,7 @@ fn contenders_in_turn(known: Order, top: Top, waiting: [Pair]) -> List<Standing>
   }
 
   ranking.rank(known).filter(standing => standing.best <= top).sorted_by(standing => {
-    delays = waiting.count(pair => pair.left == standing.project or pair.right == standing.project)
+    delays = waiting.count(pair => pair.has(standing.project))
     (delays, standing.best, -standing.worst)
   })
 }

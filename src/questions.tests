@@ -75,6 +75,10 @@ test "after a pair is postponed, other projects go first" {
   expect next_pair(order_of(4, []), 4, [Pair(0, 1)]) == Pair(2, 3)
 }
 
+test "other projects go first, even if the leader has already met them all" {
+  expect next_pair(order_of(5, [over(2, 3), over(2, 4)]), 5, [Pair(0, 1)]) == Pair(3, 4)
+}
+
 test "a postponed pair isn't asked once it's implied, or no longer matters" {
   expect next_pair(order_of(3, [over(0, 1), over(1, 2)]), 3, [Pair(0, 2)]) is none
   expect next_pair(order_of(3, [over(0, 1), over(0, 2)]), 1, [Pair(1, 2)]) is none

@@ -46,6 +46,8 @@ pub fn Survey.question(self) -> Pair? {
     questions.are_all_postponed(@known, @top, @postponed)
   }
 
+  claim if result is some(pair) { questions.puts_others_first(@known, @top, @postponed, pair) }
+
   questions.next_pair(@known, @top, @postponed)
 }
 
