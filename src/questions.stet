@@ -42,8 +42,11 @@ pub fn next_pair(known: Order, top: Top, postponed: [Pair] = []) -> Pair? {
   claim if result is some(pair) { is_worth_asking(known, top, pair.left, pair.right) }
   claim (result is none) == is_top_settled(known, top)
 
-  // A postponed pair comes back only when no other is worth asking.
-  claim if result is some(pair) and postponed.has(pair) { are_all_postponed(known, top, postponed) }
+  // A postponed pair comes back only when no other is worth asking, and in its turn.
+  claim if result is some(pair) and postponed.has(pair) {
+    are_all_postponed(known, top, postponed) and longest_waiting(known, top, postponed) == pair
+  }
+
   claim if result is some(pair) { puts_others_first(known, top, postponed, pair) }
 
   waiting = postponed.filter(pair => is_useful(known, top, pair))
@@ -65,6 +68,10 @@ pub spec fn are_all_postponed(known: Order, top: Int, postponed: [Pair]) -> Bool
       not is_worth_asking(known, top, a, b) or has_pair(postponed, a, b)
     }
   }
+}
+
+pub spec fn longest_waiting(known: Order, top: Int, postponed: [Pair]) -> Pair? {
+  postponed.filter(pair => is_worth_asking(known, top, pair.left, pair.right)).first()
 }
 
 // A project in a postponed pair that still matters may be one that the user can't judge yet.

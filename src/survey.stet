@@ -44,6 +44,7 @@ pub fn Survey.question(self) -> Pair? {
   claim (result is none) == questions.is_top_settled(@known, @top)
   claim if result is some(pair) and @postponed.has(pair) {
     questions.are_all_postponed(@known, @top, @postponed)
+      and questions.longest_waiting(@known, @top, @postponed) == pair
   }
 
   claim if result is some(pair) { questions.puts_others_first(@known, @top, @postponed, pair) }
