@@ -15,6 +15,12 @@ pub spec fn fits(scores: [Int], answers: [Answer]) -> Bool {
   }
 }
 
+// A project's place is one more than the number of projects above it.
+pub spec fn place(scores: [Int], project: Int) -> Int {
+  own = scores.get(project) else 0
+  1 + range_list(0, scores.size).count(other => scores[other] > own)
+}
+
 // Nothing is concluded that doesn't follow.
 pub proof fn conclusions_are_forced(known: Order, scores: [Int], a: Size, b: Size) {
   require scores.size == known.count(), fits(scores, known.answers)
@@ -101,20 +107,42 @@ pub spec fn favoring(known: Order, favorite: Int) -> [Int] {
   })
 }
 
+// Scores that put `slighted` as low as the answers allow.
+pub spec fn slighting(known: Order, slighted: Int) -> [Int] {
+  claim result.size == known.count()
+
+  range_list(0, known.count()).map(project => {
+    bonus = if follows(known.answers, slighted, project) { 0 } else { known.count() + 1 }
+    reach(known, project) + bonus
+  })
+}
+
 // So the answers that stand never contradict each other.
 pub proof fn favoring_fits(known: Order, favorite: Int) {
   claim fits(favoring(known, favorite), known.answers)
 
+  // A winner gets the bonus whenever its loser does.
   order.answers_follow(known.answers)
+  reaches_fit(known)
+}
 
-  // The reaches alone fit the answers. A winner gets the bonus whenever its loser does.
-  prove every answer in known.answers {
+pub proof fn slighting_fits(known: Order, slighted: Int) {
+  claim fits(slighting(known, slighted), known.answers)
+
+  order.answers_follow(known.answers)
+  reaches_fit(known)
+}
+
+// The reaches alone fit the answers.
+proof fn reaches_fit(known: Order) {
+  claim every answer in known.answers {
     if answer.is_tie {
       reach(known, answer.first) == reach(known, answer.second)
     } else {
       reach(known, answer.first) > reach(known, answer.second)
     }
   } by {
+    order.answers_follow(known.answers)
     reach_descends(known, answer.first, answer.second)
     if answer.is_tie { reach_descends(known, answer.second, answer.first) }
   }

@@ -25,6 +25,9 @@ pub spec fn is_right(known: Order, standing: Standing) -> Bool {
   standing.project < known.count()
     and standing.best == 1 + beaten_by(known, standing.project)
     and standing.worst == 1 + known.count() - meaning.reach(known, standing.project)
+    and standing.is_tied == any other in 0..known.count() {
+      other != standing.project and known.relation(other, standing.project) is :equal
+    }
 }
 
 pub fn standing_of(known: Order, project: Size) -> Standing {
@@ -67,6 +70,12 @@ pub fn rank(known: Order) -> List<Standing> {
     }
   }
 
+  claim every later in 0..result.size {
+    every earlier in 0..later {
+      result[earlier].best + result[earlier].worst <= result[later].best + result[later].worst
+    }
+  }
+
   var standings = List.filled_by(known.count(), project => standing_of(known, project))
   standings.sort_by(standing => (standing.middle_doubled(), standing.best))
   standings
@@ -99,9 +108,24 @@ pub proof fn true_place_is_in_range(known: Order, scores: [Int], standing: Stand
   require scores.size == known.count(), meaning.fits(scores, known.answers)
   require is_right(known, standing)
 
-  claim standing.best
-    <= 1 + range_list(0, scores.size).count(other => scores[other] > scores[standing.project])
-    <= standing.worst
+  claim standing.best <= meaning.place(scores, standing.project) <= standing.worst
 
   higher_scores_are_bounded(known, scores, standing.project, scores.size)
+}
+
+// No range is wider than it has to be, so a place is only marked unsettled if it could still
+// differ.
+pub proof fn range_ends_are_possible(known: Order, standing: Standing) {
+  require is_right(known, standing)
+
+  spec highest = meaning.favoring(known, standing.project)
+  spec lowest = meaning.slighting(known, standing.project)
+  claim meaning.fits(highest, known.answers) and meaning.fits(lowest, known.answers)
+  claim meaning.place(highest, standing.project) == standing.best
+  claim meaning.place(lowest, standing.project) == standing.worst
+
+  meaning.favoring_fits(known, standing.project)
+  meaning.slighting_fits(known, standing.project)
+  favorite_has_best_place(known, standing.project)
+  slighted_has_worst_place(known, standing.project)
 }

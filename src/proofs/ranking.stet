@@ -45,3 +45,32 @@ proof fn higher_scores_are_bounded(known: Order, scores: [Int], project: Int, en
     meaning.chains_descend(known.answers, scores, project, end - 1)
   }
 }
+
+proof fn favorite_has_best_place(known: Order, favorite: Int) {
+  require 0 <= favorite < known.count()
+
+  claim meaning.place(meaning.favoring(known, favorite), favorite) == 1 + beaten_by(known, favorite)
+
+  scores = meaning.favoring(known, favorite)
+  prove every other in 0..known.count() {
+    (scores[other] > scores[favorite])
+      == (follows(known.answers, other, favorite) and not follows(known.answers, favorite, other))
+  } by {
+    if follows(known.answers, other, favorite) { meaning.reach_descends(known, other, favorite) }
+    if follows(known.answers, favorite, other) { meaning.reach_descends(known, favorite, other) }
+  }
+}
+
+proof fn slighted_has_worst_place(known: Order, slighted: Int) {
+  require 0 <= slighted < known.count()
+
+  claim meaning.place(meaning.slighting(known, slighted), slighted)
+    == 1 + known.count() - meaning.reach(known, slighted)
+
+  scores = meaning.slighting(known, slighted)
+  prove every other in 0..known.count() {
+    (scores[other] > scores[slighted]) == not follows(known.answers, slighted, other)
+  } by {
+    if follows(known.answers, slighted, other) { meaning.reach_descends(known, slighted, other) }
+  }
+}
