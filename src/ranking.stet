@@ -56,7 +56,7 @@ pub fn standing_of(known: Order, project: Size) -> Standing {
 
 // Lists every project, the most important first. An unsettled one goes by the middle of its range.
 pub fn rank(known: Order) -> List<Standing> {
-  claim result.size == known.count()
+  claim result.size == known.count() and result.all_distinct(standing => standing.project)
   claim every project in 0..known.count() {
     any standing in result { standing.project == project }
   }

@@ -1,5 +1,8 @@
 // The words for places, answers and progress.
-import ./order { Answer }
+part proofs/report
+
+import ./order { Answer, Order, follows }
+import ./questions { Top }
 import ./ranking { Standing }
 import ./survey { Survey }
 
@@ -21,9 +24,26 @@ pub fn answer_text(work: Survey, answer: Answer) -> Text {
   "{work.name(answer.first)} {sign} {work.name(answer.second)}"
 }
 
+// How many of the top places are settled. A tie that runs past the last of them counts only so far.
+pub fn settled_count(standings: [Standing], top: Top) -> Int {
+  standings.first_items(top).count(standing => standing.is_settled())
+}
+
+// The count takes in no place below the top, and it's full exactly when the questions stop.
+pub proof fn settled_count_is_honest(known: Order, top: Top) {
+  spec standings = ranking.rank(known)
+  claim settled_count(standings, top)
+    <= standings.count(standing => standing.is_settled() and standing.best <= top)
+  claim (settled_count(standings, top) == min(top, known.count()))
+    == questions.is_top_settled(known, top)
+
+  counts_only_the_top(known, standings, top)
+  settled_rows_settle_the_top(known, standings, top)
+}
+
 pub fn progress(work: Survey, standings: [Standing]) -> Text {
   wanted = min(work.top, standings.size)
-  settled = standings.first_items(wanted).count(standing => standing.is_settled())
+  settled = settled_count(standings, work.top)
   project_count = standings.size.with_noun("project", "projects")
   answer_count = work.known.answers.size.with_noun("answer", "answers")
   "{project_count}, {answer_count}, {settled} of the top {wanted} settled"

@@ -22,3 +22,20 @@ test "a settled ranking has no marks" {
     == "2 projects, 1 answer, 2 of the top 2 settled\n\n1  B\n2  A\n"
   expect document(Survey.new()) == "0 projects, 0 answers, 0 of the top 0 settled\n\n"
 }
+
+fn progress_of(answers: [Answer], top: Top) -> Text {
+  var work = survey_of(["A", "B", "C", "D"], answers)
+  work.top = top
+  progress(work, ranking.rank(work.known))
+}
+
+test "a settled place below the top isn't counted" {
+  answers = [over(0, 2), over(1, 2), over(2, 3)]
+  expect progress_of(answers, 2) == "4 projects, 3 answers, 0 of the top 2 settled"
+  expect progress_of(answers, 3) == "4 projects, 3 answers, 1 of the top 3 settled"
+}
+
+test "a tie that runs past the top doesn't make up for unsettled places above it" {
+  answers = [over(0, 2), over(1, 2), tie(2, 3)]
+  expect progress_of(answers, 3) == "4 projects, 3 answers, 1 of the top 3 settled"
+}
