@@ -8,6 +8,9 @@ import ./survey { Survey }
 
 // A settled place is "3", or "3=" if it's shared. One that's unsettled is "3-7?".
 pub fn place_label(standing: Standing) -> Text {
+  claim result.ends_with("?") == (standing.best != standing.worst)
+  claim result.ends_with("=") == (standing.best == standing.worst and standing.is_tied)
+
   if not standing.is_settled() { return "{standing.best}-{standing.worst}?" }
   if standing.is_tied { "{standing.best}=" } else { "{standing.best}" }
 }

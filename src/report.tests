@@ -1,3 +1,6 @@
+import random
+import ./model { Step }
+import ./reader { Line }
 import ./samples { over, survey_of, tie }
 
 test "the saved ranking marks ties and unsettled places, and explains the marks" {
@@ -38,4 +41,54 @@ test "a settled place below the top isn't counted" {
 test "a tie that runs past the top doesn't make up for unsettled places above it" {
   answers = [over(0, 2), over(1, 2), tie(2, 3)]
   expect progress_of(answers, 3) == "4 projects, 3 answers, 1 of the top 3 settled"
+}
+
+// Reads ranking.txt back, and checks its heading and legend against its lines.
+fn read_document(work: Survey) -> List<Line> {
+  parts = document(work).split_text("\n\n").map(part => Text(part))
+  lines = parts[1].lines().map(line => reader.parse_line(line))
+  count = reader.settled_places(lines, work.top)
+  expect parts[0].ends_with(", {count} of the top {min(work.top, lines.size)} settled")
+
+  legend = parts[2..].join("")
+  expect legend.contains("? marks") == lines.any(line => line.is_unsettled)
+  expect legend.contains("= marks") == lines.any(line => line.is_tie)
+  lines
+}
+
+test "the saved ranking keeps every answer, and marks just the places that could differ" (
+  steps: List<Step>,
+  top: u8,
+) {
+  known = model.order_after(steps)
+  names = ["Search", "2-3? or 1=", "日本語", "Dark mode", "1"]
+  var work = survey_of(names[..known.count()], known.answers)
+  work.top = Int(top) % 6 + 1
+
+  lines = read_document(work)
+  reader.expect_answers_kept(lines, work.list.names, known.answers)
+  reader.expect_true_places(lines, work.list.names, model.rankings(known.count(), known.answers))
+}
+
+// This is too long for the model. Relations are proved, so they say which places are unsettled.
+test "so does a long one, after each answer and withdrawal on the way to its top" (seed: u64) {
+  var rng = random.new(seed), work = Survey.new()
+  scores = List.filled_by(14, _ => rng.below(20))
+  for project in 0..scores.size { work.add_project("Project {project}") }
+  work.top = rng.below(scores.size) + 1
+
+  while work.question() is some(pair) {
+    work.record(samples.answer_by(scores, pair.left, pair.right))
+    if rng.below(8) == 0 { work.withdraw(rng.below(work.known.answers.size)) }
+
+    lines = read_document(work)
+    reader.expect_answers_kept(lines, work.list.names, work.known.answers)
+    for project, name in work.list.names {
+      line = lines[reader.row_of(lines, name)]
+      relations = List.filled_by(scores.size, other => work.known.relation(project, other))
+      expect line.best <= model.place(scores, project) <= line.worst
+      expect line.is_unsettled == relations.has(:open)
+        and line.is_unsettled == (line.best < line.worst)
+    }
+  }
 }

@@ -1,0 +1,66 @@
+// Reads a ranking's text as a person would, and checks it against the slow model. It shares no code
+// with what writes that text.
+import ./model
+import ./order { Answer }
+
+// A line such as "3-7?  Search" or "2=  Billing".
+pub data Line { name: Text, best: Int, worst: Int, is_unsettled: Bool, is_tie: Bool }
+
+pub fn parse_line(text: Str) -> Line {
+  (label, some(name)) = text.cut(' ') else panic("there's no name in {text}")
+  (low, high) = label.trim_suffix("?").trim_suffix("=").cut('-')
+  Line {
+    name: name.trim(),
+    best: low.to_int() else panic("there's no place in {text}"),
+    worst: (high else low).to_int() else panic("there's no place in {text}"),
+    is_unsettled: label.ends_with("?"),
+    is_tie: label.ends_with("="),
+  }
+}
+
+pub fn row_of(lines: [Line], name: Str) -> Size {
+  lines.find_where(line => line.name == name) else panic("{name} isn't listed")
+}
+
+// Every project has one line, and no answer is contradicted.
+pub fn expect_answers_kept(lines: [Line], names: [Text], answers: [Answer]) {
+  expect lines.map(line => line.name).sorted() == names.sorted()
+  for answer in answers {
+    (first_row, second_row) =
+      (row_of(lines, names[answer.first]), row_of(lines, names[answer.second]))
+    (first, second) = (lines[first_row], lines[second_row])
+    if answer.is_tie {
+      expect Line { ..first, name: second.name } == second
+    } else {
+      expect first_row < second_row and first.best < second.best and first.worst < second.worst
+    }
+  }
+}
+
+// The places and marks are those of the rankings that fit the answers, which `possible` lists.
+pub fn expect_true_places(lines: [Line], names: [Text], possible: [List<Int>]) {
+  for project, name in names {
+    line = lines[row_of(lines, name)]
+    places = possible.map(scores => model.place(scores, project))
+    expect places.min() == line.best and places.max() == line.worst
+    expect line.is_unsettled == places.any(place => place != places[0])
+
+    is_shared = possible.all(scores => scores.count(score => score == scores[project]) > 1)
+    expect line.is_tie == (is_shared and not line.is_unsettled)
+  }
+}
+
+// A settled project takes up its own place, and a settled tie also takes up those that it skips.
+pub fn settled_places(lines: [Line], top: Int) -> Int {
+  settled = lines.filter(line => not line.is_unsettled)
+  var count = 0
+  for place in 1..=min(top, lines.size) {
+    if settled.any(line => {
+      line.best <= place < line.best + settled.count(other => other.best == line.best)
+    }) {
+      count += 1
+    }
+  }
+
+  count
+}
