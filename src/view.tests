@@ -1,6 +1,9 @@
 // A Session runs the view with no terminal.
 const escape = "\x1b"
+const up = "\x1b[A"
 const down = "\x1b[B"
+const page_up = "\x1b[5~"
+const page_down = "\x1b[6~"
 const left = "\x1b[D"
 const right = "\x1b[C"
 
@@ -14,24 +17,35 @@ fn answers(state: App) -> List<Text> {
   state.work.known.answers.map(answer => report.answer_text(state.work, answer))
 }
 
-// Returns the rows of the screen's ranking, with single spaces.
+// Returns the rows of the screen's ranking, with single spaces and no scrollbar.
 fn ranking_rows(screen: Str) -> List<Text> {
   panel = screen.cut_text("Ranking").1 else panic("there's no ranking in {screen}")
   rows = panel.lines().filter_map(line => line.strip_prefix("│"))
-  rows.map(row => row.replace("│", "").words().list().join(" ")).filter(row => not row.is_empty())
+  rows
+    .map(row => row.replace("│", "").replace("┃", "").words().list().join(" "))
+    .filter(row => not row.is_empty())
+}
+
+fn draw(edit session: ui.Session, edit state: App) -> tui.Frame {
+  session.render((edit provider) => with ui.View = edit provider {
+    show(edit state, _ => "Saved.")
+  })
 }
 
 fn render(edit session: ui.Session, edit state: App) -> Text {
-  session
-    .render((edit provider) => with ui.View = edit provider { show(edit state, _ => "Saved.") })
-    .text()
+  draw(edit session, edit state).text()
+}
+
+// Types the keys into a session that keeps its focus and scrolling, and returns the screen's text.
+fn press_in(edit session: ui.Session, edit state: App, keys: Str) -> Text {
+  session.send_keys(keys, uses_alt: false)
+  render(edit session, edit state)
 }
 
 // Types the keys, and returns the text on the screen.
 fn press(edit state: App, keys: Str) -> Text {
   var session = ui.Session.new((80, 24))
-  session.send_keys(keys, uses_alt: false)
-  render(edit session, edit state)
+  press_in(edit session, edit state, keys)
 }
 
 test "projects are added one after another, and a q in a name doesn't quit" {
@@ -145,6 +159,58 @@ test "it says so if a withdrawn answer has other support" {
   _ = press(edit state, "1p22")
   expect answers(state) == ["A > B", "C > B", "C > A"]
   expect press(edit state, "w{down}\r").contains("Withdrew C > B, but it still follows")
+}
+
+// Sixty projects, part of the way to their top ten.
+fn long_app() -> App {
+  var state = App {}
+  for number in 0..60 { state.work.add_project("Project {number}") }
+  for turn in 0..90 {
+    state.answer(if turn % 3 == 0 { :left } else { :right })
+  }
+
+  state
+}
+
+test "scrolling shows every line of the saved ranking, in order" {
+  var state = long_app(), session = ui.Session.new((80, 24))
+  lines = report.document(state.work).lines()[2..62].map(line => line.words().list().join(" "))
+
+  // The keys also have to work once a dialog has given the focus back.
+  first_page = ranking_rows(press_in(edit session, edit state, each("", "a{escape}", "w{escape}")))
+  expect first_page.size >= 5 and first_page == lines[..first_page.size]
+
+  (forward, back) = each((down, up), (page_down, page_up))
+  var seen = copy first_page
+  for _ in lines {
+    for row in ranking_rows(press_in(edit session, edit state, forward)) { seen.push_unique(row) }
+  }
+
+  expect seen == lines
+  expect ranking_rows(press_in(edit session, edit state, back.repeat(60))) == first_page
+  expect state.work == long_app().work
+}
+
+test "an answer that's far down the list can be withdrawn" {
+  var state = long_app(), session = ui.Session.new((80, 24))
+  given = answers(state)
+  screen = press_in(edit session, edit state, "w{down.repeat(85)}")
+  expect screen.contains(" 5  {given[4]}")
+  _ = press_in(edit session, edit state, "\r")
+  expect answers(state) == given[..4] + given[5..]
+}
+
+test "only a settled place is green, and only a project that's out of the top is dim" {
+  var state = app_with(["A", "B", "C", "D"]), session = ui.Session.new((80, 24))
+  _ = press_in(edit session, edit state, "121--")
+  runs = draw(edit session, edit state).runs().join([])
+  (label, expected) = each(
+    ("1", settled_style),
+    ("2-4?", unsettled_style),
+    ("3-4?", Style { ..unsettled_style, dim: true }),
+  )
+  expect runs.filter(run => run.text.trim() == label).map(run => run.style) == [expected]
+  expect settled_style.color == :green and unsettled_style.color == :yellow
 }
 
 test "no keys or clicks break the screen, whatever its size" (
