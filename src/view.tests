@@ -1,4 +1,10 @@
 // A Session runs the view with no terminal.
+import ./model
+import ./order { Answer }
+import ./reader
+import ./samples { over, tie }
+import ./survey { Choice }
+
 const escape = "\x1b"
 const up = "\x1b[A"
 const down = "\x1b[B"
@@ -225,5 +231,111 @@ test "no keys or clicks break the screen, whatever its size" (
     events = session.active_events()
     session.send_event(events[choice % events.size])
     _ = render(edit session, edit state)
+  }
+}
+
+type Row = Int where 0 <= it < 4
+type Action = choose(Choice) | postpone | undo | withdraw(Row) | add | more | fewer
+type Actions = List<Action> where it.size <= 24
+
+// What a user would expect from her keys, going only by what the screen asked.
+data Diary {
+  names: List<Text> = ["A", "B", "C"],
+  answers: List<Answer> = [],
+  postponed: List<Pair> = [],
+  top: Int = 2,
+}
+
+// Returns the projects on the left and right cards.
+fn Diary.asked(self, screen: Str) -> Pair? {
+  cards = try screen.cut_text("→ or 2").1
+  shown = cards.cut_text("Ranking").0.words().filter_map(word => @names.find(word))
+  Pair { left: shown[0], right: shown[1] }
+}
+
+// Notes the action, and returns its keys.
+fn Diary.perform(edit self, action: Action, asked: Pair?) -> Text {
+  match action {
+    :choose(choice) => {
+      if asked is some(pair) {
+        @answers.push(match choice {
+          :left => over(pair.left, pair.right)
+          :right => over(pair.right, pair.left)
+          :equal => tie(pair.left, pair.right)
+        })
+      }
+
+      match choice {
+        :left => "1"
+        :right => "2"
+        :equal => "="
+      }
+    }
+    :postpone => {
+      if asked is some(pair) {
+        @postponed = @postponed.filter(other => other != pair) + [pair]
+      }
+
+      "p"
+    }
+    :undo => {
+      _ = @answers.pop()
+      "u"
+    }
+    :withdraw(row) => {
+      if @answers.is_empty() { return "w\r{escape}" }
+      @answers.remove(max(@answers.size - 1 - row, 0))
+      "w{down.repeat(row)}\r"
+    }
+    :add => {
+      name = ["A", "B", "C", "D", "E"].get(@names.size) else return "aA\r{escape}"
+      @names.push(name)
+      "a{name}\r\r"
+    }
+    :more => {
+      @top = min(@top + 1, @names.size)
+      "+"
+    }
+    :fewer => {
+      @top = max(@top - 1, 1)
+      "-"
+    }
+  }
+}
+
+// A pair is worth asking if its order could go either way, and both could take a top place.
+fn Diary.is_worth_asking(self, lines: [reader.Line], possible: [List<Int>], pair: Pair) -> Bool {
+  model.relation(possible, pair.left, pair.right) is :open
+    and [pair.left, pair.right].all(
+      project => lines[reader.row_of(lines, @names[project])].best <= @top
+    )
+}
+
+test "after any keys, the screen agrees with the model of what the user has said" (
+  actions: Actions,
+) {
+  set_time_limit(120s)
+  var diary = Diary {}, state = app_with(["A", "B", "C"]), session = ui.Session.new((80, 24))
+  var asked = diary.asked(press_in(edit session, edit state, "-"))
+  for action in actions {
+    screen = press_in(edit session, edit state, diary.perform(action, asked))
+    asked = diary.asked(screen)
+    possible = model.rankings(diary.names.size, diary.answers)
+    diary.postponed.retain(pair => model.relation(possible, pair.left, pair.right) is :open)
+    expect state.work.known.answers == diary.answers and state.work.postponed == diary.postponed
+
+    lines = ranking_rows(screen).map(row => reader.parse_line(row))
+    reader.expect_answers_kept(lines, diary.names, diary.answers)
+    reader.expect_true_places(lines, diary.names, possible)
+    expect screen.contains(
+      ", {reader.settled_places(lines, diary.top)} of the top {diary.top} settled"
+    )
+
+    is_finished = lines.all(line => line.best > diary.top or not line.is_unsettled)
+    expect (asked is none) == is_finished and screen.contains("is settled.") == is_finished
+    if asked is some(pair) {
+      expect diary.is_worth_asking(lines, possible, pair)
+      expect screen.contains("Only postponed pairs") == diary.postponed.has(pair)
+    }
   }
 }
