@@ -27,24 +27,25 @@ Options is cli.Cli { folder as "FOLDER", add as "--add LIST" }
 const time_to_stop = 5s
 const save_retry_interval = 1s
 
-type State { app: App, on_disk: Text? = none }
-
 // Saving comes before drawing, so an answer that the screen confirms is already on the disk. After
 // a failure the user can go on, under a warning, while the save is tried again.
-fn autosave(folder: Path, edit state: State) {
-  if state.app.save_problem is none { try_saving(folder, edit state) }
+fn autosave(folder: Path, edit state: App) {
+  if state.save_problem is none { try_saving(folder, edit state) }
 
   // This isn't an `else`, since the timer has to start in the same pass as the failure.
-  if state.app.save_problem is not none and ui.every("retry", save_retry_interval) {
+  if state.save_problem is not none and ui.every("retry", save_retry_interval) {
     try_saving(folder, edit state)
   }
 }
 
-fn try_saving(folder: Path, edit state: State) {
-  state.app.save_problem = none
-  workspace.save_changes(folder, state.app.work, edit state.on_disk) catch e {
-    state.app.save_problem = e.unquoted()
-  }
+fn try_saving(folder: Path, edit state: App) {
+  // There's a warning unless the work as it is now has been saved.
+  claim (state.save_problem is none)
+    == any workspace.save_changes(_, work) returned _ { identical(work, state.work) }
+  claim identical(state.work, old state.work)
+
+  state.save_problem = none
+  workspace.save_changes(folder, state.work) catch e { state.save_problem = e.unquoted() }
 }
 
 fn save_ranking(folder: Path, work: Survey) -> Text {
@@ -52,12 +53,12 @@ fn save_ranking(folder: Path, work: Survey) -> Text {
   "Saved the ranking in {workspace.ranking_path(folder).display()}"
 }
 
-fn run_on_screen(folder: Path, edit state: State) -> ui.Ending {
+fn run_on_screen(folder: Path, edit state: App) -> ui.Ending {
   (ending, received) = terminal.full_screen(time_to_stop, screen => with ScreenIo = screen.io() {
     options = ui.Options { uses_alt: false }
     ui.run(edit state, options, (edit draft, edit provider) => with ui.View = edit provider {
       autosave(folder, edit draft)
-      view.show(edit draft.app, work => save_ranking(folder, work))
+      view.show(edit draft, work => save_ranking(folder, work))
     })
   }) catch e {
     fail Unusable { message: "can't use the terminal: {e}" }
@@ -69,23 +70,26 @@ fn run_on_screen(folder: Path, edit state: State) -> ui.Ending {
 }
 
 fn run(options: Options) -> ui.Ending {
+  // Reading first could miss the last answers of a run that's just leaving.
+  claim before workspace.load(_) { workspace.lock returned _ }
+
   folder = options.folder.path()
   _lock = workspace.lock(folder)
-  var state = State { app: App { work: workspace.load(folder) } }
-  if options.top is some(top) { state.app.work.top = top }
+  var state = App { work: workspace.load(folder) }
+  if options.top is some(top) { state.work.top = top }
   if options.add is some(list) {
-    state.app.notice = workspace.add_list(folder, list.path(), edit state.app.work)
+    state.notice = workspace.add_list(folder, list.path(), edit state.work)
   }
 
   ending = run_on_screen(folder, edit state)
 
-  workspace.save_changes(folder, state.app.work, edit state.on_disk) catch e {
-    Console.print(saved.encode(state.app.work))
+  workspace.save_changes(folder, state.work) catch e {
+    Console.print(saved.encode(state.work))
     fail Unusable { message: "can't save the answers, so they're printed above: {e}" }
   }
 
   // A ranking that was saved earlier might contradict the answers that stand now.
-  workspace.save_ranking(folder, state.app.work)
+  workspace.save_ranking(folder, state.work)
   if ending is :quit {
     Console.print("The ranking is in {workspace.ranking_path(folder).display()}")
   }

@@ -32,8 +32,12 @@ fn quit(process: HostProcess) -> Int? {
   process.wait_for_exit(10s)
 }
 
+fn saved_work() -> Survey {
+  saved.decode(read_file("plans/answers.json") else panic("nothing was saved"))
+}
+
 fn saved_answers() -> List<Text> {
-  work = saved.decode(read_file("plans/answers.json") else panic("nothing was saved"))
+  work = saved_work()
   work.known.answers.map(answer => report.answer_text(work, answer))
 }
 
@@ -82,6 +86,67 @@ test "whatever fails, an answer that's confirmed with no warning is kept" with s
   })
 }
 
+test "every kind of change outlasts a power cut, as soon as the screen shows it" with scenarios {
+  scenarios.run(main, autostart: false, () => {
+    process = launch()
+    press(process, "{add_three}2", "Billing > Search")
+
+    // The last item is how many projects, answers, postponed pairs and top places there should be.
+    (keys, shown, expected) = each(
+      ("aQuotas\r", "Added Quotas.", (4, 1, 0, 10)),
+      ("=", "Billing = Export", (3, 2, 0, 10)),
+      ("u", "Withdrew", (3, 0, 0, 10)),
+      ("w\r", "Withdrew", (3, 0, 0, 10)),
+      ("p", "Postponed", (3, 1, 1, 10)),
+      ("-", "of the top 2", (3, 1, 0, 2)),
+    )
+    press(process, keys, shown)
+    power_loss()
+    work = saved_work()
+    expect (work.known.count(), work.known.answers.size, work.postponed.size, work.top) == expected
+  })
+}
+
+// A save can fail after it has replaced the file, so going back to what was saved needs a save too.
+fn expect_second_answer_can_be_taken_back(process: HostProcess) {
+  scenarios.wait(1m)
+  if process.exit_code() is not none { return }
+
+  // If the key's event panicked, the screen has already gone back to one answer.
+  if screen(process).contains("2 answers") { press(process, "u", "Withdrew Billing > Export") }
+  expect becomes_true(3s, () => not screen(process).contains("Not saved"))
+
+  // After a panic nothing runs until the next key, so that's the soonest that the file can follow.
+  expect quit(process) == 0 and saved_answers() == ["Billing > Search"]
+}
+
+test "whatever fails, an answer that's gone from the screen doesn't stay in the file"
+    with scenarios {
+  scenarios.run(main, autostart: false, () => {
+    process = launch()
+    press(process, "{add_three}2", "Billing > Search")
+    simulate(() => {
+      process.type_text("1")
+      scenarios.wait(200ms)
+    })
+
+    expect_second_answer_can_be_taken_back(process)
+  })
+}
+
+test "nor does one whose event panicked once the file had been replaced" with scenarios {
+  scenarios.run(main, autostart: false, () => {
+    process = launch()
+    press(process, "{add_three}2", "Billing > Search")
+    simulate(replay: "cancel(Disk.sync_yielding, 2), task_panic(Disk.sync, 1)", () => {
+      process.type_text("1")
+      scenarios.wait(200ms)
+    })
+
+    expect_second_answer_can_be_taken_back(process)
+  })
+}
+
 test "on a full disk it warns, and saves once there's room" with scenarios {
   scenarios.run(main, autostart: false, () => {
     process = launch()
@@ -100,6 +165,17 @@ test "answers that can't be saved are printed at the end" with scenarios {
     set_disk_fault(:full)
     press(process, "{add_three}2", "Not saved")
     expect quit(process) == 1 and process.terminal_output().contains(`"first": "Billing"`)
+  })
+}
+
+test "they're printed after Ctrl-C or a signal too" with scenarios {
+  scenarios.run(main, autostart: false, () => {
+    process = launch()
+    set_disk_fault(:full)
+    press(process, "{add_three}2", "Not saved")
+    if each(true, false) { process.type_text("\x03") } else { process.signal(:term) }
+    expect process.wait_for_exit(10s) is not none
+    expect process.terminal_output().contains(`"first": "Billing"`)
   })
 }
 
@@ -140,6 +216,22 @@ test "s saves the ranking, and leaving brings it up to date" with scenarios {
     if each(true, false) { process.type_text("q") } else { process.signal(:term) }
     expect process.wait_for_exit(10s) is not none
     expect scenarios.holds(read_file("plans/ranking.txt"), "1     Search\n2-3?  Billing\n")
+  })
+}
+
+test "a ranking that a kill left out of date is replaced by the next run" with scenarios {
+  scenarios.run(main, autostart: false, () => {
+    first = launch()
+    press(first, "{add_three}21s", "Saved the ranking")
+    press(first, "uu11", "Search > Export")
+    first.signal(:kill)
+    expect first.wait_for_exit(10s) is not none
+
+    second = launch()
+    second.type_text(each("q", "\x03"))
+    expect second.wait_for_exit(10s) is not none
+    expect read_file("plans/ranking.txt") == report.document(saved_work())
+    expect saved_answers() == ["Search > Billing", "Search > Export"]
   })
 }
 

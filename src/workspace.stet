@@ -17,6 +17,13 @@ pub fn lock(folder: Path) -> io.Lock {
 }
 
 pub fn load(folder: Path) -> Survey {
+  // A file that can't be read or is damaged is never taken for an empty survey, and then saved
+  // over.
+  claim if succeeds {
+    io.read failed io.Error { reason: :missing, .. }
+      or any saved.decode(_) returned work { identical(work, result) }
+  }
+
   path = answers_path(folder)
   contents = io.read(path) catch io.Error { reason: :missing, .. } { return Survey.new() }
   saved.decode(contents) catch e { fail Unusable { message: "{path.display()}: {e.reason}" } }
@@ -50,15 +57,40 @@ pub fn add_list(folder: Path, list: Path, edit work: Survey) -> Text {
   if skipped == 0 { "{notice}." } else { "{notice}, and skipped {skipped} already on the list." }
 }
 
-// `on_disk` is what the last save wrote. It's none after a failure, which may have left either the
-// old contents or the new.
-pub fn save_changes(folder: Path, work: Survey, edit on_disk: Text?) {
-  contents = saved.encode(work)
-  if on_disk == contents { return }
+// What answers.json is known to hold. It's none during a save and after a failed one, which may
+// have left either the old contents or the new. It's kept out of the screen's state, since that's
+// put back after a panic and the file isn't.
+shared port OnDisk = LastSave { holds, forget, remember }
+default OnDisk = LastSave {}
 
-  on_disk = none
+type LastSave { contents: Text? = none }
+
+fn LastSave.holds(self, contents: Str) -> Bool { @contents is some(last) and last == contents }
+
+fn LastSave.forget(edit self) { @contents = none }
+
+fn LastSave.remember(edit self, take contents: Text) { @contents = contents }
+
+pub fn save_changes(folder: Path, work: Survey) {
+  // It only succeeds if this work has been written, now or by the last save.
+  claim if succeeds {
+    (any OnDisk.holds(contents) returned is_held { is_held and contents == saved.encode(work) })
+      or any io.save(path, contents, _) returned _ {
+        path == answers_path(folder) and contents == saved.encode(work).bytes
+      }
+  }
+
+  claim before io.save(_, _, _) { OnDisk.forget called }
+  claim before OnDisk.remember(contents) {
+    any io.save(_, written, _) returned _ { written == contents.bytes }
+  }
+
+  contents = saved.encode(work)
+  if OnDisk.holds(contents) { return }
+
+  OnDisk.forget()
   io.save(answers_path(folder), contents)
-  on_disk = contents
+  OnDisk.remember(contents)
 }
 
 pub fn save_ranking(folder: Path, work: Survey) {
