@@ -107,6 +107,15 @@ test "every kind of change outlasts a power cut, as soon as the screen shows it"
   })
 }
 
+test "a change that leaves the file the same size is saved too" with scenarios {
+  scenarios.run(main, autostart: false, () => {
+    process = launch("plans --top 1")
+    press(process, add_three, "of the top 1")
+    press(process, "+", "of the top 2")
+    expect saved_work().top == 2
+  })
+}
+
 // A save can fail after it has replaced the file, so going back to what was saved needs a save too.
 fn expect_second_answer_can_be_taken_back(process: HostProcess) {
   scenarios.wait(1m)
@@ -258,6 +267,13 @@ test "a list can be added again after it has grown, and --top is remembered" wit
     press(second, "", "Added 1 project, and skipped 2 already on the list.")
     press(second, "1", "The top 1 is settled.")
     expect quit(second) == 0 and saved_answers() == ["Billing > Search", "Billing > Export"]
+  })
+}
+
+test "--top can ask for more places than were remembered" with scenarios {
+  scenarios.run(main, autostart: false, () => {
+    expect quit(launch()) == 0 and saved_work().top == 10
+    expect quit(launch("plans --top 25")) == 0 and saved_work().top == 25
   })
 }
 

@@ -9,6 +9,10 @@ pub table BadName | message: LogLine {
 
 pub type Projects { pub readonly names: List<Text> = [], by_key: Map<Text, Size> = Map() }
   claim every _, index in @by_key { index < @names.size }
+  // So a name can't break or forge a line of the ranking, or send commands to the terminal.
+  claim every name in @names {
+    not name.is_empty() and not name.chars.any(char => char.is_unsafe_to_print())
+  }
 
 pub fn Projects.new() -> Projects { Projects {} }
 

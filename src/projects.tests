@@ -10,7 +10,22 @@ test "a name that's blank, unprintable or already there is refused" {
   var projects = Projects.new()
   projects.add("Café")
   expect projects.add(each("", " \t", "\u{a0}")) fails BadName.blank
-  expect projects.add("\x1b[2J") fails BadName.unprintable
+  expect projects.add(
+    each("\x1b[2J", "a\x7f", "\u{9b}2J", "\u{202e}Search")
+  ) fails BadName.unprintable
   expect projects.add(each("Café", " CAFÉ", "Cafe\u{301}")) fails BadName.taken
   expect projects.names == ["Café"]
+}
+
+// Saved answers name their projects, so each name has to lead back to its own.
+test "every name that's accepted is one line, and finds its own project" (typed: List<Text>) {
+  var projects = Projects.new()
+  for name in typed {
+    projects.add(name) catch _ {}
+  }
+
+  for index, name in copy projects.names {
+    expect name.lines().size == 1 and projects.find(name) == index
+    expect projects.add(name) fails BadName.taken
+  }
 }

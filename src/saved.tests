@@ -30,6 +30,19 @@ test "a survey is the same after it's saved and read back" (steps: List<Step>) {
   expect decode(encode(work)) == work
 }
 
+test "so is a long one" {
+  var work = Survey.new()
+  work.top = 60
+  for number in 0..60 { work.add_project("Project {number}") }
+  for turn in 0..90 {
+    if turn % 4 == 0 and work.question() is some(pair) { work.postpone(pair) }
+    _ = work.answer(if turn % 10 == 0 { :equal } else if turn % 3 == 0 { :left } else { :right })
+  }
+
+  expect work.known.answers.size == 90 and not work.postponed.is_empty()
+  expect decode(encode(work)) == work
+}
+
 test "conclusions are drawn from a file's answers" {
   work = decode(example)
   expect work.top == 2 and work.known.relation(1, 2) == :above

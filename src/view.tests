@@ -154,6 +154,12 @@ test "an old answer is chosen from the list, or found by searching" {
   expect ranking_rows(screen) == ["1-2? Search", "1-4? Billing", "2-3? Quotas", "3-4? Export"]
 }
 
+test "the newest match is selected after typing, and when the list is opened again" {
+  var state = app_with(["Search", "Billing", "Export", "Quotas"])
+  _ = press(edit state, "121w{down}" + each("s\r", "{escape}w\r"))
+  expect answers(state) == ["Search > Billing", "Quotas > Export"]
+}
+
 test "nothing is withdrawn after Esc, or if the search finds nothing" {
   var state = app_with(["A", "B"])
   expect press(edit state, "1w{escape}wzebra\r").contains("No answers found.")
