@@ -121,8 +121,9 @@ pub spec fn slighting(known: Order, slighted: Int) -> [Int] {
 pub proof fn favoring_fits(known: Order, favorite: Int) {
   claim fits(favoring(known, favorite), known.answers)
 
-  // A winner gets the bonus whenever its loser does.
   order.answers_follow(known.answers)
+
+  // A winner gets the bonus whenever its loser does.
   reaches_fit(known)
 }
 
@@ -130,6 +131,8 @@ pub proof fn slighting_fits(known: Order, slighted: Int) {
   claim fits(slighting(known, slighted), known.answers)
 
   order.answers_follow(known.answers)
+
+  // A loser misses the bonus whenever its winner does.
   reaches_fit(known)
 }
 

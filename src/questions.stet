@@ -149,6 +149,7 @@ fn pair_among(known: Order, contenders: [Standing], waiting: [Pair]) -> Pair? {
   }
 
   for turn, challenger in contenders {
+    // The earlier challengers had nobody left to meet.
     invariant every done in contenders[..turn] {
       every other in contenders {
         known.relation(done.project, other.project) is not :open

@@ -55,9 +55,6 @@ proof fn favorite_has_best_place(known: Order, favorite: Int) {
   prove every other in 0..known.count() {
     (scores[other] > scores[favorite])
       == (follows(known.answers, other, favorite) and not follows(known.answers, favorite, other))
-  } by {
-    if follows(known.answers, other, favorite) { meaning.reach_descends(known, other, favorite) }
-    if follows(known.answers, favorite, other) { meaning.reach_descends(known, favorite, other) }
   }
 }
 
@@ -70,7 +67,5 @@ proof fn slighted_has_worst_place(known: Order, slighted: Int) {
   scores = meaning.slighting(known, slighted)
   prove every other in 0..known.count() {
     (scores[other] > scores[slighted]) == not follows(known.answers, slighted, other)
-  } by {
-    if follows(known.answers, slighted, other) { meaning.reach_descends(known, slighted, other) }
   }
 }

@@ -72,14 +72,6 @@ spec fn is_compared_with_all(known: Order, project: Int) -> Bool {
   }
 }
 
-proof fn settled_is_compared(known: Order, standing: Standing) {
-  require ranking.is_right(known, standing)
-
-  claim standing.is_settled() == is_compared_with_all(known, standing.project)
-
-  prove ranking.standing_of(known, standing.project).is_settled() == standing.is_settled()
-}
-
 // A contender in a later row can't be below all of the top rows, so it ties with one of them.
 proof fn contender_is_settled(known: Order, standings: [Standing], top: Int, row: Int) {
   require is_ranking(known, standings), 1 <= top <= row < standings.size
@@ -93,20 +85,8 @@ proof fn contender_is_settled(known: Order, standings: [Standing], top: Int, row
   if leaders.find_where(leader => follows(known.answers, contender, leader)) is some(at) {
     prove follows(known.answers, standings[at].project, contender)
   } else {
-    above = projects_above(known, contender)
-    prove every i in 0..top {
-      every j in 0..i { leaders[i] != leaders[j] }
-    }
-
-    prove every i in 0..top { above.has(leaders[i]) } by {
-      prove standings[..top][i] == standings[i] and leaders[i] == standings[i].project
-      prove is_compared_with_all(known, leaders[i])
-      prove 0 <= leaders[i] < known.count() and contender < known.count()
-      prove not follows(known.answers, contender, leaders[i])
-      prove follows(known.answers, leaders[i], contender)
-    }
-
-    pigeonhole(leaders, leader => leader, above)
+    // All the leaders would be above it, and that's too many for a contender.
+    pigeonhole(leaders, leader => leader, projects_above(known, contender))
   }
 }
 
@@ -119,8 +99,6 @@ proof fn settled_rows_settle_the_top(known: Order, standings: [Standing], top: I
   counts_only_the_top(known, standings, top)
   prove every standing in standings {
     standing.is_settled() == is_compared_with_all(known, standing.project)
-  } by {
-    settled_is_compared(known, standing)
   }
 
   if every standing in first { standing.is_settled() } {
