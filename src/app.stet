@@ -54,6 +54,7 @@ pub fn App.answer(edit self, choice: Choice) {
     @work.known.answers.last() is some(given)
       and survey.expresses(given, asked, choice)
       and @work.known.answers == old @work.known.answers + [given]
+      and @work.postponed == survey.still_open(@work.known, old @work.postponed)
   } else {
     identical(self, old self)
   }
@@ -66,6 +67,8 @@ pub fn App.postpone(edit self) {
   claim @work.known.answers == old @work.known.answers
   claim if (old @work).question() is some(asked) {
     @work.postponed == (old @work.postponed).filter(waiting => waiting != asked) + [asked]
+  } else {
+    identical(self, old self)
   }
 
   pair = @work.question() else return
