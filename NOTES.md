@@ -16,7 +16,7 @@
 
 ## Other rules
 - A question is only ever about two projects that could both still take a top place.
-- After a pair is postponed, questions about other projects come first. Postponed pairs come back oldest first, and never if they've become implied or no longer matter.
+- After a pair is postponed, questions about other projects come first, for as long as that pair is worth asking. Postponed pairs come back oldest first, and never if they've become implied or no longer matter.
 - A postponement lasts until the pair's order is known. If a withdrawal opens that pair again, it's no longer postponed.
 - A withdrawn answer's order still holds if other answers imply it, and the screen says so.
 - Unsettled projects are listed by the middle of their ranges. Two that are equal have the same range, and get `=` only once it's settled.

@@ -34,13 +34,24 @@ After the keys `1`, `2`, `1` and `s` in that example, ranking.txt has the follow
 
 ## What's proved
 - The program concludes a pair's order exactly when every ranking that fits the standing answers agrees on it. That holds after any answer, addition or withdrawal, so a withdrawal removes just the conclusions that had no other support.
-- The ranking has each project once. The winner of a standing answer is listed before its loser, with a better range of places, and equal projects have the same range.
-- In any ranking that fits the answers, a project's place is within its range. So a settled place can't be changed by further answers.
+- The ranking has each project once, in order of the middles of their ranges. The winner of a standing answer is listed before its loser, with a better range of places, and equal projects have the same range.
+- In any ranking that fits the answers, a project's place is within its range, and each end of the range is its place in one of them. So a place is unsettled exactly when further answers could still change it.
+- A place's label ends in `?` exactly when it's unsettled, and in `=` exactly when it's settled and shared.
+- The count in "3 of the top 10 settled" is never more than the projects that are settled in a top place. It's full exactly when the questions stop.
 - The pair chosen for a question is never one whose order is implied, and both its projects could still take a top place. There's a question exactly when some such project's place is unsettled.
-- A postponed pair comes back only when every pair that's worth asking has been postponed.
+- An answer is recorded for the pair that was asked, on the side that was chosen. A withdrawal removes just the newest answer, or the selected one. Adding projects, postponing and changing the top leave the answers alone.
+- A pair stays postponed, and keeps its turn, until an answer decides its order or it's postponed again. While it's worth asking, questions about other projects come first. It comes back only when every pair that's worth asking has been postponed, and then the oldest is first.
+- A name is never empty, and has no control characters or direction marks.
+- A run takes the folder's lock before it reads the answers, and fails if the file is there but can't be read. After each attempt to save the answers, there's a warning exactly if it failed.
 
 ## What's only tested
-The screen and its keys, including which answer a key records or withdraws, the text and marks of ranking.txt, the handling of names, and the number of questions. So are saving and loading, under simulated kills, power cuts, full disks and two runs at once. What's read from answers.json is checked each time it's loaded.
+The proofs are about calls that return, so they don't rule out a panic. They stop at the actions in app.stet, the standings, their labels' marks and their count. These are tested:
+- **The screen and its keys.** After drawn keys, the cards, the ranking, the count and the answers are compared with a model that lists every possible ranking of up to five projects. Scrolling, colors, searching the answers and the notices have examples.
+- **The lines of ranking.txt.** Over drawn work they're read back, and have to keep every standing answer, mark exactly the unsettled places and give the exact count. That's against the model for up to five projects, and against the proved conclusions for fourteen.
+- **Saving and loading.** A survey reads back the same, and outlasts simulated kills, power cuts, full disks, panics and two runs at once. A save is proved to succeed only if it writes the work, or its record of the last save says that it's there already. That record, and saving at every change, are only tested.
+- Which names count as the same, and the number of questions.
+
+What's read from answers.json is checked each time it's loaded.
 
 The time for a key grows with the square of the list's length. It's about 1 ms for sixty projects, and 20 ms for a thousand.
 
@@ -53,4 +64,5 @@ The time for a key grows with the square of the list's length. It's about 1 ms f
 | projects.stet, survey.stet | The names, and the user's work as a whole |
 | saved.stet, report.stet, workspace.stet | The two files' formats, and their folder |
 | app.stet, view.stet, main.stet | The interface |
-| model.tests | A slow model that lists every possible ranking |
+| proofs/ | The longer lemmas |
+| model.tests, reader.tests | A slow model that lists every possible ranking, and a reader that checks a ranking's text against it |
