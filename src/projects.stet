@@ -1,6 +1,8 @@
 // The names of the projects. Other modules know a project by its index in `names`.
 import unicode
 
+const byte_order_mark = "\u{feff}"
+
 pub table BadName | message: LogLine {
   blank           | "a project needs a name"
   unprintable     | "a name can't have control characters"
@@ -36,4 +38,5 @@ pub fn Projects.find(self, name: Str) -> Size? {
   @by_key.get(unicode.name_key(tidy(name)))
 }
 
-fn tidy(typed: Str) -> Text { unicode.words(typed).join(" ") }
+// A list that was joined from several files can have a byte-order mark on any line.
+fn tidy(typed: Str) -> Text { unicode.words(typed.replace(byte_order_mark, "")).join(" ") }

@@ -17,6 +17,14 @@ test "a name that's blank, unprintable or already there is refused" {
   expect projects.names == ["Café"]
 }
 
+test "a byte-order mark makes neither an invisible project nor a second of the same name" {
+  var projects = Projects.new()
+  projects.add("\u{feff}Search")
+  expect projects.add("\u{feff}") fails BadName.blank
+  expect projects.add("Search") fails BadName.taken
+  expect projects.names == ["Search"]
+}
+
 // Saved answers name their projects, so each name has to lead back to its own.
 test "every name that's accepted is one line, and finds its own project" (typed: List<Text>) {
   var projects = Projects.new()

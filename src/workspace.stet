@@ -4,8 +4,6 @@ import ./report
 import ./saved
 import ./survey { Survey }
 
-const byte_order_mark = "\u{feff}"
-
 pub data Unusable { message: LogLine }
 
 // Creates the folder if it's new. The lock keeps a second run from overwriting this one's answers.
@@ -37,7 +35,7 @@ pub fn add_list(folder: Path, list: Path, edit work: Survey) -> Text {
   }
 
   var added = 0, skipped = 0
-  for index, line in io.read_text(list).trim_prefix(byte_order_mark).lines() {
+  for index, line in io.read_text(list).lines() {
     work.add_project(line) catch problem {
       match problem {
         :blank => {}
