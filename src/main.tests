@@ -294,3 +294,15 @@ test "a bad list or option is reported, and nothing is saved" with scenarios {
     expect read_file("plans/answers.json") is none and read_file("plans/ranking.txt") == "Search\n"
   })
 }
+
+// A terminal sends Alt-Backspace as Esc and Backspace.
+test "Alt-Backspace in a name doesn't turn the rest of it into answers" with scenarios {
+  scenarios.run(main, autostart: false, () => {
+    process = launch()
+    press(process, "{add_three}2", "Billing > Search")
+    process.type_text("aNew\x1b\x7fQueue\r")
+    scenarios.wait(1s)
+    expect saved_answers() == ["Billing > Search"]
+    expect saved_work().list.names.last() == "Queue"
+  })
+}
