@@ -306,3 +306,27 @@ test "Alt-Backspace in a name doesn't turn the rest of it into answers" with sce
     expect saved_work().list.names.last() == "Queue"
   })
 }
+
+// What a terminal sends for Alt and each ASCII key, and what some send for Alt and an arrow. After
+// Esc, the bytes [ and O begin other keys, and a second Esc is just Esc pressed twice.
+fn alt_keys() -> List<Text> {
+  var keys: List<Text> = ["\x1b\x1b[C", "\x1b\x1b[D"]
+  for byte in 0..128 {
+    if byte is not '[' | 'O' | 0x1b { keys.push("\x1b{Char(u8(byte))}") }
+  }
+
+  keys
+}
+
+test "no key with Alt closes a dialog or changes the work" with scenarios {
+  scenarios.run(main, autostart: false, () => {
+    process = launch()
+    press(process, "{add_three}2", "Billing > Search")
+    before = saved_work()
+    (opening, title) = each(("", "Ranking"), ("aa", "Add projects"), ("wa", "Withdraw an answer"))
+    press(process, opening, title)
+    process.type_text(each(alt_keys()))
+    scenarios.wait(1s)
+    expect screen(process).contains(title) and saved_work() == before
+  })
+}
