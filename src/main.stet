@@ -55,8 +55,7 @@ fn save_ranking(folder: Path, work: Survey) -> Text {
 
 fn run_on_screen(folder: Path, edit state: App) -> ui.Ending {
   (ending, received) = terminal.full_screen(time_to_stop, screen => with ScreenIo = screen.io() {
-    options = ui.Options { uses_alt: false }
-    ui.run(edit state, options, (edit draft, edit provider) => with ui.View = edit provider {
+    ui.run(edit state, (edit draft, edit provider) => with ui.View = edit provider {
       autosave(folder, edit draft)
       view.show(edit draft, work => save_ranking(folder, work))
     })

@@ -44,7 +44,7 @@ fn render(edit session: ui.Session, edit state: App) -> Text {
 
 // Types the keys into a session that keeps its focus and scrolling, and returns the screen's text.
 fn press_in(edit session: ui.Session, edit state: App, keys: Str) -> Text {
-  session.send_keys(keys, uses_alt: false)
+  session.send_keys(keys)
   render(edit session, edit state)
 }
 
@@ -156,13 +156,17 @@ test "an old answer is chosen from the list, or found by searching" {
 
 test "the newest match is selected after typing, and when the list is opened again" {
   var state = app_with(["Search", "Billing", "Export", "Quotas"])
-  _ = press(edit state, "121w{down}" + each("s\r", "{escape}w\r"))
+  var session = ui.Session.new((80, 24))
+  (first, then) = each(("s", "\r"), (escape, "w\r"))
+  _ = press_in(edit session, edit state, "121w{down}{first}")
+  _ = press_in(edit session, edit state, then)
   expect answers(state) == ["Search > Billing", "Quotas > Export"]
 }
 
 test "nothing is withdrawn after Esc, or if the search finds nothing" {
   var state = app_with(["A", "B"])
-  expect press(edit state, "1w{escape}wzebra\r").contains("No answers found.")
+  _ = press(edit state, "1w{escape}")
+  expect press(edit state, "wzebra\r").contains("No answers found.")
   expect answers(state) == ["A > B"]
 }
 
