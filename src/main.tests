@@ -1,10 +1,11 @@
 // These tests run the real main on a simulated machine, with a terminal and a disk.
 import extra/tui
 import server/scenarios {
-  HostProcess, becomes_true, power_loss, read_file, run_command, set_disk_fault, start_command,
-  write_file,
+  HostProcess, becomes_true, power_loss, read_file, remove_file, run_command, set_disk_fault,
+  start_command, write_file,
 }
 import ./report
+import ./samples
 
 const add_three = "aSearch\rBilling\rExport\r\r"
 const leave_full_screen = "\x1b[?1049l"
@@ -196,6 +197,28 @@ test "of two runs that start on one folder at once, one is turned away" with sce
     expect runs[refused].terminal_output().contains("another run is using")
     press(runs[1 - refused], "{add_three}2", "Billing > Search")
     expect quit(runs[1 - refused]) == 0 and saved_answers() == ["Billing > Search"]
+  })
+}
+
+test "answers.json is written again if it's removed during a run" with scenarios {
+  scenarios.run(main, autostart: false, () => {
+    process = launch()
+    press(process, "{add_three}2", "Billing > Search")
+    remove_file("plans/answers.json")
+    expect quit(process) == 0 and saved_answers() == ["Billing > Search"]
+  })
+}
+
+test "if answers.json is replaced during a run, neither side's work is lost" with scenarios {
+  scenarios.run(main, autostart: false, () => {
+    process = launch()
+    press(process, "{add_three}2", "Billing > Search")
+    theirs = saved.encode(samples.survey_of(["Quotas", "Themes"], [samples.over(0, 1)]))
+    write_file("plans/answers.json", theirs)
+    process.type_text(each("1", ""))
+    exit_code = quit(process)
+    expect read_file("plans/answers.json") == theirs
+    expect exit_code == 1 and process.terminal_output().contains(`"first": "Billing"`)
   })
 }
 
