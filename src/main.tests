@@ -222,6 +222,62 @@ test "if answers.json is replaced during a run, neither side's work is lost" wit
   })
 }
 
+// The user's keys, and what else can happen to answers.json meanwhile.
+type Happening = answer | undo | scroll | removed | cut_short | restored | disk_full | disk_freed
+type Happenings = List<Happening> where it.size <= 12
+
+test "whatever happens to answers.json, the work is in it or I'm told, and nobody else's is lost" (
+  happenings: Happenings,
+) with scenarios {
+  set_time_limit(120s)
+  scenarios.run(main, autostart: false, () => {
+    path = "plans/answers.json"
+    process = launch()
+    press(process, add_three, "3 projects")
+    backup = saved.encode(samples.survey_of(["Search", "Billing"], []))
+    var work = saved_work(), theirs: Text? = none, is_full = false
+    for happening in happenings {
+      set_disk_fault(:ok)
+      match happening {
+        :answer => _ = work.answer(:left)
+        :undo => if work.known.answers.size > 0 { work.withdraw(work.known.answers.size - 1) }
+        :scroll => {}
+        :removed => {
+          if read_file(path) is not none { remove_file(path) }
+          theirs = none
+        }
+        :cut_short => theirs = saved.encode(work).first_bytes(20)
+        :restored => theirs = backup
+        :disk_full => is_full = true
+        :disk_freed => is_full = false
+      }
+
+      if happening is :cut_short | :restored and theirs is some(text) { write_file(path, text) }
+      if is_full { set_disk_fault(:full, optional: true) }
+      process.type_text(match happening {
+        :answer => "1"
+        :undo => "u"
+        else => "\x1b[B"
+      })
+
+      scenarios.wait(2s)
+      is_saved = read_file(path) == saved.encode(work)
+      if is_full and theirs is none {
+        expect is_saved or screen(process).contains("Not saved")
+      } else {
+        expect read_file(path) == (theirs else saved.encode(work))
+        expect screen(process).contains("Not saved") == not is_saved
+      }
+    }
+
+    set_disk_fault(:ok)
+    exit_code = quit(process)
+    expect read_file(path) == (theirs else saved.encode(work))
+    expect exit_code == if theirs is none { 0 } else { 1 }
+    expect process.terminal_output().contains(`"projects": [`) == (theirs is not none)
+  })
+}
+
 test "a damaged file is left alone" with scenarios {
   scenarios.run(main, autostart: false, () => {
     write_file("plans/answers.json", "shopping list")
