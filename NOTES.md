@@ -26,6 +26,7 @@
 - ranking.txt is overwritten at `s` and on leaving. After a kill or a power cut it's as it was last saved, until the next run.
 - If the answers can't be saved, a warning stays on the screen and the save is tried each second. If that still fails on leaving, they're printed.
 - If a bug stops a change, the screen goes back to how it was and says so. answers.json follows at the next key, or on leaving.
+- If answers.json is removed during a run, it's written again at the next key, or on leaving. If something else changes it, it's left as it is, and the answers count as not saved until it's moved away.
 - A second run on a folder that's in use is refused.
 - An answers.json that's damaged, has unknown fields or has an answer that earlier ones already decide is refused, and left as it is.
 - The exit code is 0 after `q`, 130 after Ctrl-C, 2 for a wrong command line and 1 for any other failure.

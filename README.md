@@ -48,7 +48,7 @@ After the keys `1`, `2`, `1` and `s` in that example, ranking.txt has the follow
 The proofs are about calls that return, so they don't rule out a panic. They stop at the actions in app.stet, the standings, their labels' marks and their count. These are tested:
 - **The screen and its keys.** After drawn keys, the cards, the ranking, the count and the answers are compared with a model that lists every possible ranking of up to five projects. Scrolling, colors, searching the answers and the notices have examples.
 - **The lines of ranking.txt.** Over drawn work they're read back, and have to keep every standing answer, mark exactly the unsettled places and give the exact count. That's against the model for up to five projects, and against the proved conclusions for fourteen.
-- **Saving and loading.** A survey reads back the same, and outlasts simulated kills, power cuts, full disks, panics and two runs at once. A save is proved to succeed only if it writes the work, or its record of the last save says that it's there already. That record, and saving at every change, are only tested.
+- **Saving and loading.** A survey reads back the same, and outlasts simulated kills, power cuts, full disks, panics and two runs at once. Removing or changing answers.json during a run is tested too. A save is proved to succeed only if it writes the work or has just read it in the file, and to replace only what it has on record as its own. That record, and saving at every change, are only tested.
 - Which names count as the same, and the number of questions.
 
 What's read from answers.json is checked each time it's loaded.

@@ -45,7 +45,12 @@ fn try_saving(folder: Path, edit state: App) {
   claim identical(state.work, old state.work)
 
   state.save_problem = none
-  workspace.save_changes(folder, state.work) catch e { state.save_problem = e.unquoted() }
+  workspace.save_changes(folder, state.work) catch e {
+    state.save_problem = match e {
+      Unusable(problem) => "{problem}"
+      io.Error(problem) => problem.unquoted()
+    }
+  }
 }
 
 fn save_ranking(folder: Path, work: Survey) -> Text {
@@ -98,13 +103,7 @@ fn run(options: Options) -> ui.Ending {
 
 fn main() -> u8 {
   options = cli.read<Options>("thisorthat") catch e { return cli.report(e) }
-  ending = run(options) catch e {
-    return match e {
-      Unusable(problem) => io.report(1, "thisorthat: {problem.message}")
-      io.Error(problem) => io.report(1, "thisorthat: {problem}")
-    }
-  }
-
+  ending = run(options) catch e { return io.report(1, "thisorthat: {e}") }
   match ending {
     :quit => 0
     :interrupted => 130  // as a shell reports Ctrl-C

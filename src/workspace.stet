@@ -6,6 +6,10 @@ import ./survey { Survey }
 
 pub data Unusable { message: LogLine }
 
+pub Unusable is Shown {
+  fn text(self) -> LogLine { @message }
+}
+
 // Creates the folder if it's new. The lock keeps a second run from overwriting this one's answers.
 pub fn lock(folder: Path) -> io.Lock {
   io.make_folders(folder)
@@ -22,9 +26,11 @@ pub fn load(folder: Path) -> Survey {
       or any saved.decode(_) returned work { identical(work, result) }
   }
 
-  path = answers_path(folder)
-  contents = io.read(path) catch io.Error { reason: :missing, .. } { return Survey.new() }
-  saved.decode(contents) catch e { fail Unusable { message: "{path.display()}: {e.reason}" } }
+  contents = read_answers(folder) else return Survey.new()
+  OnDisk.may_hold([contents])
+  saved.decode(contents) catch e {
+    fail Unusable { message: "{answers_path(folder).display()}: {e.reason}" }
+  }
 }
 
 // Adds a project for each line of the file, and returns a notice. It skips those that are already
@@ -55,40 +61,73 @@ pub fn add_list(folder: Path, list: Path, edit work: Survey) -> Text {
   if skipped == 0 { "{notice}." } else { "{notice}, and skipped {skipped} already on the list." }
 }
 
-// What answers.json is known to hold. It's none during a save and after a failed one, which may
-// have left either the old contents or the new. It's kept out of the screen's state, since that's
-// put back after a panic and the file isn't.
-shared port OnDisk = LastSave { holds, forget, remember }
-default OnDisk = LastSave {}
+// The versions of answers.json that this run has loaded or written, and that may still be there.
+// There can be two, since a failed save leaves either the old one or the new. They're kept out of
+// the screen's state, since that's put back after a panic and the file isn't.
+shared port OnDisk = OwnVersions { is_own, is_synced, may_hold, holds }
+default OnDisk = OwnVersions {}
 
-type LastSave { contents: Text? = none }
+type OwnVersions { versions: List<List<u8>> = [], is_last_save_done: Bool = false }
 
-fn LastSave.holds(self, contents: Str) -> Bool { @contents is some(last) and last == contents }
+fn OwnVersions.is_own(self, contents: [u8]) -> Bool {
+  @versions.any(version => version == contents)
+}
 
-fn LastSave.forget(edit self) { @contents = none }
+fn OwnVersions.is_synced(self) -> Bool { @is_last_save_done }
 
-fn LastSave.remember(edit self, take contents: Text) { @contents = contents }
+fn OwnVersions.may_hold(edit self, take versions: List<List<u8>>) {
+  self = OwnVersions { versions }
+}
 
+fn OwnVersions.holds(edit self, take contents: List<u8>) {
+  self = OwnVersions { versions: [contents], is_last_save_done: true }
+}
+
+// The lock only keeps out other runs, so this looks at what the file really has.
 pub fn save_changes(folder: Path, work: Survey) {
-  // It only succeeds if this work has been written, now or by the last save.
+  // It only succeeds if it writes this work, or has just read it in the file.
   claim if succeeds {
-    (any OnDisk.holds(contents) returned is_held { is_held and contents == saved.encode(work) })
+    (any io.read(path, _) returned found {
+      path == answers_path(folder) and found == saved.encode(work).bytes
+    })
       or any io.save(path, contents, _) returned _ {
         path == answers_path(folder) and contents == saved.encode(work).bytes
       }
   }
 
-  claim before io.save(_, _, _) { OnDisk.forget called }
-  claim before OnDisk.remember(contents) {
-    any io.save(_, written, _) returned _ { written == contents.bytes }
+  // It never saves over a file that it couldn't read, or that it doesn't know as its own.
+  claim before io.save(_, _, _) {
+    io.read failed io.Error { reason: :missing, .. } or any io.read(_, _) returned found {
+      any OnDisk.is_own(contents) returned is_own { is_own and contents == found }
+    }
   }
 
-  contents = saved.encode(work)
-  if OnDisk.holds(contents) { return }
+  claim before io.save(_, _, _) { OnDisk.may_hold called }
+  claim before OnDisk.holds(contents) {
+    any io.save(_, written, _) returned _ { written == contents }
+  }
 
-  OnDisk.forget()
-  io.save(answers_path(folder), contents)
-  OnDisk.remember(contents)
+  path = answers_path(folder)
+  contents = saved.encode(work).into_bytes()
+  var possible: List<List<u8>> = [contents]
+  if read_answers(folder) is some(found) {
+    if not OnDisk.is_own(found) {
+      fail Unusable {
+        message: "something else changed {path.display()}, which has to be moved away first",
+      }
+    }
+
+    if found == contents and OnDisk.is_synced() { return }
+    possible.push(found)
+  }
+
+  OnDisk.may_hold(possible)
+  io.save(path, contents)
+  OnDisk.holds(contents)
+}
+
+fn read_answers(folder: Path) -> List<u8>? {
+  io.read(answers_path(folder)) catch io.Error { reason: :missing, .. } { none }
 }
 
 pub fn save_ranking(folder: Path, work: Survey) {
