@@ -404,8 +404,10 @@ test "no key with Alt closes a dialog or changes the work" with scenarios {
     before = saved_work()
     (opening, title) = each(("", "Ranking"), ("aa", "Add projects"), ("wa", "Withdraw an answer"))
     press(process, opening, title)
-    process.type_text(each(alt_keys()))
-    scenarios.wait(1s)
-    expect screen(process).contains(title) and saved_work() == before
+    for key in alt_keys() {
+      process.type_text(key)
+      scenarios.wait(200ms)
+      expect screen(process).contains(title) and saved_work() == before
+    }
   })
 }
