@@ -1,4 +1,5 @@
 // These tests run the real main on a simulated machine, with a terminal and a disk.
+import file_details
 import extra/tui
 import server/scenarios {
   HostProcess, becomes_true, power_loss, read_file, remove_file, run_command, set_disk_fault,
@@ -330,6 +331,38 @@ test "it says so if the ranking can't be saved" with scenarios {
     set_disk_fault(:full)
     press(process, "s", "Can't save the ranking")
     expect quit(process) == 1 and process.terminal_output().contains("thisorthat: ")
+  })
+}
+
+test "the ranking isn't saved over the answers through a link" with scenarios {
+  scenarios.run(main, autostart: false, () => {
+    first = launch()
+    press(first, "{add_three}2", "Billing > Search")
+    expect quit(first) == 0
+    remove_file("plans/ranking.txt")
+    scenarios.main_host().edit_disk(disk => with Fs, Disk, FileInfo, FileControl = edit disk {
+      file_details.make_symlink("answers.json", "plans/ranking.txt") catch e { panic("{e}") }
+    })
+
+    second = launch()
+    second.type_text(each("s", ""))
+    exit_code = quit(second)
+    expect saved_answers() == ["Billing > Search"]
+    expect exit_code == 1 and second.terminal_output().contains("are the same file")
+  })
+}
+
+test "the lines of answers.json aren't added as projects" with scenarios {
+  scenarios.run(main, autostart: false, () => {
+    first = launch()
+    press(first, add_three, "3 projects")
+    expect quit(first) == 0
+
+    list = each("plans/answers.json", "./plans/answers.json")
+    second = start_command("plans --add {list}", has_terminal: true)
+    exit_code = second.wait_for_exit(1s)
+    expect saved_work().known.count() == 3
+    expect exit_code == 1 and second.terminal_output().contains("isn't a list of projects")
   })
 }
 
