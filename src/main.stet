@@ -45,16 +45,11 @@ fn try_saving(folder: Path, edit state: App) {
   claim identical(state.work, old state.work)
 
   state.save_problem = none
-  workspace.save_changes(folder, state.work) catch e {
-    state.save_problem = match e {
-      Unusable(problem) => "{problem}"
-      io.Error(problem) => problem.unquoted()
-    }
-  }
+  workspace.save_changes(folder, state.work) catch e { state.save_problem = "{e}" }
 }
 
 fn save_ranking(folder: Path, work: Survey) -> Text {
-  workspace.save_ranking(folder, work) catch e { return "Can't save the ranking: {e.unquoted()}" }
+  workspace.save_ranking(folder, work) catch e { return "Can't save the ranking: {e}" }
   "Saved the ranking in {workspace.ranking_path(folder).display()}"
 }
 

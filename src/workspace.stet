@@ -40,6 +40,10 @@ pub fn add_list(folder: Path, list: Path, edit work: Survey) -> Text {
     fail Unusable { message: "{list.display()} would be overwritten by the ranking" }
   }
 
+  if io.is_same_file(list, answers_path(folder)) {
+    fail Unusable { message: "{list.display()} has the answers, and isn't a list of projects" }
+  }
+
   var added = 0, skipped = 0
   for index, line in io.read_text(list).lines() {
     work.add_project(line) catch problem {
@@ -131,7 +135,12 @@ fn read_answers(folder: Path) -> List<u8>? {
 }
 
 pub fn save_ranking(folder: Path, work: Survey) {
-  io.save(ranking_path(folder), report.document(work))
+  path = ranking_path(folder)
+  if io.is_same_file(path, answers_path(folder)) {
+    fail Unusable { message: "{path.display()} and answers.json are the same file" }
+  }
+
+  io.save(path, report.document(work))
 }
 
 pub fn ranking_path(folder: Path) -> Path { "{folder}/ranking.txt" }
