@@ -382,6 +382,14 @@ test "a list can be added again after it has grown, and --top is remembered" wit
   })
 }
 
+test "a list whose lines end in a bare CR has a project for each" with scenarios {
+  scenarios.run(main, autostart: false, () => {
+    write_file("list.txt", "Search\rBilling\rExport\r")
+    expect quit(launch("plans --add list.txt")) == 0
+    expect saved_work().list.names == ["Search", "Billing", "Export"]
+  })
+}
+
 test "--top can ask for more places than were remembered" with scenarios {
   scenarios.run(main, autostart: false, () => {
     expect quit(launch()) == 0 and saved_work().top == 10
