@@ -390,6 +390,36 @@ test "a list whose lines end in a bare CR has a project for each" with scenarios
   })
 }
 
+// These are the line breaks that Unicode has.
+table Break | text: Str {
+  lf        | "\n"
+  cr_lf     | "\r\n"
+  cr        | "\r"
+  vertical  | "\x0b"
+  page      | "\x0c"
+  next_line | "\u{85}"
+  line      | "\u{2028}"
+  paragraph | "\u{2029}"
+}
+
+type Breaks = List<Break> where 1 <= it.size <= 5
+
+test "each line of a list is a project, however it ends and whether it's read or pasted" (
+  breaks: Breaks,
+) with scenarios {
+  scenarios.run(main, autostart: false, () => {
+    names = List.filled_by(breaks.size + 1, number => "Project {number}")
+    var list = copy names[0]
+    for index, ending in breaks { list.add("{ending.text}{names[index + 1]}") }
+
+    is_pasted = each(false, true)
+    write_file("list.txt", if is_pasted { "" } else { list })
+    process = launch("plans --add list.txt")
+    if is_pasted { process.type_text("a\x1b[200~{list}\x1b[201~\r\r") }
+    expect quit(process) == 0 and saved_work().list.names == names
+  })
+}
+
 test "--top can ask for more places than were remembered" with scenarios {
   scenarios.run(main, autostart: false, () => {
     expect quit(launch()) == 0 and saved_work().top == 10
