@@ -1,5 +1,6 @@
 // The state of the interface, and what the user can do to it. Nothing here draws or saves.
 import unicode
+import ./projects
 import ./ranking
 import ./report
 import ./survey { Choice, Survey }
@@ -34,7 +35,7 @@ pub fn App.add_typed(edit self) {
   claim @work.known.answers == old @work.known.answers and @work.postponed == old @work.postponed
   claim (old @work.list.names).is_prefix_of(@work.list.names)
 
-  lines = @typed.lines().filter(line => not line.is_blank()).map(line => Text(line))
+  lines = projects.lines_of(@typed).filter(line => not line.is_blank())
   if lines.is_empty() { return @open(:closed) }
 
   var refused = List<Text>()

@@ -429,7 +429,7 @@ test "--top can ask for more places than were remembered" with scenarios {
 
 test "a bad list or option is reported, and nothing is saved" with scenarios {
   scenarios.run(main, autostart: false, () => {
-    write_file("escape.txt", "Search\n\x1b[2J\n")
+    write_file("escape.txt", "Search{each("\n", "\r\n", "\r")}\x1b[2J\n")
     write_file("binary.txt", [0xff, 0xfe])
     write_file("plans/ranking.txt", "Search\n")
     (arguments, exit_code, message) = each(

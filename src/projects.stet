@@ -38,5 +38,13 @@ pub fn Projects.find(self, name: Str) -> Size? {
   @by_key.get(unicode.name_key(tidy(name)))
 }
 
+// Splits a list at every kind of line break, since `tidy` would take one for a space in a name.
+pub fn lines_of(list: Str) -> List<Text> {
+  text = list.replace("\r\n", "\n")
+  lines =
+    unicode.split_where(text, char => char is '\n'..='\r' | '\u{85}' | '\u{2028}' | '\u{2029}')
+  lines.map(line => Text(line))
+}
+
 // A list that was joined from several files can have a byte-order mark on any line.
 fn tidy(typed: Str) -> Text { unicode.words(typed.replace(byte_order_mark, "")).join(" ") }

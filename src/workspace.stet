@@ -1,5 +1,6 @@
 // The folder that holds a survey's files, and the lists that are added to it.
 import io
+import ./projects
 import ./report
 import ./saved
 import ./survey { Survey }
@@ -45,7 +46,7 @@ pub fn add_list(folder: Path, list: Path, edit work: Survey) -> Text {
   }
 
   var added = 0, skipped = 0
-  for index, line in io.read_text(list).lines() {
+  for index, line in projects.lines_of(io.read_text(list)) {
     work.add_project(line) catch problem {
       match problem {
         :blank => {}
