@@ -37,3 +37,11 @@ test "every name that's accepted is one line, and finds its own project" (typed:
     expect projects.add(name) fails BadName.taken
   }
 }
+
+// Text that's copied from a web page or a chat often has one.
+test "a zero-width space makes neither an invisible project nor a second of the same name" {
+  var projects = Projects.new()
+  projects.add("Search")
+  expect projects.add("\u{200b}") fails BadName.blank
+  expect projects.add("Search\u{200b}") fails BadName.taken
+}
