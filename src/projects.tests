@@ -45,3 +45,42 @@ test "a zero-width space makes neither an invisible project nor a second of the 
   expect projects.add("\u{200b}") fails BadName.blank
   expect projects.add("Search\u{200b}") fails BadName.taken
 }
+
+// Spaces and joiners of no width, a soft hyphen, a filler, a byte-order mark and variation
+// selectors.
+const unseen =
+  "\u{200b}\u{200c}\u{200d}\u{2060}\u{2062}\u{ad}\u{34f}\u{3164}\u{feff}\u{fe0e}\u{fe0f}"
+
+// Puts unseen characters anywhere in the text.
+fn disguised(text: Str, insertions: [(u8, u8)]) -> Text {
+  var chars = text.char_list()
+  choices = unseen.char_list()
+  for (at, choice) in insertions {
+    chars.insert(Int(at) % (chars.size + 1), choices[Int(choice) % choices.size])
+  }
+
+  chars.map(char => "{char}").join("")
+}
+
+test "what can't be seen never makes a project, or tells two apart" (
+  first: List<(u8, u8)>,
+  second: List<(u8, u8)>,
+) {
+  var projects = Projects.new()
+  expect projects.add(disguised(each("", "  "), first)) fails BadName.blank
+
+  (name, again) = each(("Dark mode", " dark  MODE "), ("Café", "Cafe\u{301}"), ("検索", "検索"))
+  projects.add(disguised(name, first))
+  expect projects.add(disguised(again, second)) fails BadName.taken
+  projects.add(disguised("{name}2", second))
+  expect projects.names.size == 2
+}
+
+test "a name keeps the unseen characters that shape it, and flags still differ" {
+  england = "🏴\u{e0067}\u{e0062}\u{e0065}\u{e006e}\u{e0067}\u{e007f}"
+  wales = "🏴\u{e0067}\u{e0062}\u{e0077}\u{e006c}\u{e0073}\u{e007f}"
+  names: List<Text> = ["می\u{200c}خواهم", "👩\u{200d}💻", "❤\u{fe0f}", england, wales]
+  var projects = Projects.new()
+  for name in names { projects.add(name) }
+  expect projects.names == names
+}

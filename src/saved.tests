@@ -61,3 +61,10 @@ test "a file that breaks the rules is refused, with the reason" {
   expect decode(example.replace(`"top": 2`, `"top": 2, "notes": ""`)) fails Invalid { .. }
   expect decode(each("", "\{}", "shopping list")) fails Invalid { .. }
 }
+
+// Earlier releases let these in, and their answers mustn't be locked away.
+test "a file whose names can't be seen or told apart still opens" {
+  work = decode(example.replace(`"B"`, "\"A\u{200b}\"").replace(`"C"`, "\"\u{200b}\""))
+  expect work.list.names == ["A", "A\u{200b}", "\u{200b}"]
+  expect work.known.answers == decode(example).known.answers and decode(encode(work)) == work
+}

@@ -163,6 +163,11 @@ test "the newest match is selected after typing, and when the list is opened aga
   expect answers(state) == ["Search > Billing", "Quotas > Export"]
 }
 
+test "a search looks past what can't be seen in a name" {
+  var state = app_with(["Bill\u{ad}ing", "Search"])
+  expect press(edit state, "1wbilling\r").contains("Withdrew") and answers(state).is_empty()
+}
+
 test "nothing is withdrawn after Esc, or if the search finds nothing" {
   var state = app_with(["A", "B"])
   _ = press(edit state, "1w{escape}")
