@@ -22,6 +22,7 @@
 - Unsettled projects are listed by the middle of their ranges. Two that are equal have the same range, and get `=` only once it's settled.
 - Names that differ only in case or spacing are one project. Spacing is tidied, byte-order marks are dropped, and a name with control characters or direction marks is refused.
 - A key with Alt is never a command. In a dialog it can only edit the text. Esc and another key within 50 ms count as one such key.
+- Characters that can't be seen, such as a zero-width space, stay in a name, since some scripts need them. But they don't make a new name differ from another or from a blank, and a search ignores them. Such names that are already in answers.json are kept.
 - In a list that's read or pasted, any of Unicode's line breaks ends a name, even a bare CR.
 - `--add` skips blank lines and projects that are already there. If any other line is refused, nothing is added. The folder's own answers.json and ranking.txt are refused as lists.
 - ranking.txt is overwritten at `s` and on leaving. After a kill or a power cut it's as it was last saved, until the next run saves it. It isn't saved if a link makes it the same file as answers.json.

@@ -35,7 +35,7 @@ pub fn App.add_typed(edit self) {
   claim @work.known.answers == old @work.known.answers and @work.postponed == old @work.postponed
   claim (old @work.list.names).is_prefix_of(@work.list.names)
 
-  lines = projects.lines_of(@typed).filter(line => not line.is_blank())
+  lines = projects.lines_of(@typed).filter(line => not projects.appearance(line).is_empty())
   if lines.is_empty() { return @open(:closed) }
 
   var refused = List<Text>()
@@ -83,10 +83,10 @@ pub fn App.postpone(edit self) {
 
 // Returns the indexes of the answers that have every typed word, the newest first.
 pub fn App.matching_answers(self) -> List<Size> {
-  search = unicode.name_key(@typed)
+  search = projects.appearance(@typed)
   var matching = List<Size>()
   for index, given in reverse @work.known.answers {
-    text = unicode.name_key(report.answer_text(@work, given))
+    text = projects.appearance(report.answer_text(@work, given))
     if unicode.words(search).all(word => text.contains(word)) { matching.push(index) }
   }
 

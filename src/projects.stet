@@ -9,7 +9,11 @@ pub table BadName | message: LogLine {
   taken           | "that project is already on the list"
 }
 
-pub type Projects { pub readonly names: List<Text> = [], by_key: Map<Text, Size> = Map() }
+pub type Projects {
+  pub readonly names: List<Text> = [],
+  by_key: Map<Text, Size> = Map(),
+  appearances: Set<Text> = Set(),
+}
   claim every _, index in @by_key { index < @names.size }
   // So a name can't break or forge a line of the ranking, or send commands to the terminal.
   claim every name in @names {
@@ -18,7 +22,18 @@ pub type Projects { pub readonly names: List<Text> = [], by_key: Map<Text, Size>
 
 pub fn Projects.new() -> Projects { Projects {} }
 
+// A new name also has to be one that can be seen, and told from the others.
 pub fn Projects.add(edit self, typed: Str) {
+  claim if succeeds { @names == old @names + [tidy(typed)] } else { identical(self, old self) }
+
+  seen = appearance(typed)
+  if seen.is_empty() { fail BadName.blank }
+  if @appearances.has(seen) { fail BadName.taken }
+  @restore(typed)
+}
+
+// Enters a saved name. It may look like another, since refusing it would lock its answers away.
+pub fn Projects.restore(edit self, typed: Str) {
   // Answers refer to projects by index, so the earlier names must stay where they are.
   claim if succeeds { @names == old @names + [tidy(typed)] } else { identical(self, old self) }
 
@@ -28,6 +43,7 @@ pub fn Projects.add(edit self, typed: Str) {
   if @find(name) is not none { fail BadName.taken }
 
   @by_key[unicode.name_key(name)] = @names.size
+  @appearances.add(appearance(name))
   @names.push(name)
 }
 
@@ -36,6 +52,19 @@ pub fn Projects.find(self, name: Str) -> Size? {
   claim if result is some(index) { index < @names.size }
 
   @by_key.get(unicode.name_key(tidy(name)))
+}
+
+// What a reader would make of the text, ignoring case and spacing. Characters that can't be seen
+// are left out, except for the tags that turn a black flag into a region's.
+pub fn appearance(text: Str) -> Text {
+  has_flag = text.contains("🏴")
+  var seen = ""
+  for char in text.chars {
+    is_flag_tag = has_flag and char is '\u{e0020}'..='\u{e007f}'
+    if is_flag_tag or not unicode.is_default_ignorable(char) { seen.push_char(char) }
+  }
+
+  unicode.name_key(tidy(seen))
 }
 
 // Splits a list at every kind of line break, since `tidy` would take one for a space in a name.

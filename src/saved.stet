@@ -35,13 +35,13 @@ pub fn encode(work: Survey) -> Text {
     + "\n"
 }
 
-// The file may have been edited, so everything in it is entered again under the usual rules.
+// The file may have been edited, so everything in it is checked as it's entered again.
 pub fn decode(contents: [u8]) -> Survey {
   file = json.decode_saved<Saved>(contents) catch e { fail Invalid { reason: "{e}" } }
   var work = Survey.new()
   work.top = file.top
   for index, name in file.projects {
-    work.add_project(name) catch problem {
+    work.restore_project(name) catch problem {
       fail Invalid { reason: "project {index + 1}: {problem.message}" }
     }
   }

@@ -36,6 +36,11 @@ pub fn Survey.add_project(edit self, name: Str) {
   @known.add_project()
 }
 
+pub fn Survey.restore_project(edit self, name: Str) {
+  @list.restore(name)
+  @known.add_project()
+}
+
 pub fn Survey.question(self) -> Pair? {
   claim if result is some(pair) {
     questions.is_worth_asking(@known, @top, pair.left, pair.right)

@@ -63,7 +63,7 @@ test "projects are added one after another, and a q in a name doesn't quit" {
 
 test "each line of a pasted list is a project, and one that's refused stays to be corrected" {
   var state = App {}
-  screen = press(edit state, "a\x1b[200~Search\r\rBilling\rsearch\rExport\r\x1b[201~\r")
+  screen = press(edit state, "a\x1b[200~Search\r\rBilling\r\u{200b}\rsearch\rExport\r\x1b[201~\r")
   expect state.work.list.names == ["Search", "Billing", "Export"] and state.typed == "search"
   expect screen.contains("Not added: that project is already on the list.")
 }
