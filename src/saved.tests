@@ -68,3 +68,9 @@ test "a file whose names can't be seen or told apart still opens" {
   expect work.list.names == ["A", "A\u{200b}", "\u{200b}"]
   expect work.known.answers == decode(example).known.answers and decode(encode(work)) == work
 }
+
+test "a postponed pair that the file's answers decide is no longer postponed" {
+  var work = decode(example.replace("[]", `[{"left": "B", "right": "C"}]`))
+  work.withdraw(1)
+  expect work.postponed.is_empty()
+}
