@@ -94,6 +94,11 @@ pub fn Order.withdraw(edit self, index: Size) {
   require index < @answers.size
 
   claim @answers == (old @answers).without(index) and @count() == old @count()
+  claim every a in 0..@count() {
+    every b in 0..@count() { not follows(@answers, a, b) or follows(old @answers, a, b) }
+  } by {
+    fewer_answers_conclude_less(@answers, old @answers, a, b)
+  }
 
   proof withdrawal_is_consistent(@answers, index)
   @answers.remove(index)

@@ -14,13 +14,17 @@ pub type Survey {
 }
   claim @known.count() == @list.names.size
   claim every pair in @postponed { pair.right < @known.count() }
+  // A postponement lasts only until the pair's order is known.
+  claim every pair in @postponed { is_open(@known, pair) }
+
+spec fn is_open(known: Order, pair: Pair) -> Bool {
+  not follows(known.answers, pair.left, pair.right)
+    and not follows(known.answers, pair.right, pair.left)
+}
 
 // An answer ends a postponement only by deciding that pair, and the others keep their turns.
 pub spec fn still_open(known: Order, pairs: [Pair]) -> [Pair] {
-  pairs.filter(pair => {
-    not follows(known.answers, pair.left, pair.right)
-      and not follows(known.answers, pair.right, pair.left)
-  })
+  pairs.filter(pair => is_open(known, pair))
 }
 
 pub fn Survey.new() -> Survey { Survey {} }
