@@ -58,7 +58,7 @@ pub fn decode(contents: [u8]) -> Survey {
   for pair in file.postponed {
     (left, right) = (find(work, pair.left), find(work, pair.right))
     if left == right { fail Invalid { reason: "{pair.left} is paired with itself" } }
-    work.postpone(Pair(left, right))
+    if work.known.relation(left, right) is :open { work.postpone(Pair(left, right)) }
   }
 
   work

@@ -121,7 +121,7 @@ pub fn Survey.record(edit self, given: Answer) {
 
 // Sends the pair to the back of the queue.
 pub fn Survey.postpone(edit self, pair: Pair) {
-  require pair.right < @known.count()
+  require pair.right < @known.count(), @known.relation(pair.left, pair.right) is :open
 
   claim @postponed == (old @postponed).filter(waiting => waiting != pair) + [pair]
   claim identical(self, Survey { ..old self, postponed: @postponed })
