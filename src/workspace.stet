@@ -101,10 +101,12 @@ pub fn save_changes(folder: Path, work: Survey) {
   }
 
   // It never saves over a file that it couldn't read, or that it doesn't know as its own.
-  claim before io.save(_, _, _) {
-    io.read failed io.Error { reason: :missing, .. } or any io.read(_, _) returned found {
-      any OnDisk.is_own(contents) returned is_own { is_own and contents == found }
-    }
+  claim before io.save(target, _, _) {
+    io.read(target, _) failed io.Error { reason: :missing, .. }
+      or any io.read(path, _) returned found {
+        path == target
+          and any OnDisk.is_own(contents) returned is_own { is_own and contents == found }
+      }
   }
 
   claim before io.save(_, _, _) { OnDisk.may_hold called }
