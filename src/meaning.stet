@@ -147,6 +147,8 @@ proof fn reaches_fit(known: Order) {
   } by {
     order.answers_follow(known.answers)
     reach_descends(known, answer.first, answer.second)
+
+    // A tie is a chain in both directions.
     if answer.is_tie { reach_descends(known, answer.second, answer.first) }
   }
 }
