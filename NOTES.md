@@ -4,6 +4,9 @@
 - **Is "equal" exact?** It's taken to be: if A equals B and B equals C, then A equals C, and whatever is above one is above all three.
 - **What if there's a tie at the last top place?** All the tied projects count, so a top ten can have more than ten projects.
 - **Does "the top ten" mean which ten, or also their order?** It's taken to mean both.
+- **Should ranking.txt follow every answer?** It's taken to be a copy that I ask for. So if I save it, reverse an answer and the program is killed, it contradicts that answer until it's next saved. It could be rewritten at each change instead.
+- **Should Enter on an empty line close the Add dialog?** It does. So after a second Enter, or a blank line in a paste that the terminal sends as plain keys, what's typed next counts as commands, and `e` or `u` changes the answers. Closing only at Esc would prevent that.
+- **Should answers that can't be saved go to another file?** They're only printed on leaving. So they're lost if the window is closed, or the program is killed, while the warning shows.
 
 ## Rules that must always hold
 1. The ranking never contradicts an answer that still stands.

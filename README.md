@@ -6,7 +6,7 @@ Ranks a list of projects by asking which of two matters more. It skips every pai
     printf 'Search\nBilling\nExport\nDark mode\n' > tmp/projects.txt
     tmp/main tmp/plans --add tmp/projects.txt
 
-The first argument is a folder for your work. Every change is saved there at once, in answers.json, and `tmp/main tmp/plans` carries on where you left off. `--add` reads a project from each line of a file, and `--top 5` settles five places instead of ten. To rename or remove a project, edit answers.json between runs.
+The first argument is a folder for your work. Every change is saved there at once, in answers.json, and `tmp/main tmp/plans` carries on where you left off. `--add` reads a project from each line of a file, and `--top 5` settles five places instead of ten. To rename or remove a project, edit answers.json between runs. If it's changed during a run, the program warns you, and saves nothing over it.
 
 | Key | What it does |
 |-|-|
@@ -40,16 +40,17 @@ After the keys `1`, `2`, `1` and `s` in that example, ranking.txt has the follow
 - The count in "3 of the top 10 settled" is never more than the projects that are settled in a top place. It's full exactly when the questions stop.
 - The pair chosen for a question is never one whose order is implied, and both its projects could still take a top place. There's a question exactly when some such project's place is unsettled.
 - An answer is recorded for the pair that was asked, on the side that was chosen. A withdrawal removes just the newest answer, or the selected one. Adding projects, postponing and changing the top leave the answers alone.
-- A pair stays postponed, and keeps its turn, until an answer decides its order or it's postponed again. While it's worth asking, questions about other projects come first. It comes back only when every pair that's worth asking has been postponed, and then the oldest is first.
+- A pair stays postponed, and keeps its turn, until an answer decides its order or it's postponed again. A pair whose order is known is never among the postponed. While one is worth asking, questions about other projects come first. It comes back only when every pair that's worth asking has been postponed, and then the oldest is first.
 - A name is never empty, and has no control characters or direction marks.
 - A run takes the folder's lock before it reads the answers, and fails if the file is there but can't be read. After each attempt to save the answers, there's a warning exactly if it failed.
+- A save of the answers succeeds only if it writes them, or has just read them in the file. It looks at the file first, and goes ahead only if that's missing or is known as this run's own.
 
 ## What's only tested
 The proofs are about calls that return, so they don't rule out a panic. They stop at the actions in app.stet, the standings, their labels' marks and their count. These are tested:
 - **The screen and its keys.** After drawn keys, the cards, the ranking, the count and the answers are compared with a model that lists every possible ranking of up to five projects. Scrolling, colors, searching the answers and the notices have examples.
 - **The lines of ranking.txt.** Over drawn work they're read back, and have to keep every standing answer, mark exactly the unsettled places and give the exact count. That's against the model for up to five projects, and against the proved conclusions for fourteen.
-- **Saving and loading.** A survey reads back the same, and outlasts simulated kills, power cuts, full disks, panics and two runs at once. Removing or changing answers.json during a run is tested too. A save is proved to succeed only if it writes the work or has just read it in the file, and to replace only what it has on record as its own. That record, and saving at every change, are only tested.
-- Which names count as the same, and the number of questions.
+- **Saving and loading.** A survey reads back the same, and outlasts simulated kills, power cuts, full disks, panics, two runs at once and outside changes to answers.json. That every change is saved, that the lock is held throughout, and that the run knows which versions of the file are its own, are only tested. An outside change in the instant between the look and the save would be overwritten.
+- That adding a project and changing the top take effect, how a list is split into names, which names count as blank or the same, and the number of questions.
 
 What's read from answers.json is checked each time it's loaded.
 
