@@ -482,3 +482,28 @@ test "no key with Alt closes a dialog or changes the work" with scenarios {
     }
   })
 }
+
+// Starts on four projects, where the keys 1, 2, 1 give Search > Billing, Dark mode > Export and
+// Search > Dark mode.
+fn launch_with_four() -> HostProcess {
+  write_file("list.txt", "Search\nBilling\nExport\nDark mode\n")
+  launch("plans --add list.txt")
+}
+
+test "a blank line in the Add dialog doesn't turn the next name into commands" with scenarios {
+  scenarios.run(main, autostart: false, () => {
+    process = launch_with_four()
+    (keys, added) = each(
+      ("Alerts\r\rMenu\r", "Alerts, Menu"),
+      ("\r  \rqueue\r\ruser guide\r", "queue, user guide"),
+    )
+    process.type_text("1a{keys}")
+    scenarios.wait(1s)
+    expect saved_answers() == ["Search > Billing"]
+    expect saved_work().list.names[4..].join(", ") == added
+    expect process.exit_code() is none and screen(process).contains("Add projects")
+
+    process.type_text("\x1b")
+    expect becomes_true(1s, () => not screen(process).contains("Add projects"))
+  })
+}
