@@ -35,6 +35,9 @@ pub fn App.add_typed(edit self) {
   claim @work.known.answers == old @work.known.answers and @work.postponed == old @work.postponed
   claim (old @work.list.names).is_prefix_of(@work.list.names)
 
+  // If the dialog closed, whatever is typed next would count as commands.
+  claim @dialog == old @dialog
+
   lines = projects.lines_of(@typed).filter(line => not projects.appearance(line).is_empty())
   if lines.is_empty() { return @open(:closed) }
 

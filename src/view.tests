@@ -115,6 +115,40 @@ test "a digit in a new name isn't an answer" {
   expect answers(state).is_empty() and state.work.name(2) == "V2"
 }
 
+type Ascii = u8 where it < 128
+
+// A paste arrives as plain keys unless the terminal marks it.
+type Typing = key(Ascii) | enter | sequence(u8) | text(Text) | marked_paste(Text)
+
+type Typings = List<Typing> where it.size <= 20
+
+fn Typing.keys(self) -> Text {
+  sequences = [up, down, left, right, page_up, page_down, "\x1b[3~", "\x1b[Z", "\x1b\r", "\x1b\x7f"]
+  match self {
+    :key(byte) => without_exits("{Char(byte)}")
+    :enter => "\r"
+    :sequence(choice) => sequences[choice % sequences.size]
+    :text(text) => without_exits(text)
+    :marked_paste(text) => "\x1b[200~{text.replace("\x1b[201~", "")}\x1b[201~"
+  }
+}
+
+// Esc and Ctrl-C are the two ways out of the dialog.
+fn without_exits(keys: Str) -> Text { keys.replace(escape, "").replace("\x03", "") }
+
+test "whatever is typed or pasted in the Add dialog, it stays open and no answer changes" (
+  typings: Typings,
+) {
+  var state = app_with(["A", "B", "C"]), session = ui.Session.new((80, 24))
+  _ = press_in(edit session, edit state, "1a")
+  for typing in typings {
+    expect press_in(edit session, edit state, typing.keys()).contains("Add projects")
+    expect answers(state) == ["A > B"] and state.work.postponed.is_empty() and state.work.top == 10
+  }
+
+  expect not press_in(edit session, edit state, escape).contains("Add projects")
+}
+
 test "postponed pairs come back in turn when nothing else is left" {
   var state = app_with(["A", "B", "C"])
   expect not press(edit state, "pp").contains("Only postponed pairs")
