@@ -5,7 +5,6 @@
 - **What if there's a tie at the last top place?** All the tied projects count, so a top ten can have more than ten projects.
 - **Does "the top ten" mean which ten, or also their order?** It's taken to mean both.
 - **Should ranking.txt follow every answer?** It's taken to be a copy that I ask for. So if I save it, reverse an answer and the program is killed, it contradicts that answer until it's next saved. It could be rewritten at each change instead.
-- **Should Enter on an empty line close the Add dialog?** It does. So after a second Enter, or a blank line in a paste that the terminal sends as plain keys, what's typed next counts as commands, and `e` or `u` changes the answers. Closing only at Esc would prevent that.
 - **Should answers that can't be saved go to another file?** They're only printed on leaving. So they're lost if the window is closed, or the program is killed, while the warning shows.
 
 ## Rules that must always hold
@@ -16,6 +15,7 @@
 5. A place is shown as settled only if no further answer could change it.
 6. The questions go on until the top places are settled, and then they stop.
 7. I don't lose my answers, however the program stops.
+8. Nothing that I type or paste in the Add dialog changes an answer.
 
 ## Other rules
 - A question is only ever about two projects that could both still take a top place.

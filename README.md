@@ -13,7 +13,7 @@ The first argument is a folder for your work. Every change is saved there at onc
 | `←` or `1`, `→` or `2` | Picks the left or the right project |
 | `=` or `e` | Calls them equal |
 | `p` or Space | Postpones the question until no other is worth asking |
-| `a` | Adds projects, typed or pasted |
+| `a` | Adds projects, typed or pasted, until Esc. Enter on a blank line adds nothing |
 | `u` | Withdraws the newest answer |
 | `w` | Lists the answers, to search for one and withdraw it |
 | `+`, `-` | Settles one place more, or one fewer |

@@ -30,7 +30,7 @@ pub fn App.open(edit self, dialog: Dialog) {
 }
 
 // Adds a project for each typed line, so that a list can be pasted. A line that's refused stays in
-// the input to be corrected. Entering nothing closes the dialog.
+// the input to be corrected.
 pub fn App.add_typed(edit self) {
   claim @work.known.answers == old @work.known.answers and @work.postponed == old @work.postponed
   claim (old @work.list.names).is_prefix_of(@work.list.names)
@@ -39,7 +39,7 @@ pub fn App.add_typed(edit self) {
   claim @dialog == old @dialog
 
   lines = projects.lines_of(@typed).filter(line => not projects.appearance(line).is_empty())
-  if lines.is_empty() { return @open(:closed) }
+  if lines.is_empty() { return @typed.clear() }
 
   var refused = List<Text>()
   @notice = if lines.size == 1 { "Added {lines[0]}." } else { "Added {lines.size} projects." }

@@ -8,7 +8,10 @@ import server/scenarios {
 import ./report
 import ./samples
 
-const add_three = "aSearch\rBilling\rExport\r\r"
+// This is Esc as kitty's protocol sends it. A plain one needs a pause, or the next key counts as
+// Alt.
+const escape = "\x1b[27u"
+const add_three = "aSearch\rBilling\rExport\r{escape}"
 const leave_full_screen = "\x1b[?1049l"
 
 fn screen(process: HostProcess) -> Text {
@@ -415,7 +418,7 @@ test "each line of a list is a project, however it ends and whether it's read or
     is_pasted = each(false, true)
     write_file("list.txt", if is_pasted { "" } else { list })
     process = launch("plans --add list.txt")
-    if is_pasted { process.type_text("a\x1b[200~{list}\x1b[201~\r\r") }
+    if is_pasted { process.type_text("a\x1b[200~{list}\x1b[201~\r{escape}") }
     expect quit(process) == 0 and saved_work().list.names == names
   })
 }

@@ -68,9 +68,10 @@ test "each line of a pasted list is a project, and one that's refused stays to b
   expect screen.contains("Not added: that project is already on the list.")
 }
 
-test "entering nothing closes the dialog" {
+test "entering a blank line adds nothing, and leaves the dialog open" {
   var state = App {}
-  expect not press(edit state, "a\r").contains("Add projects")
+  expect press(edit state, "a{each("", "  ", "\u{200b}")}\r").contains("Add projects")
+  expect state.work.list.names.is_empty() and state.typed.is_empty()
 }
 
 test "each key gives the answer that it's shown beside" {
@@ -339,7 +340,7 @@ fn Diary.perform(edit self, action: Action, asked: Pair?) -> Text {
     :add => {
       name = ["A", "B", "C", "D", "E"].get(@names.size) else return "aA\r{escape}"
       @names.push(name)
-      "a{name}\r\r"
+      "a{name}\r{escape}"
     }
     :more => {
       @top = min(@top + 1, @names.size)

@@ -29,7 +29,11 @@ fn main() {
   terminal = Exec.stream(child, :input) else panic("it has no terminal")
   var screen = tui.Pane.new(80, 24, 0)
   wait_for(terminal, edit screen, "two projects")
-  terminal.add("aSearch\rBilling\r\r2".bytes)
+  terminal.add("aSearch\rBilling\r".bytes)
+  wait_for(terminal, edit screen, "Added Billing.")
+  terminal.add("\x1b".bytes)
+  wait_for(terminal, edit screen, "q quit")
+  terminal.add("2".bytes)
   wait_for(terminal, edit screen, "Billing > Search")
   terminal.add("q".bytes)
 
