@@ -510,3 +510,88 @@ test "a blank line in the Add dialog doesn't turn the next name into commands" w
     expect becomes_true(1s, () => not screen(process).contains("Add projects"))
   })
 }
+
+const ranking_file = "plans/ranking.txt"
+const ranking_warning = "Can't save the ranking"
+
+fn kill(process: HostProcess) {
+  process.signal(:kill)
+  expect process.wait_for_exit(10s) is not none
+}
+
+fn put_folder_at(path: Str) {
+  remove_file(path)
+  scenarios.main_host().edit_disk(disk => { disk.folders[path] = true })
+}
+
+fn remove_folder(path: Str) {
+  scenarios.main_host().edit_disk(disk => { _ = disk.folders.swap_remove(path) })
+}
+
+test "ranking.txt follows a reversed answer, even if the program is then killed" with scenarios {
+  scenarios.run(main, autostart: false, () => {
+    write_file("list.txt", "Search\nBilling\n")
+    process = launch("plans --add list.txt")
+    press(process, "1s", "Saved the ranking in plans/ranking.txt")
+    press(process, "u2", "Billing > Search")
+    if each(true, false) { kill(process) } else { power_loss() }
+    expect scenarios.holds(read_file(ranking_file), "\n1  Billing\n2  Search\n")
+  })
+}
+
+test "ranking.txt is kept up to date without s" with scenarios {
+  scenarios.run(main, autostart: false, () => {
+    process = launch_with_four()
+    expect scenarios.holds(read_file(ranking_file), "4 projects, 0 answers, 0 of the top 4")
+    press(process, "121", "Search > Dark mode")
+    expect read_file(ranking_file) == """
+      4 projects, 3 answers, 1 of the top 4 settled
+
+      1     Search
+      2-3?  Dark mode
+      2-4?  Billing
+      3-4?  Export
+
+      ? marks an unsettled place, which could be anywhere in the range shown.
+
+      """
+
+    press(process, "-", "of the top 3")
+    expect read_file(ranking_file)?.lines().first()
+      == "4 projects, 3 answers, 1 of the top 3 settled"
+  })
+}
+
+test "a run begins by saving the ranking, even if it can't save the answers" with scenarios {
+  scenarios.run(main, autostart: false, () => {
+    work = samples.survey_of(["Search", "Billing"], [samples.over(1, 0)])
+    write_file("plans/answers.json", saved.encode(work))
+    write_file(ranking_file, "1  Search\n2  Billing\n")
+    is_read_only = each(false, true)
+    if is_read_only { make_read_only("plans/answers.json") }
+    expect screen(launch()).contains("Not saved") == is_read_only
+    expect scenarios.holds(read_file(ranking_file), "\n1  Billing\n2  Search\n")
+  })
+}
+
+fn make_read_only(path: Path) {
+  scenarios.main_host().edit_disk(disk => with Fs, Disk, FileInfo, FileControl = edit disk {
+    file_details.chmod(path, 0o444) catch e { panic("{e}") }
+  })
+}
+
+test "while ranking.txt can't be written the screen says so, and the answers are saved"
+    with scenarios {
+  scenarios.run(main, autostart: false, () => {
+    put_folder_at(ranking_file)
+    process = launch_with_four()
+    press(process, "1", "Search > Billing")
+    expect saved_answers() == ["Search > Billing"]
+    expect screen(process).contains(ranking_warning) and not screen(process).contains("Not saved")
+
+    remove_folder(ranking_file)
+    press(process, "2", "Dark mode > Export")
+    expect scenarios.holds(read_file(ranking_file), "4 projects, 2 answers")
+    expect not screen(process).contains(ranking_warning)
+  })
+}
