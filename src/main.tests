@@ -5,6 +5,7 @@ import server/scenarios {
   HostProcess, becomes_true, power_loss, read_file, remove_file, run_command, set_disk_fault,
   start_command, write_file,
 }
+import ./reader
 import ./report
 import ./samples
 
@@ -593,5 +594,80 @@ test "while ranking.txt can't be written the screen says so, and the answers are
     press(process, "2", "Dark mode > Export")
     expect scenarios.holds(read_file(ranking_file), "4 projects, 2 answers")
     expect not screen(process).contains(ranking_warning)
+  })
+}
+
+// One of each kind of thing that the user can do.
+table Keys | text: Str {
+  left     | "1"
+  right    | "2"
+  equal    | "="
+  postpone | "p"
+  undo     | "u"
+  withdraw | "w\r{escape}"
+  add      | "aQuotas\r{escape}"
+  more     | "+"
+  fewer    | "-"
+  save     | "s"
+  scroll   | "\x1b[A"
+}
+
+// What can happen to a file before a key is pressed.
+type Mishap = nothing | removed | overwritten | blocked
+
+fn Mishap.befall(self, path: Str) {
+  if self is :nothing { return }
+  remove_folder(path)
+  remove_file(path)
+  if self is :overwritten { write_file(path, "someone else's") }
+  if self is :blocked { put_folder_at(path) }
+}
+
+// Whether ranking.txt has the screen's count, and then its rows.
+fn is_ranking_shown(shown: Str) -> Bool {
+  file = read_file(ranking_file) else return false
+  [count, "", ..] = file.lines() else return false
+  rows = file.lines()[2..].split_where(line => line.is_empty())[0]
+  shown.lines()[0].ends_with("  {count}")
+    and rows.map(row => row.words().list().join(" ")) == reader.ranking_rows(shown)
+}
+
+data RankingTurn { to_ranking: Mishap, to_answers: Mishap, is_disk_full: Bool, keys: Keys }
+type RankingTurns = List<RankingTurn> where it.size <= 8
+
+test "unless the screen warns of a failed save, ranking.txt has the ranking that it shows" (
+  turns: RankingTurns,
+) with scenarios {
+  set_time_limit(120s)
+  scenarios.run(main, autostart: false, () => {
+    process = launch_with_four()
+    var is_ranking_blocked = false, are_answers_blocked = false
+    for turn in turns {
+      set_disk_fault(:ok)
+      turn.to_ranking.befall(ranking_file)
+      turn.to_answers.befall("plans/answers.json")
+      if turn.to_ranking is not :nothing { is_ranking_blocked = turn.to_ranking is :blocked }
+      if turn.to_answers is not :nothing { are_answers_blocked = turn.to_answers is not :removed }
+      if turn.is_disk_full { set_disk_fault(:full, optional: true) }
+      process.type_text(turn.keys.text)
+
+      // This is too soon for a retry, so the key has to bring the file up to date.
+      scenarios.wait(100ms)
+      shown = screen(process)
+      has_warning = shown.contains("Not saved") or shown.contains(ranking_warning)
+      expect has_warning or is_ranking_shown(shown)
+      if not turn.is_disk_full {
+        expect has_warning == (is_ranking_blocked or are_answers_blocked)
+      }
+    }
+
+    // Once nothing is in the way, it catches up with no key.
+    set_disk_fault(:ok)
+    if is_ranking_blocked { remove_folder(ranking_file) }
+    if are_answers_blocked { Mishap.removed.befall("plans/answers.json") }
+    scenarios.wait(2s)
+    shown = screen(process)
+    expect is_ranking_shown(shown)
+    expect not shown.contains("Not saved") and not shown.contains(ranking_warning)
   })
 }

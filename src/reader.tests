@@ -18,6 +18,15 @@ pub fn parse_line(text: Str) -> Line {
   }
 }
 
+// Returns the rows of the screen's ranking, with single spaces and no scrollbar.
+pub fn ranking_rows(screen: Str) -> List<Text> {
+  panel = screen.cut_text("Ranking").1 else panic("there's no ranking in {screen}")
+  rows = panel.lines().filter_map(line => line.strip_prefix("│"))
+  rows
+    .map(row => row.replace("│", "").replace("┃", "").words().list().join(" "))
+    .filter(row => not row.is_empty())
+}
+
 pub fn row_of(lines: [Line], name: Str) -> Size {
   lines.find_where(line => line.name == name) else panic("{name} isn't listed")
 }

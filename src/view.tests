@@ -1,7 +1,7 @@
 // A Session runs the view with no terminal.
 import ./model
 import ./order { Answer }
-import ./reader
+import ./reader { ranking_rows }
 import ./samples { over, tie }
 import ./survey { Choice }
 
@@ -21,15 +21,6 @@ fn app_with(names: [Str]) -> App {
 
 fn answers(state: App) -> List<Text> {
   state.work.known.answers.map(answer => report.answer_text(state.work, answer))
-}
-
-// Returns the rows of the screen's ranking, with single spaces and no scrollbar.
-fn ranking_rows(screen: Str) -> List<Text> {
-  panel = screen.cut_text("Ranking").1 else panic("there's no ranking in {screen}")
-  rows = panel.lines().filter_map(line => line.strip_prefix("│"))
-  rows
-    .map(row => row.replace("│", "").replace("┃", "").words().list().join(" "))
-    .filter(row => not row.is_empty())
 }
 
 fn draw(edit session: ui.Session, edit state: App) -> tui.Frame {
