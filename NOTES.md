@@ -4,7 +4,6 @@
 - **Is "equal" exact?** It's taken to be: if A equals B and B equals C, then A equals C, and whatever is above one is above all three.
 - **What if there's a tie at the last top place?** All the tied projects count, so a top ten can have more than ten projects.
 - **Does "the top ten" mean which ten, or also their order?** It's taken to mean both.
-- **Should ranking.txt follow every answer?** It's taken to be a copy that I ask for. So if I save it, reverse an answer and the program is killed, it contradicts that answer until it's next saved. It could be rewritten at each change instead.
 - **Should answers that can't be saved go to another file?** They're only printed on leaving. So they're lost if the window is closed, or the program is killed, while the warning shows.
 
 ## Rules that must always hold
@@ -16,6 +15,7 @@
 6. The questions go on until the top places are settled, and then they stop.
 7. I don't lose my answers, however the program stops.
 8. Nothing that I type or paste in the Add dialog changes an answer.
+9. Unless the screen warns of a failed save, ranking.txt has the ranking that the screen shows.
 
 ## Other rules
 - A question is only ever about two projects that could both still take a top place.
@@ -28,9 +28,10 @@
 - Characters that can't be seen, such as a zero-width space, stay in a name, since some scripts need them. But they don't make a new name differ from another or from a blank, and a search ignores them. Such names that are already in answers.json are kept.
 - In a list that's read or pasted, any of Unicode's line breaks ends a name, even a bare CR.
 - `--add` skips blank lines and projects that are already there. If any other line is refused, nothing is added. The folder's own answers.json and ranking.txt are refused as lists.
-- ranking.txt is overwritten at `s` and on leaving. After a kill or a power cut it's as it was last saved, until the next run saves it. It isn't saved if a link makes it the same file as answers.json.
+- ranking.txt is written at the start of a run, just after each save of answers.json, and at `s`. A kill between the two saves leaves it one change behind until the next run. If it's removed or changed during a run, it's written again at the next key.
+- If ranking.txt can't be written, it's tried each second, and leaving fails. It isn't saved if a link makes it the same file as answers.json.
 - If the answers can't be saved, a warning stays on the screen and the save is tried each second. If that still fails on leaving, they're printed.
-- If a bug stops a change, the screen goes back to how it was and says so. answers.json follows at the next key, or on leaving.
+- If a bug stops a change, the screen goes back to how it was and says so. The files follow at the next key, or on leaving.
 - If answers.json is removed during a run, it's written again at the next key, or on leaving. If something else changes it, it's left as it is, and the answers count as not saved until it's moved away.
 - A second run on a folder that's in use is refused.
 - An answers.json that's damaged, has unknown fields or has an answer that earlier ones already decide is refused, and left as it is.

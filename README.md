@@ -6,7 +6,7 @@ Ranks a list of projects by asking which of two matters more. It skips every pai
     printf 'Search\nBilling\nExport\nDark mode\n' > tmp/projects.txt
     tmp/main tmp/plans --add tmp/projects.txt
 
-The first argument is a folder for your work. Every change is saved there at once, in answers.json, and `tmp/main tmp/plans` carries on where you left off. `--add` reads a project from each line of a file, and `--top 5` settles five places instead of ten. To rename or remove a project, edit answers.json between runs. If it's changed during a run, the program warns you, and saves nothing over it.
+The first argument is a folder for your work. Every change is saved there at once, in answers.json, and `tmp/main tmp/plans` carries on where you left off. The ranking is kept up to date beside it, in ranking.txt, and the screen says so for as long as that can't be written. `--add` reads a project from each line of a file, and `--top 5` settles five places instead of ten. To rename or remove a project, edit answers.json between runs. If it's changed during a run, the program warns you, and saves nothing over it.
 
 | Key | What it does |
 |-|-|
@@ -18,10 +18,10 @@ The first argument is a folder for your work. Every change is saved there at onc
 | `w` | Lists the answers, to search for one and withdraw it |
 | `+`, `-` | Settles one place more, or one fewer |
 | `↑`, `↓`, Page Up, Page Down | Scrolls the ranking |
-| `s` | Saves the ranking in the folder, as ranking.txt |
+| `s` | Saves the ranking again, and says where it is |
 | `q` | Saves it and quits |
 
-After the keys `1`, `2`, `1` and `s` in that example, ranking.txt has the following. Projects that tie share a place, such as `2=`.
+After the keys `1`, `2` and `1` in that example, ranking.txt has the following. Projects that tie share a place, such as `2=`.
 
     4 projects, 3 answers, 1 of the top 4 settled
 

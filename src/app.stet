@@ -7,6 +7,9 @@ import ./survey { Choice, Survey }
 
 pub type Dialog = closed | adding | withdrawing
 
+// How the last attempt to save the ranking went.
+pub type RankingSave = not_tried | done | failed(reason: Text)
+
 pub data App {
   work: Survey = Survey.new(),
   dialog: Dialog = :closed,
@@ -18,6 +21,7 @@ pub data App {
   notice: Text = "",
   // Why the latest changes aren't on the disk.
   save_problem: Text? = none,
+  ranking_save: RankingSave = :not_tried,
 }
 
 pub fn App.open(edit self, dialog: Dialog) {

@@ -9,8 +9,9 @@ import terminal
 import extra/term_ui as ui
 import ./app { App }
 import ./questions { Top }
+import ./ranking { Standing }
+import ./report
 import ./saved
-import ./survey { Survey }
 import ./view
 import ./workspace { Unusable }
 
@@ -29,12 +30,13 @@ const save_retry_interval = 1s
 
 // Saving comes before drawing, so an answer that the screen confirms is already on the disk. After
 // a failure the user can go on, under a warning, while the save is tried again.
-fn autosave(folder: Path, edit state: App) {
-  if state.save_problem is none { try_saving(folder, edit state) }
+fn autosave(folder: Path, edit state: App, standings: [Standing]) {
+  try_saving(folder, edit state)
+  keep_ranking(folder, edit state, report.document_with(state.work, standings))
 
-  // This isn't an `else`, since the timer has to start in the same pass as the failure.
-  if state.save_problem is not none and ui.every("retry", save_retry_interval) {
-    try_saving(folder, edit state)
+  // Every pass tries to save, so the timer only has to cause one.
+  if state.save_problem is not none or state.ranking_save is :failed(_) {
+    _ = ui.every("retry", save_retry_interval)
   }
 }
 
@@ -48,16 +50,37 @@ fn try_saving(folder: Path, edit state: App) {
   workspace.save_changes(folder, state.work) catch e { state.save_problem = "{e}" }
 }
 
-fn save_ranking(folder: Path, work: Survey) -> Text {
-  workspace.save_ranking(folder, work) catch e { return "Can't save the ranking: {e}" }
-  "Saved the ranking in {workspace.ranking_path(folder).display()}"
+// Once it has been written, ranking.txt follows answers.json, and so waits while that isn't saved.
+fn keep_ranking(folder: Path, edit state: App, document: Str) {
+  if state.ranking_save is :done
+      and (state.save_problem is not none or workspace.has_ranking(folder, document)) {
+    return
+  }
+
+  try_saving_ranking(folder, edit state, document)
+}
+
+fn try_saving_ranking(folder: Path, edit state: App, document: Str) {
+  state.ranking_save = :done
+  workspace.save_ranking(folder, document) catch e { state.ranking_save = :failed("{e}") }
+}
+
+fn save_on_request(folder: Path, edit state: App) {
+  try_saving_ranking(folder, edit state, report.document(state.work))
+  state.notice = if state.ranking_save is :done {
+    "Saved the ranking in {workspace.ranking_path(folder).display()}"
+  } else {
+    ""  // The warning says why, and goes away once it's saved.
+  }
 }
 
 fn run_on_screen(folder: Path, edit state: App) -> ui.Ending {
   (ending, received) = terminal.full_screen(time_to_stop, screen => with ScreenIo = screen.io() {
     ui.run(edit state, (edit draft, edit provider) => with ui.View = edit provider {
-      autosave(folder, edit draft)
-      view.show(edit draft, work => save_ranking(folder, work))
+      // Ranking is the slow part of a pass, so the file and the screen share it.
+      standings = ranking.rank(draft.work.known)
+      autosave(folder, edit draft, standings)
+      view.show(edit draft, standings, (edit current) => save_on_request(folder, edit current))
     })
   }) catch e {
     fail Unusable { message: "can't use the terminal: {e}" }
@@ -87,8 +110,7 @@ fn run(options: Options) -> ui.Ending {
     fail Unusable { message: "can't save the answers, so they're printed above: {e}" }
   }
 
-  // A ranking that was saved earlier might contradict the answers that stand now.
-  workspace.save_ranking(folder, state.work)
+  workspace.save_ranking(folder, report.document(state.work))
   if ending is :quit {
     Console.print("The ranking is in {workspace.ranking_path(folder).display()}")
   }

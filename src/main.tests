@@ -1,13 +1,14 @@
 // These tests run the real main on a simulated machine, with a terminal and a disk.
 import file_details
+import sim
 import extra/tui
 import server/scenarios {
   HostProcess, becomes_true, power_loss, read_file, remove_file, run_command, set_disk_fault,
   start_command, write_file,
 }
 import ./reader
-import ./report
 import ./samples
+import ./survey { Survey }
 
 // This is Esc as kitty's protocol sends it. A plain one needs a pause, or the next key counts as
 // Alt.
@@ -639,6 +640,7 @@ test "unless the screen warns of a failed save, ranking.txt has the ranking that
   turns: RankingTurns,
 ) with scenarios {
   set_time_limit(120s)
+  sim.set_max_delay(0ms)  // Otherwise the disk calls for a whole name outlast a turn's short wait.
   scenarios.run(main, autostart: false, () => {
     process = launch_with_four()
     var is_ranking_blocked = false, are_answers_blocked = false

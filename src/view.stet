@@ -14,16 +14,14 @@ const warning_style = Style { color: :red, bold: true }
 const settled_style = Style { color: :green }
 const unsettled_style = Style { color: :yellow }
 
-// `save_ranking` returns a notice of how it went.
-pub fn show(edit state: App, save_ranking: fn(Survey) -> Text) {
-  standings = ranking.rank(state.work.known)
+pub fn show(edit state: App, standings: [Standing], save_ranking: fn(edit App)) {
   ui.row(gap: 2, padding: (1, 0), () => {
     ui.label("This One or That", style: bold)
     ui.label(report.progress(state.work, standings), align: :right, width: :fill)
   })
 
   ui.separator()
-  if state.save_problem is some(problem) { ui.text("Not saved: {problem}", style: warning_style) }
+  warnings(state)
   if state.work.question() is some(pair) {
     question(state.work, pair)
   } else {
@@ -45,7 +43,14 @@ pub fn show(edit state: App, save_ranking: fn(Survey) -> Text) {
   }
 }
 
-fn main_keys(edit state: App, save_ranking: fn(Survey) -> Text) {
+fn warnings(state: App) {
+  if state.save_problem is some(problem) { ui.text("Not saved: {problem}", style: warning_style) }
+  if state.ranking_save is :failed(reason) {
+    ui.text("Can't save the ranking: {reason}", style: warning_style)
+  }
+}
+
+fn main_keys(edit state: App, save_ranking: fn(edit App)) {
   if ui.is_pressed(:left) or ui.is_pressed(:char('1')) { state.answer(:left) }
   if ui.is_pressed(:right) or ui.is_pressed(:char('2')) { state.answer(:right) }
   if ui.is_pressed(:char('=')) or ui.is_pressed(:char('e')) { state.answer(:equal) }
@@ -55,7 +60,7 @@ fn main_keys(edit state: App, save_ranking: fn(Survey) -> Text) {
   if ui.is_pressed(:char('w'), help: "withdraw") { state.open(:withdrawing) }
   if ui.is_pressed(:char('+'), help: "more places") { state.widen_top() }
   if ui.is_pressed(:char('-'), help: "fewer") { state.narrow_top() }
-  if ui.is_pressed(:char('s'), help: "save") { state.notice = save_ranking(state.work) }
+  if ui.is_pressed(:char('s'), help: "save") { save_ranking(edit state) }
   if ui.is_pressed(:char('q'), help: "quit") { ui.quit() }
 }
 

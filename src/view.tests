@@ -25,7 +25,7 @@ fn answers(state: App) -> List<Text> {
 
 fn draw(edit session: ui.Session, edit state: App) -> tui.Frame {
   session.render((edit provider) => with ui.View = edit provider {
-    show(edit state, _ => "Saved.")
+    show(edit state, ranking.rank(state.work.known), (edit _) => {})
   })
 }
 

@@ -1,7 +1,6 @@
 // The folder that holds a survey's files, and the lists that are added to it.
 import io
 import ./projects
-import ./report
 import ./saved
 import ./survey { Survey }
 
@@ -137,13 +136,19 @@ fn read_answers(folder: Path) -> List<u8>? {
   io.read(answers_path(folder)) catch io.Error { reason: :missing, .. } { none }
 }
 
-pub fn save_ranking(folder: Path, work: Survey) {
+// A file that can't be read isn't known to have it.
+pub fn has_ranking(folder: Path, document: Str) -> Bool {
+  found = io.read(ranking_path(folder), max_bytes: document.size) catch _ { return false }
+  found == document.bytes
+}
+
+pub fn save_ranking(folder: Path, document: Str) {
   path = ranking_path(folder)
   if io.is_same_file(path, answers_path(folder)) {
     fail Unusable { message: "{path.display()} and answers.json are the same file" }
   }
 
-  io.save(path, report.document(work))
+  io.save(path, document)
 }
 
 pub fn ranking_path(folder: Path) -> Path { "{folder}/ranking.txt" }
