@@ -673,3 +673,80 @@ test "unless the screen warns of a failed save, ranking.txt has the ranking that
     expect not shown.contains("Not saved") and not shown.contains(ranking_warning)
   })
 }
+
+const answers_file = "plans/answers.json"
+const first_spare = "plans/answers-unsaved-1.json"
+const second_spare = "plans/answers-unsaved-2.json"
+
+// Corrects a name from outside, and returns what answers.json then has.
+fn edit_answers_file() -> Text {
+  edited = (read_file(answers_file) else panic("nothing was saved")).replace("Export", "Exports")
+  write_file(answers_file, edited)
+  edited
+}
+
+fn rename_file(from: Str, to: Str) {
+  write_file(to, read_file(from) else panic("there's no {from}"))
+  remove_file(from)
+}
+
+fn answer_count(path: Str) -> Int? { saved.decode(try read_file(path)).known.answers.size }
+
+test "answers given under the warning outlast a kill, and come back by a rename" with scenarios {
+  scenarios.run(main, autostart: false, () => {
+    first = launch_with_four()
+    press(first, "1", "Search > Billing")
+    edited = edit_answers_file()
+    press(first, "21", "Search > Dark mode")
+    expect screen(first).contains("Not saved") and screen(first).contains("answers-unsaved-1.json")
+    match each(0..3) {
+      0 => first.signal(:kill)
+      1 => first.signal(:hup)
+      else => power_loss()
+    }
+
+    expect first.wait_for_exit(10s) is not none and read_file(answers_file) == edited
+
+    second = launch()
+    press(second, "", "4 projects, 1 answer,")
+    expect quit(second) == 0
+
+    rename_file(first_spare, answers_file)
+    third = launch()
+    press(third, "", "4 projects, 3 answers,")
+    expect screen(third).contains("Export") and not screen(third).contains("Exports")
+  })
+}
+
+test "leaving under the warning fails, and names the spare file in place of printing the answers"
+    with scenarios {
+  scenarios.run(main, autostart: false, () => {
+    process = launch_with_four()
+    press(process, "1", "Search > Billing")
+    _ = edit_answers_file()
+    press(process, "21", "Search > Dark mode")
+    process.type_text(each("q", "\x03"))
+    expect process.wait_for_exit(10s) == 1 and answer_count(first_spare) == 3
+
+    printed = process.terminal_output().cut_text(leave_full_screen).1 else panic("it didn't leave")
+    expect printed.contains("answers-unsaved-1.json") and not printed.contains("Billing")
+  })
+}
+
+test "a run takes the lowest free spare file, and removes only that one" with scenarios {
+  scenarios.run(main, autostart: false, () => {
+    write_file(first_spare, "an earlier run's")
+    write_file("plans/answers-unsaved-3.json", "another's")
+    process = launch_with_four()
+    press(process, "1", "Search > Billing")
+    _ = edit_answers_file()
+    press(process, "2", "answers-unsaved-2.json")
+    expect answer_count(second_spare) == 2
+
+    rename_file(answers_file, "moved.json")
+    expect becomes_true(3s, () => not screen(process).contains("Not saved"))
+    expect answer_count(answers_file) == 2 and read_file(second_spare) is none
+    expect read_file(first_spare) == "an earlier run's"
+    expect read_file("plans/answers-unsaved-3.json") == "another's"
+  })
+}
