@@ -750,3 +750,122 @@ test "a run takes the lowest free spare file, and removes only that one" with sc
     expect read_file("plans/answers-unsaved-3.json") == "another's"
   })
 }
+
+const loss_warning = "aren't on the disk"
+const spare_names: List<Text> = List.filled_by(4, index => "answers-unsaved-{index + 1}.json")
+
+fn files_with(work: Survey) -> List<Text> {
+  (spare_names + ["answers.json"]).filter(name => read_file("plans/{name}") == saved.encode(work))
+}
+
+type Move = answer | undo | scroll
+
+// Makes the move in `work`, and returns its key.
+fn Move.make(self, edit work: Survey) -> Str {
+  match self {
+    :answer => {
+      _ = work.answer(:left)
+      "1"
+    }
+    :undo => {
+      if work.known.answers.size > 0 { work.withdraw(work.known.answers.size - 1) }
+      "u"
+    }
+    :scroll => "\x1b[A"
+  }
+}
+
+// Mishaps spare the last of `spare_names`, so that one of them is always free.
+type SpareIndex = Int where 0 <= it < 3
+
+data SpareTurn {
+  to_answers: Mishap,
+  to_spare: Mishap,
+  spare: SpareIndex,
+  is_disk_full: Bool,
+  move: Move,
+}
+
+type SpareTurns = List<SpareTurn> where it.size <= 8
+type Stop = quit | hang_up | kill | power_cut
+
+test "the work is in a file unless the screen says that it isn't, and nobody else's file changes" (
+  turns: SpareTurns,
+  stop: Stop,
+) with scenarios {
+  set_time_limit(120s)
+  scenarios.run(main, autostart: false, () => {
+    process = launch_with_four()
+    var work = saved_work(), theirs = Map<Text, Text?>()
+    for turn in turns {
+      set_disk_fault(:ok)
+      mishaps = [(Text("answers.json"), turn.to_answers), (spare_names[turn.spare], turn.to_spare)]
+      for (name, mishap) in mishaps {
+        mishap.befall("plans/{name}")
+        if mishap is :removed { _ = theirs.swap_remove(name) }
+        if mishap is :overwritten | :blocked { theirs[name] = read_file("plans/{name}") }
+      }
+
+      if turn.is_disk_full { set_disk_fault(:full, optional: true) }
+      process.type_text(turn.move.make(edit work))
+      scenarios.wait(500ms)
+      shown = screen(process)
+      expect shown.contains(loss_warning) or not files_with(work).is_empty()
+      expect theirs.all((name, contents) => read_file("plans/{name}") == contents)
+      if turn.is_disk_full { continue }
+
+      // With room on the disk there's just one copy, and any spare file is named.
+      own = spare_names.filter(
+        name => not theirs.has(name) and read_file("plans/{name}") is not none
+      )
+      expect not shown.contains(loss_warning)
+      if theirs.has("answers.json") {
+        expect own.size == 1 and files_with(work) == own and shown.contains(own[0])
+      } else {
+        expect own.is_empty() and files_with(work) == ["answers.json"]
+        expect not shown.contains("Not saved")
+      }
+    }
+
+    was_warned = screen(process).contains(loss_warning)
+    match stop {
+      :quit => process.type_text("q")
+      :hang_up => process.signal(:hup)
+      :kill => process.signal(:kill)
+      :power_cut => power_loss()
+    }
+
+    expect process.wait_for_exit(10s) is not none
+    expect was_warned or not files_with(work).is_empty()
+    expect theirs.all((name, contents) => read_file("plans/{name}") == contents)
+  })
+}
+
+test "whatever fails, a confirmed answer is in a file unless the screen says that it isn't"
+    with scenarios {
+  set_time_limit(120s)
+  scenarios.run(main, autostart: false, () => {
+    process = launch_with_four()
+    press(process, "1", "Search > Billing")
+
+    // The next save is to answers.json, to a new spare file, to that again, or back from it.
+    stage = each(0..4)
+    if stage >= 1 { _ = edit_answers_file() }
+    if stage >= 2 { press(process, "\x1b[A", "Not saved") }
+    if stage >= 3 { remove_file(answers_file) }
+    simulate(() => {
+      process.type_text("2")
+      scenarios.wait(200ms)
+    })
+
+    shown = screen(process)
+    process.signal(:kill)
+    power_loss()
+    most = [answers_file, first_spare].filter_map(path => answer_count(path)).max()
+    if shown.contains("Dark mode > Export") and not shown.contains(loss_warning) {
+      expect most == 2
+    } else {
+      expect most == 1 or most == 2
+    }
+  })
+}
