@@ -1,10 +1,7 @@
 # Notes
 
 ## Open questions about the spec
-- **Is "equal" exact?** It's taken to be: if A equals B and B equals C, then A equals C, and whatever is above one is above all three.
-- **What if there's a tie at the last top place?** All the tied projects count, so a top ten can have more than ten projects.
-- **Does "the top ten" mean which ten, or also their order?** It's taken to mean both.
-- **Should answers that can't be saved go to another file?** They're only printed on leaving. So they're lost if the window is closed, or the program is killed, while the warning shows.
+None.
 
 ## Rules that must always hold
 1. The ranking never contradicts an answer that still stands.
@@ -13,11 +10,14 @@
 4. Everything that follows from my answers is concluded, and nothing else is.
 5. A place is shown as settled only if no further answer could change it.
 6. The questions go on until the top places are settled, and then they stop.
-7. I don't lose my answers, however the program stops.
+7. An answer that the screen has confirmed is in a file in my folder, however the program stops, unless the screen says that it isn't on the disk.
 8. Nothing that I type or paste in the Add dialog changes an answer.
 9. Unless the screen warns of a failed save, ranking.txt has the ranking that the screen shows.
+10. A run never changes or removes a spare file that it didn't write.
 
 ## Other rules
+- "Equal" is exact: if A equals B and B equals C, then A equals C, and whatever is above one is above all three.
+- "The top ten" means which ten, and also their order. A tie at the last top place includes everyone tied, so it can have more than ten projects.
 - A question is only ever about two projects that could both still take a top place.
 - After a pair is postponed, questions about other projects come first, for as long as that pair is worth asking. Postponed pairs come back oldest first, and never if they've become implied or no longer matter.
 - A postponement lasts until the pair's order is known. If a withdrawal opens that pair again, it's no longer postponed.
@@ -30,7 +30,9 @@
 - `--add` skips blank lines and projects that are already there. If any other line is refused, nothing is added. The folder's own answers.json and ranking.txt are refused as lists.
 - ranking.txt is written at the start of a run, just after each save of answers.json, and at `s`. A kill between the two saves leaves it one change behind until the next run. If it's removed or changed during a run, it's written again at the next key.
 - If ranking.txt can't be written, it's tried each second, and leaving fails. It isn't saved if a link makes it the same file as answers.json.
-- If the answers can't be saved, a warning stays on the screen and the save is tried each second. If that still fails on leaving, they're printed.
+- If the answers can't be saved, a warning stays on the screen and the save is tried each second. Meanwhile ranking.txt waits, unless I press `s`.
+- If a run's spare file is removed or changed from outside, it's no longer that run's, and the work goes to the lowest number that's then free.
+- If a run can't remove its spare file, the screen says so, it's tried each second, and leaving fails.
 - If a bug stops a change, the screen goes back to how it was and says so. The files follow at the next key, or on leaving.
 - If answers.json is removed during a run, it's written again at the next key, or on leaving. If something else changes it, it's left as it is, and the answers count as not saved until it's moved away.
 - A second run on a folder that's in use is refused.

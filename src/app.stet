@@ -7,6 +7,14 @@ import ./survey { Choice, Survey }
 
 pub type Dialog = closed | adding | withdrawing
 
+// How the last attempt to save the answers went.
+pub type AnswersSave =
+  | done
+  // They're in answers.json, but this run's spare file couldn't be removed.
+  | spare_left(reason: LogLine)
+  | in_spare(reason: LogLine, name: Text)
+  | not_on_disk(reason: LogLine, spare_reason: LogLine)
+
 // How the last attempt to save the ranking went.
 pub type RankingSave = not_tried | done | failed(reason: Text)
 
@@ -19,8 +27,7 @@ pub data App {
   selected: Size = 0,
   // What came of the last thing that the user did.
   notice: Text = "",
-  // Why the latest changes aren't on the disk.
-  save_problem: Text? = none,
+  answers_save: AnswersSave = :done,
   ranking_save: RankingSave = :not_tried,
 }
 

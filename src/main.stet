@@ -7,11 +7,12 @@ import io
 import screen_io { ScreenIo }
 import terminal
 import extra/term_ui as ui
-import ./app { App }
+import ./app { AnswersSave, App }
 import ./questions { Top }
 import ./ranking { Standing }
 import ./report
 import ./saved
+import ./survey { Survey }
 import ./view
 import ./workspace { Unusable }
 
@@ -31,29 +32,36 @@ const save_retry_interval = 1s
 // Saving comes before drawing, so an answer that the screen confirms is already on the disk. After
 // a failure the user can go on, under a warning, while the save is tried again.
 fn autosave(folder: Path, edit state: App, standings: [Standing]) {
-  try_saving(folder, edit state)
+  state.answers_save = try_saving(folder, state.work)
   keep_ranking(folder, edit state, report.document_with(state.work, standings))
 
   // Every pass tries to save, so the timer only has to cause one.
-  if state.save_problem is not none or state.ranking_save is :failed(_) {
+  if state.answers_save is not :done or state.ranking_save is :failed(_) {
     _ = ui.every("retry", save_retry_interval)
   }
 }
 
-fn try_saving(folder: Path, edit state: App) {
-  // There's a warning unless the work as it is now has been saved.
-  claim (state.save_problem is none)
-    == any workspace.save_changes(_, work) returned _ { identical(work, state.work) }
-  claim identical(state.work, old state.work)
+fn try_saving(folder: Path, work: Survey) -> AnswersSave {
+  // There's a warning that it's not saved unless this work is in answers.json.
+  claim (result is :done | :spare_left(_))
+    == any workspace.save_changes(_, given) returned _ { identical(given, work) }
 
-  state.save_problem = none
-  workspace.save_changes(folder, state.work) catch e { state.save_problem = "{e}" }
+  workspace.save_changes(folder, work) catch e {
+    name = workspace.save_spare(folder, work) catch spare_error {
+      return :not_on_disk("{e}", "{spare_error}")
+    }
+
+    return :in_spare("{e}", name)
+  }
+
+  workspace.remove_spare(folder) catch e { return :spare_left("{e}") }
+  :done
 }
 
 // Once it has been written, ranking.txt follows answers.json, and so waits while that isn't saved.
 fn keep_ranking(folder: Path, edit state: App, document: Str) {
-  if state.ranking_save is :done
-      and (state.save_problem is not none or workspace.has_ranking(folder, document)) {
+  is_waiting = state.answers_save is :in_spare(_, _) | :not_on_disk(_, _)
+  if state.ranking_save is :done and (is_waiting or workspace.has_ranking(folder, document)) {
     return
   }
 
@@ -91,6 +99,25 @@ fn run_on_screen(folder: Path, edit state: App) -> ui.Ending {
   ending
 }
 
+fn save_on_leaving(folder: Path, work: Survey) {
+  outcome = try_saving(folder, work)
+  match outcome {
+    :done | :spare_left(_) => workspace.save_ranking(folder, report.document(work))
+    :in_spare(reason, name) => {
+      spare = workspace.spare_path(folder, name)
+      fail Unusable { message: "can't save the answers, so they're in {spare.display()}: {reason}" }
+    }
+    :not_on_disk(reason, _) => {
+      Console.print(saved.encode(work))
+      fail Unusable { message: "can't save the answers, so they're printed above: {reason}" }
+    }
+  }
+
+  if outcome is :spare_left(reason) {
+    fail Unusable { message: "the answers are saved, but the spare file is left: {reason}" }
+  }
+}
+
 fn run(options: Options) -> ui.Ending {
   // Reading first could miss the last answers of a run that's just leaving.
   claim before workspace.load(_) { workspace.lock returned _ }
@@ -104,13 +131,7 @@ fn run(options: Options) -> ui.Ending {
   }
 
   ending = run_on_screen(folder, edit state)
-
-  workspace.save_changes(folder, state.work) catch e {
-    Console.print(saved.encode(state.work))
-    fail Unusable { message: "can't save the answers, so they're printed above: {e}" }
-  }
-
-  workspace.save_ranking(folder, report.document(state.work))
+  save_on_leaving(folder, state.work)
   if ending is :quit {
     Console.print("The ranking is in {workspace.ranking_path(folder).display()}")
   }

@@ -175,11 +175,12 @@ test "on a full disk it warns, and saves once there's room" with scenarios {
   })
 }
 
-test "answers that can't be saved are printed at the end" with scenarios {
+test "answers that can't be saved in any file are printed at the end" with scenarios {
   scenarios.run(main, autostart: false, () => {
     process = launch()
     set_disk_fault(:full)
     press(process, "{add_three}2", "Not saved")
+    expect screen(process).contains(loss_warning)
     expect quit(process) == 1 and process.terminal_output().contains(`"first": "Billing"`)
   })
 }
@@ -224,7 +225,7 @@ test "if answers.json is replaced during a run, neither side's work is lost" wit
     process.type_text(each("1", ""))
     exit_code = quit(process)
     expect read_file("plans/answers.json") == theirs
-    expect exit_code == 1 and process.terminal_output().contains(`"first": "Billing"`)
+    expect exit_code == 1 and scenarios.holds(read_file(first_spare), `"first": "Billing"`)
   })
 }
 
@@ -280,7 +281,8 @@ test "whatever happens to answers.json, the work is in it or I'm told, and nobod
     exit_code = quit(process)
     expect read_file(path) == (theirs else saved.encode(work))
     expect exit_code == if theirs is none { 0 } else { 1 }
-    expect process.terminal_output().contains(`"projects": [`) == (theirs is not none)
+    expect read_file(first_spare) == theirs.map(_ => saved.encode(work))
+    expect not process.terminal_output().contains(`"projects": [`)
   })
 }
 
@@ -588,7 +590,7 @@ test "while ranking.txt can't be written the screen says so, and the answers are
     put_folder_at(ranking_file)
     process = launch_with_four()
     press(process, "1", "Search > Billing")
-    expect saved_answers() == ["Search > Billing"]
+    expect saved_answers() == ["Search > Billing"] and read_file(first_spare) is none
     expect screen(process).contains(ranking_warning) and not screen(process).contains("Not saved")
 
     remove_folder(ranking_file)

@@ -44,11 +44,19 @@ pub fn show(edit state: App, standings: [Standing], save_ranking: fn(edit App)) 
 }
 
 fn warnings(state: App) {
-  if state.save_problem is some(problem) { ui.text("Not saved: {problem}", style: warning_style) }
-  if state.ranking_save is :failed(reason) {
-    ui.text("Can't save the ranking: {reason}", style: warning_style)
+  match state.answers_save {
+    :done => {}
+    :spare_left(reason) => warn("Can't remove the spare file, which isn't needed now: {reason}")
+    :in_spare(reason, name) => warn("Not saved: {reason}\nYour work is kept in {name}.")
+    :not_on_disk(reason, spare_reason) => {
+      warn("Not saved: {reason}\nYour answers aren't on the disk: {spare_reason}")
+    }
   }
+
+  if state.ranking_save is :failed(reason) { warn("Can't save the ranking: {reason}") }
 }
+
+fn warn(text: Str) { ui.text(text, style: warning_style) }
 
 fn main_keys(edit state: App, save_ranking: fn(edit App)) {
   if ui.is_pressed(:left) or ui.is_pressed(:char('1')) { state.answer(:left) }

@@ -1,4 +1,6 @@
 // The folder that holds a survey's files, and the lists that are added to it.
+part spares
+
 import io
 import ./projects
 import ./saved

@@ -1,0 +1,66 @@
+// The spare files, which hold a run's work while answers.json can't be saved.
+part of workspace
+
+// The spare file that this run has written, or has tried to. As with answers.json, it's only this
+// run's for as long as it has one of this run's versions.
+shared port OwnSpare = SpareFile { name, is_own, is_synced, may_hold, holds, forget }
+default OwnSpare = SpareFile {}
+
+type SpareFile { taken_name: Text? = none, written: OwnVersions = OwnVersions {} }
+
+fn SpareFile.name(self) -> Text? { @taken_name }
+
+fn SpareFile.is_own(self, contents: [u8]) -> Bool { @written.is_own(contents) }
+
+fn SpareFile.is_synced(self) -> Bool { @written.is_synced() }
+
+fn SpareFile.may_hold(edit self, take name: Text, take versions: List<List<u8>>) {
+  @taken_name = name
+  @written.may_hold(versions)
+}
+
+fn SpareFile.holds(edit self, take contents: List<u8>) { @written.holds(contents) }
+
+fn SpareFile.forget(edit self) { self = SpareFile {} }
+
+// Returns the name of the spare file that has the work.
+pub fn save_spare(folder: Path, work: Survey) -> Text {
+  contents = saved.encode(work).into_bytes()
+  (name, found) = read_own_spare(folder) else return save_new_spare(folder, contents)
+  if found == contents and OwnSpare.is_synced() { return name }
+
+  OwnSpare.may_hold(name, [contents, found])
+  io.save(spare_path(folder, name), contents)
+  OwnSpare.holds(contents)
+  name
+}
+
+fn save_new_spare(folder: Path, contents: [u8]) -> Text {
+  var number = 1
+  while io.exists(spare_path(folder, spare_name(number))) { number += 1 }
+
+  name = spare_name(number)
+  OwnSpare.may_hold(name, [copy contents])
+  io.save_new(spare_path(folder, name), contents, wait: 0s)
+  OwnSpare.holds(contents)
+  name
+}
+
+pub fn remove_spare(folder: Path) {
+  if read_own_spare(folder) is some((name, _)) { io.remove(spare_path(folder, name)) }
+  OwnSpare.forget()
+}
+
+// Returns the name and the contents of this run's spare file, unless it's been removed or changed.
+fn read_own_spare(folder: Path) -> (Text, List<u8>)? {
+  name = try OwnSpare.name()
+  found = io.read(spare_path(folder, name)) catch io.Error { reason: :missing | :is_folder, .. } {
+    return none
+  }
+
+  if OwnSpare.is_own(found) { (name, found) } else { none }
+}
+
+fn spare_name(number: Int) -> Text { "answers-unsaved-{number}.json" }
+
+pub fn spare_path(folder: Path, name: Str) -> Path { "{folder}/{name}" }
