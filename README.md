@@ -8,7 +8,7 @@ Ranks a list of projects by asking which of two matters more. It skips every pai
 
 The first argument is a folder for your work. Every change is saved there at once, in answers.json, and `tmp/main tmp/plans` carries on where you left off. The ranking is kept up to date beside it, in ranking.txt, and the screen says so for as long as that can't be written. `--add` reads a project from each line of a file, and `--top 5` settles five places instead of ten. To rename or remove a project, edit answers.json between runs. If it's changed during a run, the program warns you, and saves nothing over it.
 
-While answers.json can't be saved, for that or any other reason, your work is kept beside it in a spare file, answers-unsaved-N.json, with the lowest N that's free. The warning names that file, and so does the error if you leave. Rename it to answers.json to bring the work back. A run removes its own spare file once answers.json has the work again. If the spare file can't be written either, as on a full disk, the warning says that your answers aren't on the disk. They're then printed when you leave, so closing the window or killing the program can lose them.
+While answers.json can't be saved, for that or any other reason, your work is kept beside it in a spare file, answers-unsaved-N.json, with the lowest N that's free. The warning names that file, and so does the error if you leave. Rename it to answers.json to bring the work back. A run removes its own spare file once answers.json has the work again. It leaves any others alone, and says at its start that they're there. If the spare file can't be written either, as on a full disk, the warning says that your answers aren't on the disk. They're then printed when you leave, so closing the window or killing the program can lose them.
 
 | Key | What it does |
 |-|-|

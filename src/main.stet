@@ -126,9 +126,13 @@ fn run(options: Options) -> ui.Ending {
   _lock = workspace.lock(folder)
   var state = App { work: workspace.load(folder) }
   if options.top is some(top) { state.work.top = top }
+  var notices = List<Text>()
   if options.add is some(list) {
-    state.notice = workspace.add_list(folder, list.path(), edit state.work)
+    notices.push(workspace.add_list(folder, list.path(), edit state.work))
   }
+
+  if workspace.spares_notice(folder) is some(notice) { notices.push(notice) }
+  state.notice = notices.join("\n")
 
   ending = run_on_screen(folder, edit state)
   save_on_leaving(folder, state.work)

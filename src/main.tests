@@ -347,9 +347,7 @@ test "the ranking isn't saved over the answers through a link" with scenarios {
     press(first, "{add_three}2", "Billing > Search")
     expect quit(first) == 0
     remove_file("plans/ranking.txt")
-    scenarios.main_host().edit_disk(disk => with Fs, Disk, FileInfo, FileControl = edit disk {
-      file_details.make_symlink("answers.json", "plans/ranking.txt") catch e { panic("{e}") }
-    })
+    make_link("answers.json", "plans/ranking.txt")
 
     second = launch()
     second.type_text(each("s", ""))
@@ -711,7 +709,7 @@ test "answers given under the warning outlast a kill, and come back by a rename"
 
     second = launch()
     press(second, "", "4 projects, 1 answer,")
-    expect quit(second) == 0
+    expect screen(second).contains("answers-unsaved-1.json") and quit(second) == 0
 
     rename_file(first_spare, answers_file)
     third = launch()
@@ -869,5 +867,61 @@ test "whatever fails, a confirmed answer is in a file unless the screen says tha
     } else {
       expect most == 1 or most == 2
     }
+  })
+}
+
+test "a run says which spare files are there, along with what it has added" with scenarios {
+  scenarios.run(main, autostart: false, () => {
+    for middle in ["0", "01", "-1", "old", ""] {
+      write_file("plans/answers-unsaved-{middle}.json", "not a spare file")
+    }
+
+    numbers = each(List<Int>(), [1], [2, 3, 4, 10])
+    for number in numbers { write_file("plans/answers-unsaved-{number}.json", "unread") }
+    shown = screen(launch_with_four())
+    expect shown.contains("Added 4 projects.") and not shown.contains("Not saved")
+    expect shown.count("answers-unsaved") == numbers.size
+    expect numbers.all(number => shown.contains("answers-unsaved-{number}.json"))
+  })
+}
+
+fn make_link(target: Path, at: Path) {
+  scenarios.main_host().edit_disk(disk => with Fs, Disk, FileInfo, FileControl = edit disk {
+    file_details.make_symlink(target, at) catch e { panic("{e}") }
+  })
+}
+
+test "the lines of a spare file aren't added as projects" with scenarios {
+  scenarios.run(main, autostart: false, () => {
+    write_file(second_spare, saved.encode(samples.survey_of(["Search"], [])))
+    make_link("plans/answers-unsaved-2.json", "list.txt")
+    result = run_command("plans --add {each(second_spare, "./{second_spare}", "list.txt")}")
+    expect result.exit_code == 1 and result.stderr.contains("isn't a list of projects")
+    expect read_file(answers_file) is none
+  })
+}
+
+test "the ranking isn't saved over a spare file through a link" with scenarios {
+  scenarios.run(main, autostart: false, () => {
+    write_file(first_spare, "an earlier run's")
+    make_link("answers-unsaved-1.json", "plans/ranking.txt")
+    process = launch()
+    expect screen(process).contains(ranking_warning)
+    expect quit(process) == 1 and read_file(first_spare) == "an earlier run's"
+  })
+}
+
+test "a link that has a spare file's name only takes up that name" with scenarios {
+  scenarios.run(main, autostart: false, () => {
+    write_file("outside.json", "someone else's")
+    write_file(ranking_file, "")  // This makes the folder.
+    target: Path = each("../outside.json", "missing.json", "answers-unsaved-1.json")
+    make_link(target, "plans/answers-unsaved-1.json")
+    process = launch_with_four()
+    press(process, "1", "Search > Billing")
+    expect not screen(process).contains(ranking_warning)
+    _ = edit_answers_file()
+    press(process, "2", "answers-unsaved-2.json")
+    expect read_file("outside.json") == "someone else's" and read_file("plans/missing.json") is none
   })
 }

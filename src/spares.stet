@@ -61,6 +61,30 @@ fn read_own_spare(folder: Path) -> (Text, List<u8>)? {
   if OwnSpare.is_own(found) { (name, found) } else { none }
 }
 
+// Returns a notice of the spare files that are in the folder, if there are any.
+pub fn spares_notice(folder: Path) -> Text? {
+  names = spare_names(folder)
+  if names.is_empty() { return none }
+  "An earlier run left unsaved work in {names.join(", ")}."
+}
+
+// Returns the name of the spare file that the path leads to, if there is one.
+fn spare_at(folder: Path, path: Path) -> Text? {
+  spare_names(folder).first_where(name => {
+    io.is_same_file(path, spare_path(folder, name)) catch e {
+      // A link that loops or leaves the folder can't be followed, and mustn't stop other work.
+      if e.reason is :denied | :invalid { false } else { fail e }
+    }
+  })
+}
+
+fn spare_names(folder: Path) -> List<Text> {
+  io.list_names(folder).filter(name => {
+    number = name.trim_prefix("answers-unsaved-").trim_suffix(".json").to_int() else return false
+    number >= 1 and name == spare_name(number)
+  })
+}
+
 fn spare_name(number: Int) -> Text { "answers-unsaved-{number}.json" }
 
 pub fn spare_path(folder: Path, name: Str) -> Path { "{folder}/{name}" }

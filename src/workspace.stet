@@ -42,7 +42,7 @@ pub fn add_list(folder: Path, list: Path, edit work: Survey) -> Text {
     fail Unusable { message: "{list.display()} would be overwritten by the ranking" }
   }
 
-  if io.is_same_file(list, answers_path(folder)) {
+  if answers_at(folder, list) is not none {
     fail Unusable { message: "{list.display()} has the answers, and isn't a list of projects" }
   }
 
@@ -146,11 +146,16 @@ pub fn has_ranking(folder: Path, document: Str) -> Bool {
 
 pub fn save_ranking(folder: Path, document: Str) {
   path = ranking_path(folder)
-  if io.is_same_file(path, answers_path(folder)) {
-    fail Unusable { message: "{path.display()} and answers.json are the same file" }
+  if answers_at(folder, path) is some(name) {
+    fail Unusable { message: "{path.display()} and {name} are the same file" }
   }
 
   io.save(path, document)
+}
+
+// If the path leads to answers.json or to a spare file, returns that file's name.
+fn answers_at(folder: Path, path: Path) -> Text? {
+  if io.is_same_file(path, answers_path(folder)) { "answers.json" } else { spare_at(folder, path) }
 }
 
 pub fn ranking_path(folder: Path) -> Path { "{folder}/ranking.txt" }
