@@ -35,7 +35,7 @@ None.
 - The notice of earlier runs' spare files stays until the next notice replaces it, as at an answer. They aren't read.
 - If a run can't remove its spare file, the screen says so, it's tried each second, and leaving fails.
 - If a bug stops a change, the screen goes back to how it was and says so. The files follow at the next key, or on leaving.
-- If answers.json is removed during a run, it's written again at the next key, or on leaving. If something else changes it, it's left as it is, and the answers count as not saved until it's moved away.
+- If answers.json is removed during a run, it's written again at the next key, or on leaving. If something else changes it, it's left as it is, and the answers count as not saved until it's moved away, or this run's spare file is renamed to it. Nor are they saved if a link makes it the same file as a spare one.
 - A second run on a folder that's in use is refused.
 - An answers.json that's damaged, has unknown fields or has an answer that earlier ones already decide is refused, and left as it is.
 - The exit code is 0 after `q`, 130 after Ctrl-C, 2 for a wrong command line and 1 for any other failure.

@@ -925,3 +925,34 @@ test "a link that has a spare file's name only takes up that name" with scenario
     expect read_file("outside.json") == "someone else's" and read_file("plans/missing.json") is none
   })
 }
+
+test "the spare file can be renamed to answers.json while the run goes on" with scenarios {
+  scenarios.run(main, autostart: false, () => {
+    process = launch_with_four()
+    press(process, "1", "Search > Billing")
+    _ = edit_answers_file()
+    press(process, "2", "answers-unsaved-1.json")
+    rename_file(first_spare, answers_file)
+    (keys, count) = each(("", 2), ("1", 3))
+    process.type_text(keys)
+    expect becomes_true(3s, () => not screen(process).contains("Not saved"))
+    expect answer_count(answers_file) == count and read_file(first_spare) is none
+    expect quit(process) == 0
+  })
+}
+
+test "a spare file isn't changed or removed because answers.json is a link to it" with scenarios {
+  scenarios.run(main, autostart: false, () => {
+    first = launch_with_four()
+    press(first, "1", "Search > Billing")
+    _ = edit_answers_file()
+    press(first, "2", "answers-unsaved-1.json")
+    remove_file(answers_file)
+    make_link("answers-unsaved-1.json", "plans/answers.json")
+    expect quit(first) == 1 and answer_count(first_spare) == 2
+
+    second = launch()
+    press(second, "1", "Search > Dark mode")
+    expect quit(second) == 1 and answer_count(first_spare) == 2 and answer_count(second_spare) == 3
+  })
+}

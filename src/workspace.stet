@@ -106,7 +106,8 @@ pub fn save_changes(folder: Path, work: Survey) {
     io.read(target, _) failed io.Error { reason: :missing, .. }
       or any io.read(path, _) returned found {
         path == target
-          and any OnDisk.is_own(contents) returned is_own { is_own and contents == found }
+          and ((any OnDisk.is_own(contents) returned is_own { is_own and contents == found })
+            or any OwnSpare.is_own(contents) returned is_own { is_own and contents == found })
       }
   }
 
@@ -119,14 +120,20 @@ pub fn save_changes(folder: Path, work: Survey) {
   contents = saved.encode(work).into_bytes()
   var possible: List<List<u8>> = [contents]
   if read_answers(folder) is some(found) {
-    if not OnDisk.is_own(found) {
+    // The user may have renamed this run's spare file to answers.json.
+    if not OnDisk.is_own(found) and not OwnSpare.is_own(found) {
       fail Unusable {
         message: "something else changed {path.display()}, which has to be moved away first",
       }
     }
 
-    if found == contents and OnDisk.is_synced() { return }
+    // Before a spare file is removed, this run has to have synced the work here itself.
+    if found == contents and OnDisk.is_synced() and OwnSpare.name() is none { return }
     possible.push(found)
+  }
+
+  if spare_at(folder, path) is some(name) {
+    fail Unusable { message: "{path.display()} and {name} are the same file" }
   }
 
   OnDisk.may_hold(possible)
