@@ -380,3 +380,15 @@ test "after any keys, the screen agrees with the model of what the user has said
     }
   }
 }
+
+test "no dialog hides a warning" {
+  var state = app_with(["A", "B"]), session = ui.Session.new(each((80, 24), (60, 16), (120, 50)))
+  (outcome, expected) = each(
+    (app.AnswersSave.in_spare("it's changed", "answers-unsaved-1.json"), "answers-unsaved-1.json"),
+    (app.AnswersSave.not_on_disk("it's full", "it's full"), "Your answers aren't on the disk"),
+  )
+  (state.answers_save, state.ranking_save) = (outcome, :failed("it's a folder"))
+  screen = press_in(edit session, edit state, each("1", "1a", "1w"))
+  expect screen.contains("Not saved") and screen.contains(expected)
+  expect screen.contains("Can't save the ranking")
+}
