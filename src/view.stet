@@ -21,7 +21,9 @@ pub fn show(edit state: App, standings: [Standing], save_ranking: fn(edit App)) 
   })
 
   ui.separator()
-  warnings(state)
+
+  // A dialog could cover the warnings, so it shows them itself.
+  if state.dialog is :closed { warnings(state) }
   if state.work.question() is some(pair) {
     question(state.work, pair)
   } else {
@@ -122,6 +124,7 @@ fn ranking_panel(work: Survey, standings: [Standing]) {
 
 fn add_dialog(edit state: App) {
   ui.dialog("add", "Add projects", width: :percent(80), gap: 1, () => {
+    warnings(state)
     hint = "Type a name, or paste a list"
     if ui.text_input("name", edit state.typed, placeholder: hint, max_rows: 5) { state.add_typed() }
     ui.text(state.notice, style: notice_style)
@@ -132,6 +135,7 @@ fn add_dialog(edit state: App) {
 
 fn withdraw_dialog(edit state: App) {
   ui.dialog("withdraw", "Withdraw an answer", width: :percent(90), height: :percent(80), () => {
+    warnings(state)
     is_entered = ui.text_input("search", edit state.typed, placeholder: "Type to search")
     if ui.has_changed("searched", state.typed) { state.selected = 0 }
     ui.separator()

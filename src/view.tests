@@ -392,3 +392,13 @@ test "no dialog hides a warning" {
   expect screen.contains("Not saved") and screen.contains(expected)
   expect screen.contains("Can't save the ranking")
 }
+
+test "a warning that comes and goes doesn't disturb the typing" {
+  var state = app_with(["A", "B"]), session = ui.Session.new((80, 24))
+  _ = press_in(edit session, edit state, "{each("a", "w")}Mnu{left}{left}")
+  state.ranking_save = :failed("it's a folder")
+  _ = press_in(edit session, edit state, "e")
+  state.ranking_save = :done
+  _ = press_in(edit session, edit state, "{right}{right}s")
+  expect state.typed == "Menus"
+}
