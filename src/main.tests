@@ -956,3 +956,18 @@ test "a spare file isn't changed or removed because answers.json is a link to it
     expect quit(second) == 1 and answer_count(first_spare) == 2 and answer_count(second_spare) == 3
   })
 }
+
+// An editor that was opened before an answer writes the file back without it.
+test "whatever happens to the files while no key is pressed, they soon have the work again"
+    with scenarios {
+  scenarios.run(main, autostart: false, () => {
+    process = launch_with_four()
+    press(process, "1", "Search > Billing")
+    work = saved_work()
+    mishap = each(Mishap.removed, Mishap.overwritten)
+    mishap.befall(each(answers_file, ranking_file))
+    scenarios.wait(2s)
+    kill(process)
+    expect not files_with(work).is_empty() and read_file(ranking_file) == report.document(work)
+  })
+}
