@@ -28,14 +28,14 @@ None.
 - Characters that can't be seen, such as a zero-width space, stay in a name, since some scripts need them. But they don't make a new name differ from another or from a blank, and a search ignores them. Such names that are already in answers.json are kept.
 - In a list that's read or pasted, any of Unicode's line breaks ends a name, even a bare CR.
 - `--add` skips blank lines and projects that are already there. If any other line is refused, nothing is added. The folder's own answers.json, spare files and ranking.txt are refused as lists.
-- ranking.txt is written at the start of a run, just after each save of answers.json, and at `s`. A kill between the two saves leaves it one change behind until the next run. If it's removed or changed during a run, it's written again at the next key.
+- ranking.txt is written at the start of a run, just after each save of answers.json, and at `s`. A kill between the two saves leaves it one change behind until the next run. If it's removed or changed during a run, it's written again within a second.
 - If ranking.txt can't be written, it's tried each second, and leaving fails. It isn't saved if a link makes it the same file as answers.json or a spare file.
 - If the answers can't be saved, a warning stays on the screen and the save is tried each second. Meanwhile ranking.txt waits, unless I press `s`.
 - If a run's spare file is removed or changed from outside, it's no longer that run's, and the work goes to the lowest number that's then free.
 - The notice of earlier runs' spare files stays until the next notice replaces it, as at an answer. They aren't read.
 - If a run can't remove its spare file, the screen says so, it's tried each second, and leaving fails.
-- If a bug stops a change, the screen goes back to how it was and says so. The files follow at the next key, or on leaving.
-- If answers.json is removed during a run, it's written again at the next key, or on leaving. If something else changes it, it's left as it is, and the answers count as not saved until it's moved away, or this run's spare file is renamed to it. Nor are they saved if a link makes it the same file as a spare one.
+- If a bug stops a change, the screen goes back to how it was and says so. The files follow within a second.
+- If answers.json is removed during a run, it's written again within a second. If something else changes it, that's noticed as soon. It's left as it is, and the answers count as not saved until it's moved away, or this run's spare file is renamed to it. Nor are they saved if a link makes it the same file as a spare one.
 - A second run on a folder that's in use is refused.
 - An answers.json that's damaged, has unknown fields or has an answer that earlier ones already decide is refused, and left as it is.
 - The exit code is 0 after `q`, 130 after Ctrl-C, 2 for a wrong command line and 1 for any other failure.

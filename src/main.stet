@@ -27,7 +27,7 @@ Options is cli.Cli { folder as "FOLDER", add as "--add LIST" }
 
 // How long the program has to finish after a signal such as SIGTERM.
 const time_to_stop = 5s
-const save_retry_interval = 1s
+const save_interval = 1s
 
 // Saving comes before drawing, so an answer that the screen confirms is already on the disk. After
 // a failure the user can go on, under a warning, while the save is tried again.
@@ -35,10 +35,9 @@ fn autosave(folder: Path, edit state: App, standings: [Standing]) {
   state.answers_save = try_saving(folder, state.work)
   keep_ranking(folder, edit state, report.document_with(state.work, standings))
 
-  // Every pass tries to save, so the timer only has to cause one.
-  if state.answers_save is not :done or state.ranking_save is :failed(_) {
-    _ = ui.every("retry", save_retry_interval)
-  }
+  // Every pass looks at the files, so the timer only has to cause one. It runs even when all is
+  // saved, since something else may change them.
+  _ = ui.every("save", save_interval)
 }
 
 fn try_saving(folder: Path, work: Survey) -> AnswersSave {

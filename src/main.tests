@@ -132,7 +132,8 @@ fn expect_second_answer_can_be_taken_back(process: HostProcess) {
   if screen(process).contains("2 answers") { press(process, "u", "Withdrew Billing > Export") }
   expect becomes_true(3s, () => not screen(process).contains("Not saved"))
 
-  // After a panic nothing runs until the next key, so that's the soonest that the file can follow.
+  // Even after a panic, the files follow with no further key.
+  expect saved_answers() == ["Billing > Search"] and is_ranking_shown(screen(process))
   expect quit(process) == 0 and saved_answers() == ["Billing > Search"]
 }
 
