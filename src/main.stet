@@ -45,6 +45,17 @@ fn try_saving(folder: Path, work: Survey) -> AnswersSave {
   claim (result is :done | :spare_left(_))
     == any workspace.save_changes(_, given) returned _ { identical(given, work) }
 
+  // The spare file that a warning names has this work, and is only removed once answers.json does.
+  claim if result is :in_spare(_, name) {
+    any workspace.save_spare(_, given) returned saved_in {
+      identical(given, work) and saved_in == name
+    }
+  }
+
+  claim before workspace.remove_spare(_) {
+    any workspace.save_changes(_, given) returned _ { identical(given, work) }
+  }
+
   workspace.save_changes(folder, work) catch e {
     name = workspace.save_spare(folder, work) catch spare_error {
       return :not_on_disk("{e}", "{spare_error}")
@@ -59,6 +70,12 @@ fn try_saving(folder: Path, work: Survey) -> AnswersSave {
 
 // Once it has been written, ranking.txt follows answers.json, and so waits while that isn't saved.
 fn keep_ranking(folder: Path, edit state: App, document: Str) {
+  // With no warning of a failed save, this ranking has just been written, or read in the file.
+  claim if state.answers_save is :done | :spare_left(_) and state.ranking_save is not :failed(_) {
+    workspace.has_ranking(folder, document) returned true
+      or workspace.save_ranking(folder, document) returned _
+  }
+
   is_waiting = state.answers_save is :in_spare(_, _) | :not_on_disk(_, _)
   if state.ranking_save is :done and (is_waiting or workspace.has_ranking(folder, document)) {
     return
@@ -68,6 +85,8 @@ fn keep_ranking(folder: Path, edit state: App, document: Str) {
 }
 
 fn try_saving_ranking(folder: Path, edit state: App, document: Str) {
+  claim state.ranking_save is :failed(_) or workspace.save_ranking(folder, document) returned _
+
   state.ranking_save = :done
   workspace.save_ranking(folder, document) catch e { state.ranking_save = :failed("{e}") }
 }

@@ -23,8 +23,33 @@ fn SpareFile.holds(edit self, take contents: List<u8>) { @written.holds(contents
 
 fn SpareFile.forget(edit self) { self = SpareFile {} }
 
+spec fn is_spare_of(work: Survey, folder: Path, name: Str, path: Path, contents: [u8]) -> Bool {
+  path == spare_path(folder, name) and contents == saved.encode(work).bytes
+}
+
+spec fn was_read_as_own(target: Path) -> Bool {
+  any io.read(path, _) returned found {
+    path == target
+      and any OwnSpare.is_own(contents) returned is_own { is_own and contents == found }
+  }
+}
+
 // Returns the name of the spare file that has the work.
 pub fn save_spare(folder: Path, work: Survey) -> Text {
+  // It only succeeds if it writes this work to that file, or has just read it there.
+  claim if succeeds {
+    (any io.read(path, _) returned found { is_spare_of(work, folder, result, path, found) })
+      or (any io.save(path, contents, _) returned _ {
+        is_spare_of(work, folder, result, path, contents)
+      })
+      or any io.save_new(path, contents, _) returned _ {
+        is_spare_of(work, folder, result, path, contents)
+      }
+  }
+
+  claim before io.save(target, _, _) { was_read_as_own(target) }
+  claim never uses files except [files.read, io.save, io.save_new]
+
   contents = saved.encode(work).into_bytes()
   (name, found) = read_own_spare(folder) else return save_new_spare(folder, contents)
   if found == contents and OwnSpare.is_synced() { return name }
@@ -47,6 +72,9 @@ fn save_new_spare(folder: Path, contents: [u8]) -> Text {
 }
 
 pub fn remove_spare(folder: Path) {
+  claim before io.remove(target, _) { was_read_as_own(target) }
+  claim never uses files except [files.read, io.remove]
+
   if read_own_spare(folder) is some((name, _)) { io.remove(spare_path(folder, name)) }
   OwnSpare.forget()
 }
