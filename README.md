@@ -41,22 +41,24 @@ After the keys `1`, `2` and `1` in that example, ranking.txt has the following. 
 - A place's label ends in `?` exactly when it's unsettled, and in `=` exactly when it's settled and shared.
 - The count in "3 of the top 10 settled" is never more than the projects that are settled in a top place. It's full exactly when the questions stop.
 - The pair chosen for a question is never one whose order is implied, and both its projects could still take a top place. There's a question exactly when some such project's place is unsettled.
-- An answer is recorded for the pair that was asked, on the side that was chosen. A withdrawal removes just the newest answer, or the selected one. Adding projects, postponing and changing the top leave the answers alone.
+- An answer is recorded for the pair that was asked, on the side that was chosen. A withdrawal removes just the newest answer, or the selected one. Adding projects, postponing and changing the top leave the answers alone, and entering a name never closes the Add dialog.
 - A pair stays postponed, and keeps its turn, until an answer decides its order or it's postponed again. A pair whose order is known is never among the postponed. While one is worth asking, questions about other projects come first. It comes back only when every pair that's worth asking has been postponed, and then the oldest is first.
 - A name is never empty, and has no control characters or direction marks.
-- A run takes the folder's lock before it reads the answers, and fails if the file is there but can't be read. After each attempt to save the answers, there's a warning exactly if it failed.
+- A run takes the folder's lock before it reads the answers, and fails if the file is there but can't be read. An attempt to save the answers reports them as not saved exactly if it failed.
 - A save of the answers succeeds only if it writes them, or has just read them in the file. It looks at the file first, and goes ahead only if that's missing or is known as this run's own.
+- If that attempt names a spare file, it has just written the work there, or read it there. Saving the work to a spare file, or removing one, touches an existing file only if it has been read and is known as this run's own. The attempt removes one only after it has saved the answers.
+- Unless a failed save is reported, keeping ranking.txt up to date writes the text that it's given, or has just read it in the file.
 
 ## What's only tested
 The proofs are about calls that return, so they don't rule out a panic. They stop at the actions in app.stet, the standings, their labels' marks and their count. These are tested:
-- **The screen and its keys.** After drawn keys, the cards, the ranking, the count and the answers are compared with a model that lists every possible ranking of up to five projects. Scrolling, colors, searching the answers and the notices have examples.
-- **The lines of ranking.txt.** Over drawn work they're read back, and have to keep every standing answer, mark exactly the unsettled places and give the exact count. That's against the model for up to five projects, and against the proved conclusions for fourteen.
-- **Saving and loading.** A survey reads back the same, and outlasts simulated kills, power cuts, full disks, panics, two runs at once and outside changes to answers.json. That every change is saved, that the lock is held throughout, and that the run knows which versions of the file are its own, are only tested. An outside change in the instant between the look and the save would be overwritten.
+- **The screen and its keys.** After drawn keys, the cards, the ranking, the count and the answers are compared with a model that lists every possible ranking of up to five projects. Drawn typing and pasting in the Add dialog has to leave it open, and the answers alone. Scrolling, colors, searching the answers, the notices and the warnings have examples.
+- **The lines of ranking.txt.** Over drawn work they're read back, and have to keep every standing answer, mark exactly the unsettled places and give the exact count. That's against the model for up to five projects, and against the proved conclusions for fourteen. After drawn keys and outside changes, the file has to match the screen unless there's a warning.
+- **Saving and loading.** A survey reads back the same, and outlasts simulated kills, power cuts, full disks, panics, two runs at once and outside changes to answers.json and the spare files. That every change is saved, that the screen shows what a save reported, that the lock is held throughout, which spare file is chosen, and that the run knows which versions of a file are its own, are only tested. An outside change in the instant between the look and the save would be overwritten, and any other takes up to a second to be noticed.
 - That adding a project and changing the top take effect, how a list is split into names, which names count as blank or the same, and the number of questions.
 
 What's read from answers.json is checked each time it's loaded.
 
-The time for a key grows with the square of the list's length. It's about 1 ms for sixty projects, and 20 ms for a thousand.
+The time for a key grows with the square of the list's length. With the saves, it's about 4 ms for sixty projects, and 20 ms for a thousand.
 
 ## The code
 | In src/ | What it has |

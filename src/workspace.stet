@@ -147,11 +147,21 @@ fn read_answers(folder: Path) -> List<u8>? {
 
 // A file that can't be read isn't known to have it.
 pub fn has_ranking(folder: Path, document: Str) -> Bool {
+  claim if result {
+    any io.read(path, _) returned found { path == ranking_path(folder) and found == document.bytes }
+  }
+
   found = io.read(ranking_path(folder), max_bytes: document.size) catch _ { return false }
   found == document.bytes
 }
 
 pub fn save_ranking(folder: Path, document: Str) {
+  claim if succeeds {
+    any io.save(path, contents, _) returned _ {
+      path == ranking_path(folder) and contents == document.bytes
+    }
+  }
+
   path = ranking_path(folder)
   if answers_at(folder, path) is some(name) {
     fail Unusable { message: "{path.display()} and {name} are the same file" }
