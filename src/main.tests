@@ -514,6 +514,19 @@ test "a blank line in the Add dialog doesn't turn the next name into commands" w
   })
 }
 
+test "the Add dialog carries on after Ctrl-Z" with scenarios {
+  scenarios.run(main, autostart: false, () => {
+    process = launch_with_four()
+    press(process, "1aMe", "Add projects")
+    process.type_text("\x1a")
+    expect becomes_true(1s, () => process.terminal_output().contains(leave_full_screen))
+    process.signal(:cont)
+    press(process, "nu\r", "Added Menu.")
+    press(process, escape, "q quit")
+    expect saved_answers() == ["Search > Billing"]
+  })
+}
+
 const ranking_file = "plans/ranking.txt"
 const ranking_warning = "Can't save the ranking"
 

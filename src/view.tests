@@ -136,6 +136,9 @@ test "whatever is typed or pasted in the Add dialog, it stays open and no answer
   for typing in typings {
     expect press_in(edit session, edit state, typing.keys()).contains("Add projects")
     expect answers(state) == ["A > B"] and state.work.postponed.is_empty() and state.work.top == 10
+
+    // Ctrl-Z suspends the program. A Session can't be resumed, so a new one carries on its state.
+    if typing.keys().contains("\x1a") { session = ui.Session.new((80, 24)) }
   }
 
   expect not press_in(edit session, edit state, escape).contains("Add projects")
