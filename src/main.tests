@@ -985,3 +985,24 @@ test "whatever happens to the files while no key is pressed, they soon have the 
     expect not files_with(work).is_empty() and read_file(ranking_file) == report.document(work)
   })
 }
+
+test "it says so for as long as its spare file can't be removed" with scenarios {
+  scenarios.run(main, autostart: false, () => {
+    process = launch_with_four()
+    _ = edit_answers_file()
+    press(process, "1", "answers-unsaved-1.json")
+    scenarios.main_host().edit_disk(disk => { disk.denied = [first_spare] })
+    remove_file(answers_file)
+    press(process, "2", "Can't remove the spare file")
+    scenarios.wait(500ms)
+    expect answer_count(answers_file) == 2 and is_ranking_shown(screen(process))
+
+    if each(true, false) {
+      expect quit(process) == 1 and process.terminal_output().contains("the spare file is left")
+    } else {
+      scenarios.main_host().edit_disk(disk => { disk.denied = [] })
+      expect becomes_true(3s, () => not screen(process).contains("Can't remove"))
+      expect read_file(first_spare) is none and quit(process) == 0
+    }
+  })
+}
