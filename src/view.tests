@@ -135,13 +135,15 @@ test "whatever is typed or pasted in the Add dialog, it stays open and no answer
   _ = press_in(edit session, edit state, "1a")
   for typing in typings {
     expect press_in(edit session, edit state, typing.keys()).contains("Add projects")
+    expect state.dialog is :adding
     expect answers(state) == ["A > B"] and state.work.postponed.is_empty() and state.work.top == 10
 
     // Ctrl-Z suspends the program. A Session can't be resumed, so a new one carries on its state.
     if typing.keys().contains("\x1a") { session = ui.Session.new((80, 24)) }
   }
 
-  expect not press_in(edit session, edit state, escape).contains("Add projects")
+  // A project can have the dialog's title as its name.
+  expect press_in(edit session, edit state, escape).contains("q quit") and state.dialog is :closed
 }
 
 test "postponed pairs come back in turn when nothing else is left" {
