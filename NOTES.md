@@ -14,6 +14,8 @@ None.
 8. Nothing that I type or paste in the Add dialog changes an answer.
 9. Unless the screen warns of a failed save, ranking.txt has the ranking that the screen shows.
 10. A run never changes or removes a spare file that it didn't write.
+11. Nothing that I do in the Projects dialog changes an answer, or what's known about any pair.
+12. A project that's set aside never takes a place or appears in a question. The others' places are exactly those that all my standing answers allow among them.
 
 ## Other rules
 - "Equal" is exact: if A equals B and B equals C, then A equals C, and whatever is above one is above all three.
@@ -21,7 +23,13 @@ None.
 - A question is only ever about two projects that could both still take a top place.
 - After a pair is postponed, questions about other projects come first, for as long as that pair is worth asking. Postponed pairs come back oldest first, and never if they've become implied or no longer matter.
 - A postponement lasts until the pair's order is known. If a withdrawal opens that pair again, it's no longer postponed.
-- A withdrawn answer's order still holds if other answers imply it, and the screen says so.
+- A postponed pair with a project that's set aside holds back no other question, and keeps its turn for when that project returns.
+- A withdrawn answer's order still holds if other answers imply it, and the screen says so. Otherwise it counts the pairs of remaining projects that are open again, which can be 0.
+- The count of projects, the ties and the limits of `+` and `-` take in only the remaining projects. The count of answers takes in all. Setting projects aside doesn't change how many places I've asked for.
+- The Projects dialog searches only the names, and not the places or the words "set aside".
+- The name of a project that's set aside stays taken. `--add` skips it, and the dialogs refuse it and say that it's set aside.
+- A rename follows the rules for a new name, against every other project, and is refused if it has a line break anywhere. So if answers.json already has two names that look alike, either can only be renamed to one that looks different.
+- After a rename the project is still selected, and the search is emptied if it would hide it.
 - Unsettled projects are listed by the middle of their ranges. Two that are equal have the same range, and get `=` only once it's settled.
 - Names that differ only in case or spacing are one project. Spacing is tidied, byte-order marks are dropped, and a name with control characters or direction marks is refused.
 - A key with Alt is never a command. In a dialog it can only edit the text. Esc and another key within 50 ms count as one such key.
