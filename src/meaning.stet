@@ -1,7 +1,7 @@
 // Checks `follows` against what the answers mean, with no talk of chains. The user has a ranking in
 // mind, which is a score for each project. An answer is a fact about those scores, and a pair's
 // order is implied if all the scores that fit the answers agree on it. Nothing here runs.
-import ./order { Answer, Order, follows }
+import ./order { Answer, Order, follows, remains }
 
 pub spec fn fits(scores: [Int], answers: [Answer]) -> Bool {
   every answer in answers {
@@ -15,10 +15,10 @@ pub spec fn fits(scores: [Int], answers: [Answer]) -> Bool {
   }
 }
 
-// A project's place is one more than the number of projects above it.
-pub spec fn place(scores: [Int], project: Int) -> Int {
+// A project's place is one more than the number of remaining projects above it.
+pub spec fn place(known: Order, scores: [Int], project: Int) -> Int {
   own = scores.get(project) else 0
-  1 + range_list(0, scores.size).count(other => scores[other] > own)
+  1 + range_list(0, scores.size).count(other => remains(known, other) and scores[other] > own)
 }
 
 // Nothing is concluded that doesn't follow.

@@ -5,7 +5,13 @@ import ./order { Answer, Order, Relation }
 const max_projects = 5
 
 type Project = Int where 0 <= it < max_projects
-pub type Step = add | prefer(Project, Project) | tie(Project, Project) | withdraw(u8)
+
+pub type Step =
+  | add
+  | prefer(Project, Project)
+  | tie(Project, Project)
+  | withdraw(u8)
+  | toggle_aside(Project)
 
 // Takes the steps that are possible when their turn comes, starting with three projects.
 pub fn order_after(steps: [Step]) -> Order {
@@ -17,6 +23,7 @@ pub fn order_after(steps: [Step]) -> Order {
       :prefer(first, second) => record_if_open(edit order, Answer { first, second })
       :tie(first, second) => record_if_open(edit order, Answer { first, second, is_tie: true })
       :withdraw(index) => if index < order.answers.size { order.withdraw(Size(index)) }
+      :toggle_aside(project) => if project < order.count() { order.toggle_aside(project) }
     }
   }
 
@@ -50,6 +57,16 @@ pub fn relation(possible: [List<Int>], a: Size, b: Size) -> Relation {
   if possible.all(scores => scores[a] == scores[b]) { :equal } else { :open }
 }
 
-pub fn place(scores: [Int], project: Size) -> Int {
-  1 + scores.count(score => score > scores[project])
+// The scores of the projects that aren't set aside.
+pub fn remaining(scores: [Int], is_aside: [Bool]) -> List<Int> {
+  var kept = List<Int>()
+  for project, score in scores {
+    if not is_aside[project] { kept.push(score) }
+  }
+
+  kept
+}
+
+pub fn place(scores: [Int], is_aside: [Bool], project: Size) -> Int {
+  1 + remaining(scores, is_aside).count(score => score > scores[project])
 }

@@ -1,4 +1,5 @@
-// The answers that stand, and every conclusion that follows from them.
+// The answers that stand, every conclusion that follows from them, and which projects are set
+// aside.
 part proofs/order
 
 // Says that `first` matters more than `second`, or just as much if it's a tie.
@@ -6,9 +7,15 @@ pub data Answer { first: Size, second: Size, is_tie: Bool = false }
 
 pub type Relation = above | below | equal | open
 
-// `at_least[a][b]` says whether project a is known to matter at least as much as project b.
-pub type Order { pub readonly answers: List<Answer>, at_least: List<List<Bool>> }
-  claim is_square(@at_least)
+pub type Order {
+  pub readonly answers: List<Answer>,
+  // `at_least[a][b]` says whether project a is known to matter at least as much as project b.
+  at_least: List<List<Bool>>,
+  // A project that's set aside has no place, but conclusions are still drawn about it and through
+  // it.
+  pub readonly is_aside: List<Bool>,
+}
+  claim is_square(@at_least) and @is_aside.size == @at_least.size
   claim names_only(@answers, @at_least.size)
   // The conclusions are exactly those that follow from the answers that stand.
   claim matches(@at_least, @answers)
@@ -48,10 +55,42 @@ spec fn matches(table: [List<Bool>], answers: [Answer]) -> Bool {
 pub fn Order.new() -> Order {
   claim result.count() == 0 and result.answers.is_empty()
 
-  Order { answers: [], at_least: [] }
+  Order { answers: [], at_least: [], is_aside: [] }
 }
 
 pub fn Order.count(self) -> Size { @at_least.size }
+
+// Whether this is a project, and isn't set aside.
+pub spec fn remains(known: Order, project: Int) -> Bool {
+  0 <= project < known.count() and not known.is_aside[project]
+}
+
+// The projects that aren't set aside, in the order added.
+pub fn Order.remaining(self) -> List<Size> {
+  claim result.size == range_list(0, @count()).count(project => remains(self, project))
+  claim result.all_distinct(project => project)
+  claim every project in result { remains(self, project) }
+  claim every project in 0..@count() { @is_aside[project] or result.has(project) }
+
+  var found = List<Size>()
+  for project, is_aside in @is_aside {
+    if not is_aside { found.push(project) }
+  }
+
+  found
+}
+
+// Sets the project aside, or brings it back.
+pub fn Order.toggle_aside(edit self, project: Size) {
+  require project < @count()
+
+  claim identical(self, Order { ..old self, is_aside: @is_aside })
+  claim every other in 0..@count() {
+    (@is_aside[other] != (old @is_aside)[other]) == (other == project)
+  }
+
+  @is_aside[project] = not @is_aside[project]
+}
 
 // Returns where project a stands compared with project b.
 pub fn Order.relation(self, a: Size, b: Size) -> Relation {
@@ -70,11 +109,13 @@ pub fn Order.relation(self, a: Size, b: Size) -> Relation {
 
 pub fn Order.add_project(edit self) {
   claim @count() == old @count() + 1 and @answers == old @answers
+  claim @is_aside == old @is_aside + [false]
 
   added = @count()
   proof stranger_is_unrelated(@answers, added)
   for edit row in @at_least { row.push(false) }
   @at_least.push(List.filled_by(added + 1, other => other == added))
+  @is_aside.push(false)
 }
 
 // Only an open pair can be answered, which is why answers never conflict.
@@ -83,6 +124,7 @@ pub fn Order.record(edit self, answer: Answer) {
   require @relation(answer.first, answer.second) is :open
 
   claim @answers == old @answers + [answer] and @count() == old @count()
+  claim @is_aside == old @is_aside
 
   proof open_answer_is_consistent(@answers, answer)
   conclude(edit @at_least, @answers, answer)
@@ -94,6 +136,7 @@ pub fn Order.withdraw(edit self, index: Size) {
   require index < @answers.size
 
   claim @answers == (old @answers).without(index) and @count() == old @count()
+  claim @is_aside == old @is_aside
   claim every a in 0..@count() {
     every b in 0..@count() { not follows(@answers, a, b) or follows(old @answers, a, b) }
   } by {

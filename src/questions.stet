@@ -1,7 +1,7 @@
 // Chooses the next pair to ask about. A contender is a project that could still take a top place.
 part proofs/questions
 
-import ./order { Order }
+import ./order { Order, remains }
 import ./ranking { Standing, beaten_by }
 
 // How many of the top places are to be settled.
@@ -19,18 +19,21 @@ pub fn Pair.new(a: Size, b: Size) -> Pair {
 pub fn Pair.has(self, project: Int) -> Bool { @left == project or @right == project }
 
 pub spec fn is_worth_asking(known: Order, top: Int, a: Int, b: Int) -> Bool {
-  0 <= a < known.count()
-    and 0 <= b < known.count()
+  remains(known, a)
+    and remains(known, b)
     and known.relation(a, b) is :open
     and beaten_by(known, a) < top
     and beaten_by(known, b) < top
 }
 
-// The order of every contender against every other project is known.
+// The order of every contender against every other remaining project is known.
 pub spec fn is_top_settled(known: Order, top: Int) -> Bool {
   every a in 0..known.count() {
     every b in 0..known.count() {
-      beaten_by(known, a) >= top or known.relation(a, b) is not :open
+      known.is_aside[a]
+        or known.is_aside[b]
+        or beaten_by(known, a) >= top
+        or known.relation(a, b) is not :open
     }
   }
 }
@@ -103,7 +106,9 @@ fn is_useful(known: Order, top: Top, pair: Pair) -> Bool {
 
   claim result == is_worth_asking(known, top, pair.left, pair.right)
 
-  known.relation(pair.left, pair.right) is :open
+  not known.is_aside[pair.left]
+    and not known.is_aside[pair.right]
+    and known.relation(pair.left, pair.right) is :open
     and ranking.standing_of(known, pair.left).best <= top
     and ranking.standing_of(known, pair.right).best <= top
 }
@@ -121,7 +126,9 @@ fn fresh_pair(known: Order, top: Top, waiting: [Pair]) -> Pair? {
   contenders = contenders_in_turn(known, top, waiting)
   undelayed = contenders.filter(standing => not waiting.any(pair => pair.has(standing.project)))
   prove every project in 0..known.count() {
-    if beaten_by(known, project) < top and not is_delayed(known, top, waiting, project) {
+    if remains(known, project)
+        and beaten_by(known, project) < top
+        and not is_delayed(known, top, waiting, project) {
       any standing in undelayed { standing.project == project }
     }
   }
@@ -176,7 +183,9 @@ fn pair_among(known: Order, contenders: [Standing], waiting: [Pair]) -> Pair? {
 fn contenders_in_turn(known: Order, top: Top, waiting: [Pair]) -> List<Standing> {
   claim every standing in result { ranking.is_right(known, standing) and standing.best <= top }
   claim every project in 0..known.count() {
-    beaten_by(known, project) >= top or any standing in result { standing.project == project }
+    known.is_aside[project]
+      or beaten_by(known, project) >= top
+      or any standing in result { standing.project == project }
   }
 
   ranking.rank(known).filter(standing => standing.best <= top).sorted_by(standing => {

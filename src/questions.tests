@@ -15,7 +15,7 @@ fn interview(edit known: Order, scores: [Int], top: Top) -> Int {
 
 fn expect_true_top(known: Order, scores: [Int], top: Top) {
   for standing in ranking.rank(known) {
-    place = model.place(scores, standing.project)
+    place = model.place(scores, known.is_aside, standing.project)
     expect if place <= top { standing.best == place == standing.worst } else { standing.best > top }
   }
 }
@@ -65,6 +65,7 @@ test "no pair is asked that all rankings that fit the answers agree on" (steps: 
   for top in 1..=known.count() {
     if next_pair(known, top) is some(pair) {
       expect model.relation(possible, pair.left, pair.right) == :open
+      expect not known.is_aside[pair.left] and not known.is_aside[pair.right]
     } else {
       for scores in possible { expect_true_top(known, scores, top) }
     }
@@ -82,4 +83,17 @@ test "other projects go first, even if the leader has already met them all" {
 test "a postponed pair isn't asked once it's implied, or no longer matters" {
   expect next_pair(order_of(3, [over(0, 1), over(1, 2)]), 3, [Pair(0, 2)]) is none
   expect next_pair(order_of(3, [over(0, 1), over(0, 2)]), 1, [Pair(1, 2)]) is none
+}
+
+test "a postponed pair with a project that's set aside holds back no other, and keeps its turn" {
+  var known = order_of(4, [])
+  known.toggle_aside(1)
+  expect next_pair(known, 4, [Pair(0, 1)]) == Pair(0, 2)
+
+  var three = order_of(3, [])
+  queue = [Pair(0, 1), Pair(0, 2), Pair(1, 2)]
+  three.toggle_aside(1)
+  expect next_pair(three, 3, queue) == Pair(0, 2)
+  three.toggle_aside(1)
+  expect next_pair(three, 3, queue) == Pair(0, 1)
 }

@@ -1,9 +1,9 @@
 // Where each project stands. A project's place is one more than the number of projects above it, so
-// two that tie for third are followed by the fifth.
+// two that tie for third are followed by the fifth. Those that are set aside don't count.
 part proofs/ranking
 
 import ./meaning
-import ./order { Order, follows }
+import ./order { Order, follows, remains }
 
 // Further answers can only put the project at a place from `best` to `worst`.
 pub data Standing { project: Size, best: Int, worst: Int, is_tied: Bool }
@@ -14,35 +14,44 @@ pub fn Standing.spread(self) -> Int { @worst - @best }
 
 pub fn Standing.middle_doubled(self) -> Int { @best + @worst }
 
-// How many projects are known to be above this one.
+// How many remaining projects are known to be above this one.
 pub spec fn beaten_by(known: Order, project: Int) -> Int {
   range_list(0, known.count()).count(other => {
-    follows(known.answers, other, project) and not follows(known.answers, project, other)
+    remains(known, other)
+      and follows(known.answers, other, project)
+      and not follows(known.answers, project, other)
+  })
+}
+
+// How many remaining projects this one isn't known to match or beat.
+pub spec fn threatened_by(known: Order, project: Int) -> Int {
+  range_list(0, known.count()).count(other => {
+    remains(known, other) and not follows(known.answers, project, other)
   })
 }
 
 pub spec fn is_right(known: Order, standing: Standing) -> Bool {
-  standing.project < known.count()
+  remains(known, standing.project)
     and standing.best == 1 + beaten_by(known, standing.project)
-    and standing.worst == 1 + known.count() - meaning.reach(known, standing.project)
+    and standing.worst == 1 + threatened_by(known, standing.project)
     and standing.is_tied == any other in 0..known.count() {
-      other != standing.project and known.relation(other, standing.project) is :equal
+      remains(known, other)
+        and other != standing.project
+        and known.relation(other, standing.project) is :equal
     }
 }
 
 pub fn standing_of(known: Order, project: Size) -> Standing {
-  require project < known.count()
+  require project < known.count(), not known.is_aside[project]
 
   claim result.project == project and is_right(known, result)
-  claim result.is_settled()
-    == every other in 0..known.count() { known.relation(project, other) is not :open }
+  claim result.is_settled() == every other in 0..known.count() {
+    known.is_aside[other] or known.relation(project, other) is not :open
+  }
 
   var best = 1, worst = 1, is_tied = false
   for other in 0..known.count() {
-    // The worst place is behind every project that this one isn't known to match or beat.
-    invariant worst
-      == 1 + other - range_list(0, other).count(seen => follows(known.answers, project, seen))
-
+    if known.is_aside[other] { continue }
     match known.relation(other, project) {
       :above => (best, worst) = (best + 1, worst + 1)
       :open => worst += 1
@@ -54,11 +63,12 @@ pub fn standing_of(known: Order, project: Size) -> Standing {
   Standing { project, best, worst, is_tied }
 }
 
-// Lists every project, the most important first. An unsettled one goes by the middle of its range.
+// Lists every remaining project, the most important first. An unsettled one goes by the middle of
+// its range.
 pub fn rank(known: Order) -> List<Standing> {
-  claim result.size == known.count() and result.all_distinct(standing => standing.project)
+  claim result.size == known.remaining().size and result.all_distinct(standing => standing.project)
   claim every project in 0..known.count() {
-    any standing in result { standing.project == project }
+    known.is_aside[project] or any standing in result { standing.project == project }
   }
 
   claim every standing in result { is_right(known, standing) }
@@ -76,11 +86,12 @@ pub fn rank(known: Order) -> List<Standing> {
     }
   }
 
-  var standings = List.filled_by(known.count(), project => standing_of(known, project))
+  var standings = known.remaining().map(project => standing_of(known, project))
   standings.sort_by(standing => (standing.middle_doubled(), standing.best))
   standings
 }
 
+// Counts only the pairs of remaining projects.
 pub fn open_pair_count(known: Order) -> Int {
   // Each open pair widens the ranges of its two projects by one.
   rank(known).sum(standing => standing.spread()) / 2
@@ -88,7 +99,7 @@ pub fn open_pair_count(known: Order) -> Int {
 
 // The standings never contradict an answer that still stands.
 pub proof fn answers_are_kept(known: Order, answer: order.Answer) {
-  require known.answers.has(answer)
+  require known.answers.has(answer), remains(known, answer.first), remains(known, answer.second)
 
   claim {
     (first, second) = (standing_of(known, answer.first), standing_of(known, answer.second))
@@ -108,7 +119,7 @@ pub proof fn true_place_is_in_range(known: Order, scores: [Int], standing: Stand
   require scores.size == known.count(), meaning.fits(scores, known.answers)
   require is_right(known, standing)
 
-  claim standing.best <= meaning.place(scores, standing.project) <= standing.worst
+  claim standing.best <= meaning.place(known, scores, standing.project) <= standing.worst
 
   higher_scores_are_bounded(known, scores, standing.project, scores.size)
 }
@@ -121,8 +132,8 @@ pub proof fn range_ends_are_possible(known: Order, standing: Standing) {
   spec highest = meaning.favoring(known, standing.project)
   spec lowest = meaning.slighting(known, standing.project)
   claim meaning.fits(highest, known.answers) and meaning.fits(lowest, known.answers)
-  claim meaning.place(highest, standing.project) == standing.best
-  claim meaning.place(lowest, standing.project) == standing.worst
+  claim meaning.place(known, highest, standing.project) == standing.best
+  claim meaning.place(known, lowest, standing.project) == standing.worst
 
   meaning.favoring_fits(known, standing.project)
   meaning.slighting_fits(known, standing.project)

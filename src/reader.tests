@@ -27,14 +27,24 @@ pub fn ranking_rows(screen: Str) -> List<Text> {
     .filter(row => not row.is_empty())
 }
 
+pub fn names_aside(names: [Text], is_aside: [Bool]) -> List<Text> {
+  var found = List<Text>()
+  for project, name in names {
+    if is_aside[project] { found.push(name) }
+  }
+
+  found
+}
+
 pub fn row_of(lines: [Line], name: Str) -> Size {
   lines.find_where(line => line.name == name) else panic("{name} isn't listed")
 }
 
-// Every project has one line, and no answer is contradicted.
-pub fn expect_answers_kept(lines: [Line], names: [Text], answers: [Answer]) {
-  expect lines.map(line => line.name).sorted() == names.sorted()
+// Every remaining project has one line, no other has any, and no answer is contradicted.
+pub fn expect_answers_kept(lines: [Line], names: [Text], is_aside: [Bool], answers: [Answer]) {
+  expect (lines.map(line => line.name) + names_aside(names, is_aside)).sorted() == names.sorted()
   for answer in answers {
+    if is_aside[answer.first] or is_aside[answer.second] { continue }
     (first_row, second_row) =
       (row_of(lines, names[answer.first]), row_of(lines, names[answer.second]))
     (first, second) = (lines[first_row], lines[second_row])
@@ -47,14 +57,18 @@ pub fn expect_answers_kept(lines: [Line], names: [Text], answers: [Answer]) {
 }
 
 // The places and marks are those of the rankings that fit the answers, which `possible` lists.
-pub fn expect_true_places(lines: [Line], names: [Text], possible: [List<Int>]) {
+pub fn expect_true_places(lines: [Line], names: [Text], is_aside: [Bool], possible: [List<Int>]) {
   for project, name in names {
+    if is_aside[project] { continue }
     line = lines[row_of(lines, name)]
-    places = possible.map(scores => model.place(scores, project))
+    places = possible.map(scores => model.place(scores, is_aside, project))
     expect places.min() == line.best and places.max() == line.worst
     expect line.is_unsettled == places.any(place => place != places[0])
 
-    is_shared = possible.all(scores => scores.count(score => score == scores[project]) > 1)
+    is_shared = possible.all(scores => {
+      model.remaining(scores, is_aside).count(score => score == scores[project]) > 1
+    })
+
     expect line.is_tie == (is_shared and not line.is_unsettled)
   }
 }

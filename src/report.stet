@@ -37,7 +37,7 @@ pub proof fn settled_count_is_honest(known: Order, top: Top) {
   spec standings = ranking.rank(known)
   claim settled_count(standings, top)
     <= standings.count(standing => standing.is_settled() and standing.best <= top)
-  claim (settled_count(standings, top) == min(top, known.count()))
+  claim (settled_count(standings, top) == min(top, known.remaining().size))
     == questions.is_top_settled(known, top)
 
   counts_only_the_top(known, standings, top)

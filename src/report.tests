@@ -66,8 +66,9 @@ test "the saved ranking keeps every answer, and marks just the places that could
   work.top = Int(top) % 6 + 1
 
   lines = read_document(work)
-  reader.expect_answers_kept(lines, work.list.names, known.answers)
-  reader.expect_true_places(lines, work.list.names, model.rankings(known.count(), known.answers))
+  reader.expect_answers_kept(lines, work.list.names, work.known.is_aside, known.answers)
+  possible = model.rankings(known.count(), known.answers)
+  reader.expect_true_places(lines, work.list.names, work.known.is_aside, possible)
 }
 
 // This is too long for the model. Relations are proved, so they say which places are unsettled.
@@ -82,11 +83,11 @@ test "so does a long one, after each answer and withdrawal on the way to its top
     if rng.below(8) == 0 { work.withdraw(rng.below(work.known.answers.size)) }
 
     lines = read_document(work)
-    reader.expect_answers_kept(lines, work.list.names, work.known.answers)
+    reader.expect_answers_kept(lines, work.list.names, work.known.is_aside, work.known.answers)
     for project, name in work.list.names {
       line = lines[reader.row_of(lines, name)]
       relations = List.filled_by(scores.size, other => work.known.relation(project, other))
-      expect line.best <= model.place(scores, project) <= line.worst
+      expect line.best <= model.place(scores, work.known.is_aside, project) <= line.worst
       expect line.is_unsettled == relations.has(:open)
         and line.is_unsettled == (line.best < line.worst)
     }

@@ -45,6 +45,23 @@ pub fn Survey.restore_project(edit self, name: Str) {
   @known.add_project()
 }
 
+// Whether the only change is that this project has been set aside, or brought back.
+pub spec fn is_toggle(before: Survey, project: Int, after: Survey) -> Bool {
+  identical(after, Survey { ..before, known: after.known })
+    and after.known.answers == before.known.answers
+    and every other in 0..before.known.count() {
+      (after.known.is_aside[other] != before.known.is_aside[other]) == (other == project)
+    }
+}
+
+pub fn Survey.toggle_aside(edit self, project: Size) {
+  require project < @known.count()
+
+  claim is_toggle(old self, project, self)
+
+  @known.toggle_aside(project)
+}
+
 pub fn Survey.question(self) -> Pair? {
   claim if result is some(pair) {
     questions.is_worth_asking(@known, @top, pair.left, pair.right)

@@ -371,8 +371,8 @@ test "after any keys, the screen agrees with the model of what the user has said
     expect state.work.known.answers == diary.answers and state.work.postponed == diary.postponed
 
     lines = ranking_rows(screen).map(row => reader.parse_line(row))
-    reader.expect_answers_kept(lines, diary.names, diary.answers)
-    reader.expect_true_places(lines, diary.names, possible)
+    reader.expect_answers_kept(lines, diary.names, state.work.known.is_aside, diary.answers)
+    reader.expect_true_places(lines, diary.names, state.work.known.is_aside, possible)
     expect screen.contains(
       ", {reader.settled_places(lines, diary.top)} of the top {diary.top} settled"
     )

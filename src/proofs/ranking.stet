@@ -49,7 +49,8 @@ proof fn higher_scores_are_bounded(known: Order, scores: [Int], project: Int, en
 proof fn favorite_has_best_place(known: Order, favorite: Int) {
   require 0 <= favorite < known.count()
 
-  claim meaning.place(meaning.favoring(known, favorite), favorite) == 1 + beaten_by(known, favorite)
+  claim meaning.place(known, meaning.favoring(known, favorite), favorite)
+    == 1 + beaten_by(known, favorite)
 
   scores = meaning.favoring(known, favorite)
   prove every other in 0..known.count() {
@@ -61,8 +62,8 @@ proof fn favorite_has_best_place(known: Order, favorite: Int) {
 proof fn slighted_has_worst_place(known: Order, slighted: Int) {
   require 0 <= slighted < known.count()
 
-  claim meaning.place(meaning.slighting(known, slighted), slighted)
-    == 1 + known.count() - meaning.reach(known, slighted)
+  claim meaning.place(known, meaning.slighting(known, slighted), slighted)
+    == 1 + threatened_by(known, slighted)
 
   scores = meaning.slighting(known, slighted)
   prove every other in 0..known.count() {
