@@ -58,8 +58,8 @@ pub fn document(work: Survey) -> Text { document_with(work, ranking.rank(work.kn
 // The same, for a caller that has already ranked this work.
 pub fn document_with(work: Survey, standings: [Standing]) -> Text {
   places = place_column(standings)
-  var text = "{progress(work, standings)}\n\n"
-  for row, standing in standings { text.add("{places[row]}  {work.name(standing.project)}\n") }
+  var rows = ""
+  for row, standing in standings { rows.add("{places[row]}  {work.name(standing.project)}\n") }
 
   var legend = ""
   if standings.any(standing => not standing.is_settled()) {
@@ -70,5 +70,7 @@ pub fn document_with(work: Survey, standings: [Standing]) -> Text {
     legend.add("= marks a tie.\n")
   }
 
-  if legend.is_empty() { text } else { "{text}\n{legend}" }
+  aside = work.names_aside().map(name => "  {name}\n").join("")
+  sections = [rows, legend, if aside.is_empty() { "" } else { "Set aside:\n{aside}" }]
+  "{progress(work, standings)}\n\n{sections.filter(section => not section.is_empty()).join("\n")}"
 }

@@ -26,6 +26,18 @@ test "a settled ranking has no marks" {
   expect document(Survey.new()) == "0 projects, 0 answers, 0 of the top 0 settled\n\n"
 }
 
+test "the projects that are set aside come last, in the order added, after one blank line" {
+  var work = survey_of(["A", "B", "C"], [tie(0, 1), over(1, 2)])
+  work.toggle_aside(2)
+  expect document(work).ends_with("\n1=  B\n\n= marks a tie.\n\nSet aside:\n  C\n")
+  work.toggle_aside(0)
+  expect document(work)
+    == "1 project, 2 answers, 1 of the top 1 settled\n\n1  B\n\nSet aside:\n  A\n  C\n"
+  work.toggle_aside(1)
+  expect document(work)
+    == "0 projects, 2 answers, 0 of the top 0 settled\n\nSet aside:\n  A\n  B\n  C\n"
+}
+
 fn progress_of(answers: [Answer], top: Top) -> Text {
   var work = survey_of(["A", "B", "C", "D"], answers)
   work.top = top
@@ -43,14 +55,22 @@ test "a tie that runs past the top doesn't make up for unsettled places above it
   expect progress_of(answers, 3) == "4 projects, 3 answers, 1 of the top 3 settled"
 }
 
-// Reads ranking.txt back, and checks its heading and legend against its lines.
+// Reads ranking.txt back, and checks its heading, legend and ending against its lines and the work.
 fn read_document(work: Survey) -> List<Line> {
-  parts = document(work).split_text("\n\n").map(part => Text(part))
-  lines = parts[1].lines().map(line => reader.parse_line(line))
+  text = document(work)
+  (ranked, ending) = text.cut_text("\n\nSet aside:\n")
+  aside = reader.names_aside(work.list.names, work.known.is_aside)
+  expect (ending is none) == aside.is_empty()
+  expect (ending else "") == aside.map(name => "  {name}\n").join("")
+
+  parts = ranked.split_text("\n\n").map(part => Text(part))
+  lines = (parts.get(1) else "").lines().map(line => reader.parse_line(line))
+  expect parts[0].starts_with("{lines.size} project")
+  expect parts[0].contains(", {work.known.answers.size} answer")
   count = reader.settled_places(lines, work.top)
   expect parts[0].ends_with(", {count} of the top {min(work.top, lines.size)} settled")
 
-  legend = parts[2..].join("")
+  legend = parts[min(2, parts.size)..].join("")
   expect legend.contains("? marks") == lines.any(line => line.is_unsettled)
   expect legend.contains("= marks") == lines.any(line => line.is_tie)
   lines
@@ -64,6 +84,9 @@ test "the saved ranking keeps every answer, and marks just the places that could
   names = ["Search", "2-3? or 1=", "日本語", "Dark mode", "1"]
   var work = survey_of(names[..known.count()], known.answers)
   work.top = Int(top) % 6 + 1
+  for project, is_aside in known.is_aside {
+    if is_aside { work.toggle_aside(project) }
+  }
 
   lines = read_document(work)
   reader.expect_answers_kept(lines, work.list.names, work.known.is_aside, known.answers)
@@ -72,7 +95,7 @@ test "the saved ranking keeps every answer, and marks just the places that could
 }
 
 // This is too long for the model. Relations are proved, so they say which places are unsettled.
-test "so does a long one, after each answer and withdrawal on the way to its top" (seed: u64) {
+test "so does a long one, after each change on the way to its top" (seed: u64) {
   var rng = random.new(seed), work = Survey.new()
   scores = List.filled_by(14, _ => rng.below(20))
   for project in 0..scores.size { work.add_project("Project {project}") }
@@ -81,12 +104,14 @@ test "so does a long one, after each answer and withdrawal on the way to its top
   while work.question() is some(pair) {
     work.record(samples.answer_by(scores, pair.left, pair.right))
     if rng.below(8) == 0 { work.withdraw(rng.below(work.known.answers.size)) }
+    if rng.below(8) == 0 { work.toggle_aside(rng.below(scores.size)) }
 
     lines = read_document(work)
     reader.expect_answers_kept(lines, work.list.names, work.known.is_aside, work.known.answers)
     for project, name in work.list.names {
+      if work.known.is_aside[project] { continue }
       line = lines[reader.row_of(lines, name)]
-      relations = List.filled_by(scores.size, other => work.known.relation(project, other))
+      relations = work.known.remaining().map(other => work.known.relation(project, other))
       expect line.best <= model.place(scores, work.known.is_aside, project) <= line.worst
       expect line.is_unsettled == relations.has(:open)
         and line.is_unsettled == (line.best < line.worst)

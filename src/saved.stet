@@ -13,9 +13,14 @@ data Saved {
   projects: List<Text>,
   answers: List<SavedAnswer>,
   postponed: List<SavedPair>,
+  set_aside: List<Text> = [],
 }
 
-Saved is Json { is_saved = true }
+// With nothing set aside, the file is one that earlier releases can read.
+Saved is Json {
+  is_saved = true
+  omits_defaults = true
+}
 
 pub data Invalid { reason: LogLine }
 
@@ -31,8 +36,9 @@ pub fn encode(work: Survey) -> Text {
     right: work.name(pair.right),
   })
 
-  json.pretty(json.encode(Saved { top: work.top, projects: work.list.names, answers, postponed }))
-    + "\n"
+  set_aside = work.names_aside()
+  file = Saved { top: work.top, projects: work.list.names, answers, postponed, set_aside }
+  json.pretty(json.encode(file)) + "\n"
 }
 
 // The file may have been edited, so everything in it is checked as it's entered again.
@@ -59,6 +65,11 @@ pub fn decode(contents: [u8]) -> Survey {
     (left, right) = (find(work, pair.left), find(work, pair.right))
     if left == right { fail Invalid { reason: "{pair.left} is paired with itself" } }
     if work.known.relation(left, right) is :open { work.postpone(Pair(left, right)) }
+  }
+
+  for name in file.set_aside {
+    project = find(work, name)
+    if not work.known.is_aside[project] { work.toggle_aside(project) }
   }
 
   work

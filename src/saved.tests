@@ -1,6 +1,6 @@
 import ./survey { Choice }
 
-type Step = add(Text) | answer(Choice) | postpone | withdraw(u8) | aim_for(Top)
+type Step = add(Text) | answer(Choice) | postpone | withdraw(u8) | aim_for(Top) | toggle_aside(u8)
 
 const example = """
   \{"top": 2, "projects": ["A", "B", "C"],
@@ -24,6 +24,7 @@ test "a survey is the same after it's saved and read back" (steps: List<Step>) {
       :postpone => if work.question() is some(pair) { work.postpone(pair) }
       :withdraw(index) => if index < work.known.answers.size { work.withdraw(Size(index)) }
       :aim_for(top) => work.top = top
+      :toggle_aside(choice) => work.toggle_aside(Int(choice) % work.known.count())
     }
   }
 
@@ -73,4 +74,14 @@ test "a postponed pair that the file's answers decide is no longer postponed" {
   var work = decode(example.replace("[]", `[{"left": "B", "right": "C"}]`))
   work.withdraw(1)
   expect work.postponed.is_empty()
+}
+
+test "a file names the projects that are set aside, and has no such field if there are none" {
+  expect decode(example).names_aside().is_empty()
+  expect encode(decode(example)) == json.pretty(json.parse(example).json()) + "\n"
+
+  field = each(`"set_aside": ["C", "A"]`, `"set_aside": ["A", "c", "C"]`)
+  expect decode(example.replace("[]", "[], {field}")).names_aside() == ["A", "C"]
+  expect refusal(example.replace("[]", `[], "set_aside": ["Z"]`))
+    == `"Z" isn't in the list of projects`
 }

@@ -31,6 +31,16 @@ pub fn Survey.new() -> Survey { Survey {} }
 
 pub fn Survey.name(self, project: Size) -> Str { @list.names[project] }
 
+// In the order added.
+pub fn Survey.names_aside(self) -> List<Text> {
+  var names = List<Text>()
+  for project, name in @list.names {
+    if @known.is_aside[project] { names.push(name) }
+  }
+
+  names
+}
+
 pub fn Survey.add_project(edit self, name: Str) {
   claim @known.answers == old @known.answers
   claim @postponed == old @postponed and @top == old @top
