@@ -5,7 +5,7 @@ import ./ranking
 import ./report
 import ./survey { Choice, Survey }
 
-pub type Dialog = closed | adding | withdrawing
+pub type Dialog = closed | adding | withdrawing | listing
 
 // How the last attempt to save the answers went.
 pub type AnswersSave =
@@ -23,7 +23,7 @@ pub data App {
   dialog: Dialog = :closed,
   // What has been typed in the open dialog.
   typed: Text = "",
-  // A position in `matching_answers`.
+  // A position in `matching_answers` or `matching_projects`.
   selected: Size = 0,
   // What came of the last thing that the user did.
   notice: Text = "",
@@ -101,10 +101,48 @@ pub fn App.matching_answers(self) -> List<Size> {
   var matching = List<Size>()
   for index, given in reverse @work.known.answers {
     text = projects.appearance(report.answer_text(@work, given))
-    if unicode.words(search).all(word => text.contains(word)) { matching.push(index) }
+    if has_every_word(text, search) { matching.push(index) }
   }
 
   matching
+}
+
+// Returns the projects whose names have every typed word, in the order added.
+pub fn App.matching_projects(self) -> List<Size> {
+  search = projects.appearance(@typed)
+  var matching = List<Size>()
+  for project, name in @work.list.names {
+    if has_every_word(projects.appearance(name), search) { matching.push(project) }
+  }
+
+  matching
+}
+
+fn has_every_word(text: Str, search: Str) -> Bool {
+  unicode.words(search).all(word => text.contains(word))
+}
+
+pub fn App.selected_project(self) -> Size? { @matching_projects().get(@selected) }
+
+// Sets the selected project aside, or brings it back.
+pub fn App.toggle_selected(edit self) {
+  claim if (old self).selected_project() is some(project) {
+    survey.is_toggle(old @work, project, @work)
+  } else {
+    identical(self, old self)
+  }
+
+  // The dialog stays open, with its search and its selection.
+  claim identical(self, App { ..old self, work: @work, notice: @notice })
+
+  project = @selected_project() else return
+  @work.toggle_aside(project)
+  name = @work.name(project)
+  @notice = if @work.known.is_aside[project] {
+    "{name} is set aside."
+  } else {
+    "Brought back {name}."
+  }
 }
 
 // Whether the only change is that the answer at `index` is gone.

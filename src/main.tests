@@ -479,7 +479,12 @@ test "no key with Alt closes a dialog or changes the work" with scenarios {
     process = launch()
     press(process, "{add_three}2", "Billing > Search")
     before = saved_work()
-    (opening, title) = each(("", "Ranking"), ("aa", "Add projects"), ("wa", "Withdraw an answer"))
+    (opening, title) = each(
+      ("", "Ranking"),
+      ("aa", "Add projects"),
+      ("wa", "Withdraw an answer"),
+      ("la", "Projects"),
+    )
     press(process, opening, title)
     for key in alt_keys() {
       process.type_text(key)
@@ -621,6 +626,7 @@ table Keys | text: Str {
   undo     | "u"
   withdraw | "w\r{escape}"
   add      | "aQuotas\r{escape}"
+  aside    | "l\r{escape}"
   more     | "+"
   fewer    | "-"
   save     | "s"
@@ -642,7 +648,7 @@ fn Mishap.befall(self, path: Str) {
 fn is_ranking_shown(shown: Str) -> Bool {
   file = read_file(ranking_file) else return false
   [count, "", ..] = file.lines() else return false
-  rows = file.lines()[2..].split_where(line => line.is_empty())[0]
+  rows = file.lines()[2..].split_where(line => line.is_empty() or line == "Set aside:")[0]
   shown.lines()[0].ends_with("  {count}")
     and rows.map(row => row.words().list().join(" ")) == reader.ranking_rows(shown)
 }
@@ -1004,5 +1010,73 @@ test "it says so for as long as its spare file can't be removed" with scenarios 
       expect becomes_true(3s, () => not screen(process).contains("Can't remove"))
       expect read_file(first_spare) is none and quit(process) == 0
     }
+  })
+}
+
+// Sets the first project that the search finds aside, or brings it back.
+fn toggle(search: Str) -> Text { "l{search}\r{escape}" }
+
+fn places(process: HostProcess) -> List<Text> { reader.ranking_rows(screen(process)) }
+
+fn is_asking(process: HostProcess, left: Str, right: Str) -> Bool {
+  screen(process).lines().any(line => line.words().list().join(" ") == "│ {left} │ │ {right} │")
+}
+
+// Types the keys, and gives the program time to handle them all.
+fn type_all(process: HostProcess, keys: Str) {
+  process.type_text(keys)
+  scenarios.wait(3s)
+}
+
+test "what follows through a project that's set aside isn't asked, and it returns with its answers"
+    with scenarios {
+  scenarios.run(main, autostart: false, () => {
+    process = launch_with_four()
+    type_all(process, "121{toggle("dark")}")
+    expect is_asking(process, "Billing", "Export")
+    expect read_file(ranking_file) == """
+      3 projects, 3 answers, 1 of the top 3 settled
+
+      1     Search
+      2-3?  Billing
+      2-3?  Export
+
+      ? marks an unsettled place, which could be anywhere in the range shown.
+
+      Set aside:
+        Dark mode
+
+      """
+
+    press(process, "1", "Every place is settled.")
+    type_all(process, toggle("dark"))
+    expect places(process) == ["1 Search", "2-3? Billing", "2-3? Dark mode", "4 Export"]
+    expect is_asking(process, "Billing", "Dark mode") and is_ranking_shown(screen(process))
+    expect not scenarios.holds(read_file(ranking_file), "Set aside:")
+  })
+}
+
+test "the questions resume if the top needs filling" with scenarios {
+  scenarios.run(main, autostart: false, () => {
+    write_file("list.txt", "Search\nBilling\nExport\nDark mode\n")
+    process = launch("plans --add list.txt --top 1")
+    press(process, "121", "The top 1 is settled.")
+    type_all(process, toggle("search"))
+    expect is_asking(process, "Billing", "Dark mode")
+    expect places(process) == ["1-2? Dark mode", "1-3? Billing", "2-3? Export"]
+    expect read_file(ranking_file)?.lines().first()
+      == "3 projects, 3 answers, 0 of the top 1 settled"
+  })
+}
+
+test "a project is set aside in a file as soon as the dialog says so" with scenarios {
+  scenarios.run(main, autostart: false, () => {
+    process = launch_with_four()
+    path = each(answers_file, first_spare)
+    if path == first_spare { _ = edit_answers_file() }
+    press(process, "lbill\r", "Billing is set aside.")
+    expect screen(process).contains("Not saved") == (path == first_spare)
+    power_loss()
+    expect saved.decode(read_file(path) else panic("it's gone")).names_aside() == ["Billing"]
   })
 }

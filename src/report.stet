@@ -17,7 +17,17 @@ pub fn place_label(standing: Standing) -> Text {
 
 // Returns each standing's label, padded so that the names after them line up.
 pub fn place_column(standings: [Standing]) -> List<Text> {
-  labels = standings.map(standing => place_label(standing))
+  lined_up(standings.map(standing => place_label(standing)))
+}
+
+// The same for every project, in the order added.
+pub fn place_by_project(work: Survey, standings: [Standing]) -> List<Text> {
+  var labels = List.filled(work.known.count(), Text("set aside"))
+  for standing in standings { labels[standing.project] = place_label(standing) }
+  lined_up(labels)
+}
+
+fn lined_up(labels: [Text]) -> List<Text> {
   width = labels.map(label => label.size).max() else return []
   labels.map(label => label.pad_end(width))
 }

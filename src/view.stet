@@ -42,6 +42,7 @@ pub fn show(edit state: App, standings: [Standing], save_ranking: fn(edit App)) 
     :closed => main_keys(edit state, save_ranking)
     :adding => add_dialog(edit state)
     :withdrawing => withdraw_dialog(edit state)
+    :listing => projects_dialog(edit state, standings)
   }
 }
 
@@ -66,6 +67,7 @@ fn main_keys(edit state: App, save_ranking: fn(edit App)) {
   if ui.is_pressed(:char('=')) or ui.is_pressed(:char('e')) { state.answer(:equal) }
   if ui.is_pressed(:char('p')) or ui.is_pressed(:char(' ')) { state.postpone() }
   if ui.is_pressed(:char('a'), help: "add") { state.open(:adding) }
+  if ui.is_pressed(:char('l'), help: "projects") { state.open(:listing) }
   if ui.is_pressed(:char('u'), help: "undo") { state.withdraw_newest() }
   if ui.is_pressed(:char('w'), help: "withdraw") { state.open(:withdrawing) }
   if ui.is_pressed(:char('+'), help: "more places") { state.widen_top() }
@@ -133,13 +135,18 @@ fn add_dialog(edit state: App) {
   })
 }
 
+// Returns true at Enter. Typing selects the first match.
+fn search_field(edit state: App) -> Bool {
+  is_entered = ui.text_input("search", edit state.typed, placeholder: "Type to search")
+  if ui.has_changed("searched", state.typed) { state.selected = 0 }
+  ui.separator()
+  is_entered
+}
+
 fn withdraw_dialog(edit state: App) {
   ui.dialog("withdraw", "Withdraw an answer", width: :percent(90), height: :percent(80), () => {
     warnings(state)
-    is_entered = ui.text_input("search", edit state.typed, placeholder: "Type to search")
-    if ui.has_changed("searched", state.typed) { state.selected = 0 }
-    ui.separator()
-
+    is_entered = search_field(edit state)
     matching = state.matching_answers()
     if matching.is_empty() { ui.label("No answers found.") }
     state.selected = ui.list("answers", matching.size, state.selected, takes_focus: false, row => {
@@ -150,6 +157,27 @@ fn withdraw_dialog(edit state: App) {
 
     ui.label("↑ ↓ choose  Enter withdraw  Esc cancel", style: muted)
     if is_entered { state.withdraw_selected() }
+    if ui.is_pressed(:escape) { state.open(:closed) }
+  })
+}
+
+fn projects_dialog(edit state: App, standings: [Standing]) {
+  ui.dialog("projects", "Projects", width: :percent(90), height: :percent(80), () => {
+    warnings(state)
+    is_entered = search_field(edit state)
+    matching = state.matching_projects()
+    places = report.place_by_project(state.work, standings)
+    if matching.is_empty() { ui.label("No projects found.") }
+    state.selected = ui.list("projects", matching.size, state.selected, takes_focus: false, row => {
+      project = matching[row]
+      ui.text("{places[project]}  {state.work.name(project)}")
+    })
+
+    ui.text(state.notice, style: notice_style)
+    is_aside = matching.get(state.selected) is some(project) and state.work.known.is_aside[project]
+    action = if is_aside { "bring back" } else { "set aside" }
+    ui.label("↑ ↓ choose  Enter {action}  Esc done", style: muted)
+    if is_entered { state.toggle_selected() }
     if ui.is_pressed(:escape) { state.open(:closed) }
   })
 }

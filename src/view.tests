@@ -229,7 +229,9 @@ test "scrolling shows every line of the saved ranking, in order" {
   lines = report.document(state.work).lines()[2..62].map(line => line.words().list().join(" "))
 
   // The keys also have to work once a dialog has given the focus back.
-  first_page = ranking_rows(press_in(edit session, edit state, each("", "a{escape}", "w{escape}")))
+  first_page = ranking_rows(
+    press_in(edit session, edit state, each("", "a{escape}", "w{escape}", "l{escape}"))
+  )
   expect first_page.size >= 5 and first_page == lines[..first_page.size]
 
   (forward, back) = each((down, up), (page_down, page_up))
@@ -393,17 +395,66 @@ test "no dialog hides a warning" {
     (app.AnswersSave.not_on_disk("it's full", "it's full"), "Your answers aren't on the disk"),
   )
   (state.answers_save, state.ranking_save) = (outcome, :failed("it's a folder"))
-  screen = press_in(edit session, edit state, each("1", "1a", "1w"))
+  screen = press_in(edit session, edit state, each("1", "1a", "1w", "1l", "1l\r"))
   expect screen.contains("Not saved") and screen.contains(expected)
   expect screen.contains("Can't save the ranking")
 }
 
 test "a warning that comes and goes doesn't disturb the typing" {
   var state = app_with(["A", "B"]), session = ui.Session.new((80, 24))
-  _ = press_in(edit session, edit state, "{each("a", "w")}Mnu{left}{left}")
+  _ = press_in(edit session, edit state, "{each("a", "w", "l")}Mnu{left}{left}")
   state.ranking_save = :failed("it's a folder")
   _ = press_in(edit session, edit state, "e")
   state.ranking_save = :done
   _ = press_in(edit session, edit state, "{right}{right}s")
   expect state.typed == "Menus"
+}
+
+// Here the keys 1, 2, 1 give Search > Billing, Dark mode > Export and Search > Dark mode.
+fn app_with_four() -> App { app_with(["Search", "Billing", "Export", "Dark mode"]) }
+
+// Returns the lines under the Projects dialog's search, with single spaces, on 80 columns.
+fn dialog_rows(screen: Str) -> List<Text> {
+  lines = (screen.cut_text(" Projects ").1 else panic("there's no dialog in {screen}")).lines()
+  end = lines.find_where(line => line.contains("↑ ↓ choose")) else panic("it's cut off: {screen}")
+  lines[3..end]
+    .map(line => line.char_list()[5..74].map(char => "{char}").join(""))
+    .map(line => line.words().list().join(" "))
+    .filter(line => not line.is_empty())
+}
+
+test "l lists every project in the order added, with its place or as set aside" {
+  var state = app_with_four(), session = ui.Session.new((80, 24))
+  help = press_in(edit session, edit state, "121")
+  expect help.contains("l projects") and help.contains("q quit")
+  expect dialog_rows(press_in(edit session, edit state, "l"))
+    == ["1 Search", "2-4? Billing", "3-4? Export", "2-3? Dark mode"]
+
+  screen = press_in(edit session, edit state, "{down}\r")
+  expect dialog_rows(screen)
+    == ["1 Search", "set aside Billing", "3 Export", "2 Dark mode", "Billing is set aside."]
+  expect screen.contains("Enter bring back")
+}
+
+test "Enter keeps the search and the selection, so a second Enter brings the project back" {
+  var state = app_with_four(), session = ui.Session.new((80, 24))
+  _ = press_in(edit session, edit state, "121l{down}{down}R{down}\r")
+  expect state.work.names_aside() == ["Export"] and state.typed == "R"
+  expect dialog_rows(press_in(edit session, edit state, "\r"))
+    == ["1 Search", "3-4? Export", "2-3? Dark mode", "Brought back Export."]
+}
+
+test "a project is found by the words of its name, and Enter does nothing if none is" {
+  var state = app_with_four()
+  expect press(edit state, "lMODE ark\r{escape}laside\r").contains("No projects found.")
+  expect state.work.names_aside() == ["Dark mode"] and state.dialog is :listing
+
+  var empty = App {}
+  expect press(edit empty, "l\r").contains("No projects found.")
+}
+
+test "a project that's far down the list can be set aside" {
+  var state = long_app()
+  expect dialog_rows(press(edit state, "l{down.repeat(55)}\r")).has("set aside Project 55")
+  expect state.work.names_aside() == ["Project 55"]
 }
