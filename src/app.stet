@@ -180,11 +180,14 @@ pub fn App.withdraw_newest(edit self) {
 fn App.withdraw(edit self, index: Size) {
   claim is_withdrawal(old @work, index, @work)
 
-  withdrawn = report.answer_text(@work, @work.known.answers[index])
+  given = @work.known.answers[index]
+  withdrawn = report.answer_text(@work, given)
   open_before = ranking.open_pair_count(@work.known)
   @work.withdraw(index)
   reopened = ranking.open_pair_count(@work.known) - open_before
-  @notice = if reopened == 0 {
+
+  // With projects set aside, an answer can lose its support though no remaining pair is reopened.
+  @notice = if @work.known.relation(given.first, given.second) is not :open {
     "Withdrew {withdrawn}, but it still follows from your other answers."
   } else {
     "Withdrew {withdrawn}. {reopened.with_noun("pair is", "pairs are")} open again."
@@ -194,12 +197,12 @@ fn App.withdraw(edit self, index: Size) {
 pub fn App.widen_top(edit self) {
   claim identical(@work.known, old @work.known) and @work.postponed == old @work.postponed
 
-  if @work.top < @work.known.count() { @work.top += 1 }
+  if @work.top < @work.known.remaining().size { @work.top += 1 }
 }
 
 pub fn App.narrow_top(edit self) {
   claim identical(@work.known, old @work.known) and @work.postponed == old @work.postponed
 
-  shown = min(@work.top, @work.known.count())
+  shown = min(@work.top, @work.known.remaining().size)
   if shown > 1 { @work.top = shown - 1 }
 }

@@ -1080,3 +1080,38 @@ test "a project is set aside in a file as soon as the dialog says so" with scena
     expect saved.decode(read_file(path) else panic("it's gone")).names_aside() == ["Billing"]
   })
 }
+
+test "every project can be set aside, and bringing them back restores the ranking" with scenarios {
+  scenarios.run(main, autostart: false, () => {
+    process = launch_with_four()
+    type_all(process, "=21")
+    expect places(process)[..2] == ["1= Search", "1= Billing"]
+    before = read_file(ranking_file)
+
+    type_all(process, toggle("search"))
+    expect screen(process).contains("Every place is settled.")
+    expect read_file(ranking_file)
+      == "3 projects, 3 answers, 3 of the top 3 settled\n\n1  Billing\n2  Dark mode\n3  Export\n\n"
+        + "Set aside:\n  Search\n"
+
+    type_all(process, toggle("export") + toggle("dark") + toggle("billing"))
+    expect screen(process).contains("l to bring some back")
+      and screen(process).contains("4 set aside")
+    expect read_file(ranking_file) == """
+      0 projects, 3 answers, 0 of the top 0 settled
+
+      Set aside:
+        Search
+        Billing
+        Export
+        Dark mode
+
+      """
+
+    for name in each("search billing export dark", "dark search export billing").words() {
+      type_all(process, toggle(name))
+    }
+
+    expect read_file(ranking_file) == before
+  })
+}

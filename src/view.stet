@@ -36,6 +36,8 @@ pub fn show(edit state: App, standings: [Standing], save_ranking: fn(edit App)) 
     align: :center,
   )
   ranking_panel(state.work, standings)
+  aside_count = state.work.known.count() - standings.size
+  if aside_count > 0 { ui.label("{aside_count} set aside", align: :right) }
   ui.key_help()
 
   match state.dialog {
@@ -92,9 +94,11 @@ fn card(keys: Str, name: Str) {
 }
 
 fn no_question(work: Survey) {
-  (headline, advice) = if work.known.count() < 2 {
-    ("It takes two projects to choose between.", "Press a to add some.")
-  } else if work.top < work.known.count() {
+  remaining = work.known.remaining().size
+  (headline, advice) = if remaining < 2 {
+    or_bring_back = if remaining < work.known.count() { ", or l to bring some back" } else { "" }
+    ("It takes two projects to choose between.", "Press a to add some{or_bring_back}.")
+  } else if work.top < remaining {
     ("The top {work.top} is settled.", "Press + to settle one more place.")
   } else {
     ("Every place is settled.", "Press a to add more projects.")

@@ -6,6 +6,9 @@ import ./samples { over, tie }
 import ./survey { Choice }
 
 const escape = "\x1b"
+
+// This is Esc as kitty's protocol sends it, which doesn't make the next key count as Alt.
+const lone_escape = "\x1b[27u"
 const up = "\x1b[A"
 const down = "\x1b[B"
 const page_up = "\x1b[5~"
@@ -283,7 +286,17 @@ test "no keys or clicks break the screen, whatever its size" (
 }
 
 type Row = Int where 0 <= it < 4
-type Action = choose(Choice) | postpone | undo | withdraw(Row) | add | more | fewer
+
+type Action =
+  | choose(Choice)
+  | postpone
+  | undo
+  | withdraw(Row)
+  | toggle_aside(Row)
+  | add
+  | more
+  | fewer
+
 type Actions = List<Action> where it.size <= 24
 
 // What a user would expect from her keys, going only by what the screen asked.
@@ -291,8 +304,11 @@ data Diary {
   names: List<Text> = ["A", "B", "C"],
   answers: List<Answer> = [],
   postponed: List<Pair> = [],
+  is_aside: List<Bool> = [false, false, false],
   top: Int = 2,
 }
+
+fn Diary.remaining(self) -> Int { @is_aside.count(is_aside => not is_aside) }
 
 // Returns the projects on the left and right cards.
 fn Diary.asked(self, screen: Str) -> Pair? {
@@ -335,17 +351,23 @@ fn Diary.perform(edit self, action: Action, asked: Pair?) -> Text {
       @answers.remove(max(@answers.size - 1 - row, 0))
       "w{down.repeat(row)}\r"
     }
+    :toggle_aside(row) => {
+      project = min(row, @names.size - 1)
+      @is_aside[project] = not @is_aside[project]
+      "l{down.repeat(row)}\r{escape}"
+    }
     :add => {
       name = ["A", "B", "C", "D", "E"].get(@names.size) else return "aA\r{escape}"
       @names.push(name)
+      @is_aside.push(false)
       "a{name}\r{escape}"
     }
     :more => {
-      @top = min(@top + 1, @names.size)
+      if @top < @remaining() { @top += 1 }
       "+"
     }
     :fewer => {
-      @top = max(@top - 1, 1)
+      if @top > 1 and @remaining() > 1 { @top = min(@top, @remaining()) - 1 }
       "-"
     }
   }
@@ -373,14 +395,17 @@ test "after any keys, the screen agrees with the model of what the user has said
     expect state.work.known.answers == diary.answers and state.work.postponed == diary.postponed
 
     lines = ranking_rows(screen).map(row => reader.parse_line(row))
-    reader.expect_answers_kept(lines, diary.names, state.work.known.is_aside, diary.answers)
-    reader.expect_true_places(lines, diary.names, state.work.known.is_aside, possible)
-    expect screen.contains(
-      ", {reader.settled_places(lines, diary.top)} of the top {diary.top} settled"
-    )
+    reader.expect_answers_kept(lines, diary.names, diary.is_aside, diary.answers)
+    reader.expect_true_places(lines, diary.names, diary.is_aside, possible)
+    top = min(diary.top, diary.remaining())
+    expect screen.contains(", {reader.settled_places(lines, top)} of the top {top} settled")
+    aside_count = diary.is_aside.count(is_aside => is_aside)
+    expect screen.contains(" {aside_count} set aside") == (aside_count > 0)
 
     is_finished = lines.all(line => line.best > diary.top or not line.is_unsettled)
-    expect (asked is none) == is_finished and screen.contains("is settled.") == is_finished
+    expect (asked is none) == is_finished
+    expect screen.contains("is settled.") == (is_finished and diary.remaining() >= 2)
+    expect screen.contains("l to bring some back") == (diary.remaining() < 2)
     if asked is some(pair) {
       expect diary.is_worth_asking(lines, possible, pair)
       expect screen.contains("Only postponed pairs") == diary.postponed.has(pair)
@@ -446,7 +471,7 @@ test "Enter keeps the search and the selection, so a second Enter brings the pro
 
 test "a project is found by the words of its name, and Enter does nothing if none is" {
   var state = app_with_four()
-  expect press(edit state, "lMODE ark\r{escape}laside\r").contains("No projects found.")
+  expect press(edit state, "lMODE ark\r{lone_escape}laside\r").contains("No projects found.")
   expect state.work.names_aside() == ["Dark mode"] and state.dialog is :listing
 
   var empty = App {}
@@ -457,4 +482,62 @@ test "a project that's far down the list can be set aside" {
   var state = long_app()
   expect dialog_rows(press(edit state, "l{down.repeat(55)}\r")).has("set aside Project 55")
   expect state.work.names_aside() == ["Project 55"]
+}
+
+test "u still withdraws an answer, and counts the remaining pairs that are open again" {
+  var state = app_with_four()
+  screen = press(edit state, "121ldark\r{lone_escape}u")
+  expect screen.contains("Withdrew Search > Dark mode. 1 pair is open again.")
+  expect state.work.names_aside() == ["Dark mode"] and screen.contains("1 set aside")
+  expect ranking_rows(screen) == ["1-2? Search", "1-3? Export", "2-3? Billing"]
+}
+
+test "an answer isn't said to follow still, just because no remaining pair is open again" {
+  var state = app_with_four()
+  expect press(edit state, "1lbill\r{lone_escape}{each("u", "wbill\r")}")
+    .contains("Withdrew Search > Billing. 0 pairs are open again.")
+}
+
+test "+ and - go by the remaining projects" {
+  var state = app_with_four()
+  expect press(edit state, "l\r{lone_escape}-").contains("of the top 2")
+  expect press(edit state, "+++").contains("of the top 3") and state.work.top == 3
+  expect press(edit state, "11111").contains("Every place is settled.")
+}
+
+test "a top ten is filled from sixty projects, with nothing asked twice, and then is as it was" {
+  scores = List.filled_by(60, project => project * 37 % 60)
+  truth = List.filled_by(60, project => Size(project)).sorted_by(project => -scores[project])
+  var state = App {}
+  for project in 0..60 { state.work.add_project("Project {project.zero_pad(2)}") }
+  answer_by(edit state, scores)
+  expect top_ten(state) == truth[..10]
+
+  keys = [1, 4, 7].map(row => "l{truth[row].zero_pad(2)}\r{lone_escape}").join("")
+  _ = press(edit state, keys)
+  expect state.work.question() is not none
+  answer_by(edit state, scores)
+  expect top_ten(state) == [0, 2, 3, 5, 6, 8, 9, 10, 11, 12].map(row => truth[row])
+
+  expect press(edit state, keys).contains("The top 10 is settled.")
+  expect top_ten(state) == truth[..10]
+}
+
+// Answers until the questions stop. Each has to be about an open pair of remaining projects.
+fn answer_by(edit state: App, scores: [Int]) {
+  while state.work.question() is some(pair) {
+    known = state.work.known
+    expect not known.is_aside[pair.left] and not known.is_aside[pair.right]
+    expect known.relation(pair.left, pair.right) == :open
+    state.answer(if scores[pair.left] > scores[pair.right] { :left } else { :right })
+  }
+}
+
+fn top_ten(state: App) -> List<Size> {
+  standings = ranking.rank(state.work.known)
+  for row in 0..10 {
+    expect standings[row].best == row + 1 == standings[row].worst
+  }
+
+  standings[..10].map(standing => standing.project)
 }
