@@ -111,8 +111,8 @@ pub fn App.matching_answers(self) -> List<Size> {
 pub fn App.matching_projects(self) -> List<Size> {
   search = projects.appearance(@typed)
   var matching = List<Size>()
-  for project, name in @work.list.names {
-    if has_every_word(projects.appearance(name), search) { matching.push(project) }
+  for project, text in @work.list.appearances {
+    if has_every_word(text, search) { matching.push(project) }
   }
 
   matching

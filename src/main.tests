@@ -1115,3 +1115,21 @@ test "every project can be set aside, and bringing them back restores the rankin
     expect read_file(ranking_file) == before
   })
 }
+
+test "a project stays aside through a kill and --add, and its postponed pair keeps waiting"
+    with scenarios {
+  scenarios.run(main, autostart: false, () => {
+    first = launch_with_four()
+    press(first, "p", "Postponed: Search or Billing")
+    press(first, "lbill\r", "Billing is set aside.")
+    kill(first)
+
+    second = launch("plans --add list.txt")
+    press(second, "", "Added 0 projects, and skipped 4")
+    expect saved_work().names_aside() == ["Billing"] and is_asking(second, "Search", "Export")
+    press(second, "abilling\r", "Not added: that project is on the list, but set aside.")
+    type_all(second, escape + toggle("bill"))
+    expect saved_work().postponed == [questions.Pair(0, 1)] and saved_work().known.count() == 4
+    expect is_asking(second, "Export", "Dark mode")
+  })
+}

@@ -7,13 +7,16 @@ pub table BadName | message: LogLine {
   blank           | "a project needs a name"
   unprintable     | "a name can't have control characters"
   taken           | "that project is already on the list"
+  set_aside       | "that project is on the list, but set aside"
 }
 
 pub type Projects {
   pub readonly names: List<Text> = [],
   by_key: Map<Text, Size> = Map(),
-  appearances: Set<Text> = Set(),
+  // The `appearance` of each name. Two names that were saved by an earlier release can share one.
+  pub readonly appearances: List<Text> = [],
 }
+  claim @appearances.size == @names.size
   claim every _, index in @by_key { index < @names.size }
   // So a name can't break or forge a line of the ranking, or send commands to the terminal.
   claim every name in @names {
@@ -43,7 +46,7 @@ pub fn Projects.restore(edit self, typed: Str) {
   if @find(name) is not none { fail BadName.taken }
 
   @by_key[unicode.name_key(name)] = @names.size
-  @appearances.add(appearance(name))
+  @appearances.push(appearance(name))
   @names.push(name)
 }
 
@@ -52,6 +55,19 @@ pub fn Projects.find(self, name: Str) -> Size? {
   claim if result is some(index) { index < @names.size }
 
   @by_key.get(unicode.name_key(tidy(name)))
+}
+
+// Returns the projects whose names can't be told from this one.
+pub fn Projects.lookalikes(self, name: Str) -> List<Size> {
+  claim every project in result { project < @names.size }
+
+  (seen, same) = (appearance(name), @find(name))
+  var found = List<Size>()
+  for project, other in @appearances {
+    if other == seen or same == project { found.push(project) }
+  }
+
+  found
 }
 
 // What a reader would make of the text, ignoring case and spacing. Characters that can't be seen

@@ -1,6 +1,6 @@
 // All of the user's work: the projects, the answers, and how many places she wants settled.
 import ./order { Answer, Order, follows }
-import ./projects { Projects }
+import ./projects { BadName, Projects }
 import ./questions { Pair, Top }
 
 pub type Choice = left | right | equal
@@ -46,8 +46,14 @@ pub fn Survey.add_project(edit self, name: Str) {
   claim @postponed == old @postponed and @top == old @top
   claim (old @list.names).is_prefix_of(@list.names)
 
-  @list.add(name)
+  @list.add(name) catch problem { fail @explained(problem, name) }
   @known.add_project()
+}
+
+// The list of names doesn't know which projects are set aside.
+fn Survey.explained(self, problem: BadName, name: Str) -> BadName {
+  is_aside = problem is :taken and @list.lookalikes(name).all(other => @known.is_aside[other])
+  if is_aside { :set_aside } else { problem }
 }
 
 pub fn Survey.restore_project(edit self, name: Str) {

@@ -18,3 +18,12 @@ test "a postponement ends when its pair is decided, even if that's withdrawn lat
   work.withdraw(1)
   expect work.postponed == [Pair(2, 3), Pair(0, 3)]
 }
+
+test "the name of a project that's set aside stays taken, and the refusal says why" {
+  var work = survey_of(["Search", "Dark mode"], [])
+  work.toggle_aside(1)
+  expect work.add_project(
+    each("Dark mode", " dark  MODE", "Dark\u{200b} mode")
+  ) fails BadName.set_aside
+  expect work.add_project("search") fails BadName.taken
+}

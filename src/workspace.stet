@@ -51,7 +51,7 @@ pub fn add_list(folder: Path, list: Path, edit work: Survey) -> Text {
     work.add_project(line) catch problem {
       match problem {
         :blank => {}
-        :taken => skipped += 1
+        :taken | :set_aside => skipped += 1
         :unprintable => fail Unusable {
           message: "line {index + 1} of {list.display()}: {problem.message}",
         }
