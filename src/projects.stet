@@ -6,6 +6,7 @@ const byte_order_mark = "\u{feff}"
 pub table BadName | message: LogLine {
   blank           | "a project needs a name"
   unprintable     | "a name can't have control characters"
+  line_break      | "a name can't have a line break"
   taken           | "that project is already on the list"
   set_aside       | "that project is on the list, but set aside"
 }
@@ -40,14 +41,41 @@ pub fn Projects.restore(edit self, typed: Str) {
   // Answers refer to projects by index, so the earlier names must stay where they are.
   claim if succeeds { @names == old @names + [tidy(typed)] } else { identical(self, old self) }
 
-  name = tidy(typed)
-  if name.is_empty() { fail BadName.blank }
-  if name.chars.any(char => char.is_unsafe_to_print()) { fail BadName.unprintable }
+  name = printable_name(typed)
   if @find(name) is not none { fail BadName.taken }
 
   @by_key[unicode.name_key(name)] = @names.size
   @appearances.push(appearance(name))
   @names.push(name)
+}
+
+// The rules for a new name apply, against every other project.
+pub fn Projects.rename(edit self, project: Size, typed: Str) {
+  require project < @names.size
+
+  claim if fails { identical(self, old self) }
+  claim @names.size == old @names.size
+  claim every other in 0..@names.size {
+    @names[other] == if succeeds and other == project { tidy(typed) } else { (old @names)[other] }
+  }
+
+  if lines_of(typed).size > 1 { fail BadName.line_break }
+  seen = appearance(typed)
+  if seen.is_empty() { fail BadName.blank }
+  if @lookalikes(typed).any(other => other != project) { fail BadName.taken }
+  name = printable_name(typed)
+
+  _ = @by_key.swap_remove(unicode.name_key(@names[project]))
+  @by_key[unicode.name_key(name)] = project
+  @appearances[project] = seen
+  @names[project] = name
+}
+
+fn printable_name(typed: Str) -> Text {
+  name = tidy(typed)
+  if name.is_empty() { fail BadName.blank }
+  if name.chars.any(char => char.is_unsafe_to_print()) { fail BadName.unprintable }
+  name
 }
 
 // Ignores case and spacing, since nobody could choose between names that differ only in those.
@@ -92,4 +120,4 @@ pub fn lines_of(list: Str) -> List<Text> {
 }
 
 // A list that was joined from several files can have a byte-order mark on any line.
-fn tidy(typed: Str) -> Text { unicode.words(typed.replace(byte_order_mark, "")).join(" ") }
+pub fn tidy(typed: Str) -> Text { unicode.words(typed.replace(byte_order_mark, "")).join(" ") }

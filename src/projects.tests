@@ -84,3 +84,64 @@ test "a name keeps the unseen characters that shape it, and flags still differ" 
   for name in names { projects.add(name) }
   expect projects.names == names
 }
+
+fn list_of(names: [Str]) -> Projects {
+  var projects = Projects.new()
+  for name in names { projects.restore(name) }
+  projects
+}
+
+test "a rename frees the old name and takes the new one" {
+  var projects = list_of(["Search", "Export"])
+  projects.rename(1, " CSV  export")
+  expect projects == list_of(["Search", "CSV export"])
+  expect projects.add("csv export") fails BadName.taken
+  projects.add("Export")
+}
+
+test "a name can be kept, or changed in just its case or spacing" {
+  var projects = list_of(["Dark mode", "Search"])
+  (typed, name) = each(("Dark mode", "Dark mode"), (" DARK  mode", "DARK mode"))
+  projects.rename(0, typed)
+  expect projects == list_of([name, "Search"])
+}
+
+test "a rename is refused like a new name, and for a line break anywhere" {
+  var projects = list_of(["Search", "Export"])
+  expect projects.rename(1, each("", " ", "\u{200b}")) fails BadName.blank
+  expect projects.rename(1, each("\x1b[2J", "\u{202e}Export")) fails BadName.unprintable
+  expect projects.rename(1, each("SEARCH", "Sear\u{ad}ch")) fails BadName.taken
+  for mark in ["\n", "\r\n", "\r", "\x0b", "\x0c", "\u{85}", "\u{2028}", "\u{2029}"] {
+    for typed in ["CSV{mark}export", "CSV{mark}", "{mark}CSV"] {
+      expect projects.rename(1, typed) fails BadName.line_break
+    }
+  }
+
+  expect projects == list_of(["Search", "Export"])
+}
+
+test "of two saved names that look alike, one can be renamed and the other stays taken" {
+  var projects = list_of(["A", "A\u{200b}"])
+  renamed = each(0, 1)
+  expect projects.rename(renamed, "a") fails BadName.taken
+  projects.rename(renamed, "B")
+  expect projects.add("A") fails BadName.taken
+}
+
+test "a name on one line is accepted in a rename just if it could be added to the others" (
+  drawn: Text,
+) {
+  typed = lines_of(each(drawn, "search {drawn}", "export {drawn}"))[0]
+  var renamed = list_of(["Search", "Export"]), added = list_of(["Search"])
+  added.add(typed) catch problem {
+    renamed.rename(1, typed) catch same {
+      expect same == problem
+      return
+    }
+
+    panic("{typed} was accepted")
+  }
+
+  renamed.rename(1, typed)
+  expect renamed == added
+}

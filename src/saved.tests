@@ -1,6 +1,13 @@
 import ./survey { Choice }
 
-type Step = add(Text) | answer(Choice) | postpone | withdraw(u8) | aim_for(Top) | toggle_aside(u8)
+type Step =
+  | add(Text)
+  | answer(Choice)
+  | postpone
+  | withdraw(u8)
+  | aim_for(Top)
+  | toggle_aside(u8)
+  | rename(u8, Text)
 
 const example = """
   \{"top": 2, "projects": ["A", "B", "C"],
@@ -25,6 +32,7 @@ test "a survey is the same after it's saved and read back" (steps: List<Step>) {
       :withdraw(index) => if index < work.known.answers.size { work.withdraw(Size(index)) }
       :aim_for(top) => work.top = top
       :toggle_aside(choice) => work.toggle_aside(Int(choice) % work.known.count())
+      :rename(choice, name) => work.rename(Int(choice) % work.known.count(), name) catch _ {}
     }
   }
 

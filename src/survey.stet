@@ -50,9 +50,31 @@ pub fn Survey.add_project(edit self, name: Str) {
   @known.add_project()
 }
 
+// Whether the only change is that this project has the typed name.
+pub spec fn is_renaming(before: Survey, project: Int, typed: Str, after: Survey) -> Bool {
+  identical(after, Survey { ..before, list: after.list })
+    and every other in 0..before.list.names.size {
+      after.list.names[other]
+        == if other == project { projects.tidy(typed) } else { before.list.names[other] }
+    }
+}
+
+pub fn Survey.rename(edit self, project: Size, name: Str) {
+  require project < @known.count()
+
+  claim if succeeds {
+    is_renaming(old self, project, name, self)
+  } else {
+    identical(self, old self)
+  }
+
+  @list.rename(project, name) catch problem { fail @explained(problem, name, renamed: project) }
+}
+
 // The list of names doesn't know which projects are set aside.
-fn Survey.explained(self, problem: BadName, name: Str) -> BadName {
-  is_aside = problem is :taken and @list.lookalikes(name).all(other => @known.is_aside[other])
+fn Survey.explained(self, problem: BadName, name: Str, renamed: Size? = none) -> BadName {
+  is_aside = problem is :taken
+    and @list.lookalikes(name).all(other => other == renamed or @known.is_aside[other])
   if is_aside { :set_aside } else { problem }
 }
 

@@ -25,5 +25,7 @@ test "the name of a project that's set aside stays taken, and the refusal says w
   expect work.add_project(
     each("Dark mode", " dark  MODE", "Dark\u{200b} mode")
   ) fails BadName.set_aside
+  expect work.rename(0, "dark mode") fails BadName.set_aside
+  expect work.rename(1, "search") fails BadName.taken
   expect work.add_project("search") fails BadName.taken
 }

@@ -52,7 +52,7 @@ pub fn add_list(folder: Path, list: Path, edit work: Survey) -> Text {
       match problem {
         :blank => {}
         :taken | :set_aside => skipped += 1
-        :unprintable => fail Unusable {
+        :unprintable | :line_break => fail Unusable {
           message: "line {index + 1} of {list.display()}: {problem.message}",
         }
       }
