@@ -5,7 +5,7 @@ import ./ranking
 import ./report
 import ./survey { Choice, Survey }
 
-pub type Dialog = closed | adding | withdrawing | listing
+pub type Dialog = closed | adding | withdrawing | listing | renaming(project: Size)
 
 // How the last attempt to save the answers went.
 pub type AnswersSave =
@@ -23,6 +23,8 @@ pub data App {
   dialog: Dialog = :closed,
   // What has been typed in the open dialog.
   typed: Text = "",
+  // The name that's being edited. Meanwhile `typed` keeps the search.
+  new_name: Text = "",
   // A position in `matching_answers` or `matching_projects`.
   selected: Size = 0,
   // What came of the last thing that the user did.
@@ -143,6 +145,50 @@ pub fn App.toggle_selected(edit self) {
   } else {
     "Brought back {name}."
   }
+}
+
+pub fn App.begin_renaming(edit self) {
+  claim identical(@work, old @work)
+  claim if (old self).selected_project() is some(project) {
+    @dialog == :renaming(project)
+  } else {
+    identical(self, old self)
+  }
+
+  project = @selected_project() else return
+  @dialog = :renaming(project)
+  @new_name = @work.name(project)
+  @notice.clear()
+}
+
+// A name that's refused stays in the input to be corrected.
+pub fn App.rename(edit self, project: Size) {
+  claim if @dialog is :listing and not identical(@work, old @work) {
+    survey.is_renaming(old @work, project, old @new_name, @work)
+  } else {
+    identical(@work, old @work)
+  }
+
+  claim @dialog is :listing or (@dialog == old @dialog and @new_name == old @new_name)
+
+  former = Text(@work.name(project))
+  @work.rename(project, @new_name) catch problem {
+    @notice = "Not renamed: {problem.message}."
+    return
+  }
+
+  @return_to_list(project)
+  @notice = "Renamed {former} to {@work.name(project)}."
+}
+
+// Selects the project, and empties the search if that would hide it.
+pub fn App.return_to_list(edit self, project: Size) {
+  claim identical(@work, old @work) and @dialog is :listing
+
+  @dialog = :listing
+  @notice.clear()
+  if not @matching_projects().has(project) { @typed.clear() }
+  @selected = @matching_projects().find(project) else panic("an empty search finds every project")
 }
 
 // Whether the only change is that the answer at `index` is gone.

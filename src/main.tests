@@ -13,6 +13,8 @@ import ./survey { Survey }
 // This is Esc as kitty's protocol sends it. A plain one needs a pause, or the next key counts as
 // Alt.
 const escape = "\x1b[27u"
+const ctrl_r = "\x12"
+const ctrl_u = "\x15"
 const add_three = "aSearch\rBilling\rExport\r{escape}"
 const leave_full_screen = "\x1b[?1049l"
 
@@ -484,6 +486,7 @@ test "no key with Alt closes a dialog or changes the work" with scenarios {
       ("aa", "Add projects"),
       ("wa", "Withdraw an answer"),
       ("la", "Projects"),
+      ("l{ctrl_r}", "Rename a project"),
     )
     press(process, opening, title)
     for key in alt_keys() {
@@ -1131,5 +1134,42 @@ test "a project stays aside through a kill and --add, and its postponed pair kee
     type_all(second, escape + toggle("bill"))
     expect saved_work().postponed == [questions.Pair(0, 1)] and saved_work().known.count() == 4
     expect is_asking(second, "Export", "Dark mode")
+  })
+}
+
+test "renamed projects keep their answers and places, in the next run too" with scenarios {
+  scenarios.run(main, autostart: false, () => {
+    first = launch_with_four()
+    (up, down) = ("\x1b[A", "\x1b[B")
+    press(first, "121l{down}\r", "Billing is set aside.")
+    press(first, "{down}{ctrl_r}{ctrl_u}billing\r", "Not renamed: that project is on the list, but")
+    expect screen(first).contains("│ billing ")
+    press(first, "{ctrl_u}CSV  export\r", "Renamed Export to CSV export.")
+    press(first, "{up}{up}{ctrl_r}{ctrl_u}SEARCH\r", "Renamed Search to SEARCH.")
+    press(first, "{down}{down}{down}{ctrl_r}queue", "Dark modequeue")
+    press(first, "\x1b", "Ctrl-R rename")
+    press(first, "\x1b", "q quit")
+
+    expected: List<Text> = ["1 SEARCH", "2 Dark mode", "3 CSV export"]
+    expect places(first) == expected and is_ranking_shown(screen(first))
+    kill(first)
+    expect saved_answers() == ["SEARCH > Billing", "Dark mode > CSV export", "SEARCH > Dark mode"]
+    second = launch()
+    expect places(second) == expected and quit(second) == 0
+
+    // The old name is free again.
+    press(launch("plans --add list.txt"), "", "Added 1 project, and skipped 3")
+    expect saved_work().list.names.last() == "Export"
+  })
+}
+
+test "a rename is in a file as soon as the dialog says so" with scenarios {
+  scenarios.run(main, autostart: false, () => {
+    process = launch_with_four()
+    path = each(answers_file, first_spare)
+    if path == first_spare { _ = edit_answers_file() }
+    press(process, "l{ctrl_r}es\r", "Renamed Search to Searches.")
+    power_loss()
+    expect saved.decode(read_file(path) else panic("it's gone")).name(0) == "Searches"
   })
 }

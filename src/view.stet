@@ -45,6 +45,7 @@ pub fn show(edit state: App, standings: [Standing], save_ranking: fn(edit App)) 
     :adding => add_dialog(edit state)
     :withdrawing => withdraw_dialog(edit state)
     :listing => projects_dialog(edit state, standings)
+    :renaming(project) => rename_dialog(edit state, project)
   }
 }
 
@@ -180,8 +181,22 @@ fn projects_dialog(edit state: App, standings: [Standing]) {
     ui.text(state.notice, style: notice_style)
     is_aside = matching.get(state.selected) is some(project) and state.work.known.is_aside[project]
     action = if is_aside { "bring back" } else { "set aside" }
-    ui.label("↑ ↓ choose  Enter {action}  Esc done", style: muted)
+    ui.label("↑ ↓ choose  Enter {action}  Ctrl-R rename  Esc done", style: muted)
     if is_entered { state.toggle_selected() }
+    if ui.is_pressed(:char('r'), mods: :ctrl) { state.begin_renaming() }
     if ui.is_pressed(:escape) { state.open(:closed) }
+  })
+}
+
+fn rename_dialog(edit state: App, project: Size) {
+  ui.dialog("rename", "Rename a project", width: :percent(80), gap: 1, () => {
+    warnings(state)
+
+    // A field of one row would turn a pasted line break into a space, and it has to be refused.
+    is_entered = ui.text_input("new name", edit state.new_name, max_rows: 5)
+    ui.text(state.notice, style: notice_style)
+    ui.label("Enter accept  Esc cancel", style: muted)
+    if is_entered { state.rename(project) }
+    if ui.is_pressed(:escape) { state.return_to_list(project) }
   })
 }

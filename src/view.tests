@@ -9,6 +9,8 @@ const escape = "\x1b"
 
 // This is Esc as kitty's protocol sends it, which doesn't make the next key count as Alt.
 const lone_escape = "\x1b[27u"
+const ctrl_r = "\x12"
+const ctrl_u = "\x15"
 const up = "\x1b[A"
 const down = "\x1b[B"
 const page_up = "\x1b[5~"
@@ -420,7 +422,7 @@ test "no dialog hides a warning" {
     (app.AnswersSave.not_on_disk("it's full", "it's full"), "Your answers aren't on the disk"),
   )
   (state.answers_save, state.ranking_save) = (outcome, :failed("it's a folder"))
-  screen = press_in(edit session, edit state, each("1", "1a", "1w", "1l", "1l\r"))
+  screen = press_in(edit session, edit state, each("1", "1a", "1w", "1l", "1l\r", "1l{ctrl_r}"))
   expect screen.contains("Not saved") and screen.contains(expected)
   expect screen.contains("Can't save the ranking")
 }
@@ -475,7 +477,7 @@ test "a project is found by the words of its name, and Enter does nothing if non
   expect state.work.names_aside() == ["Dark mode"] and state.dialog is :listing
 
   var empty = App {}
-  expect press(edit empty, "l\r").contains("No projects found.")
+  expect press(edit empty, "l\r{ctrl_r}").contains("No projects found.")
 }
 
 test "a project that's far down the list can be set aside" {
@@ -540,4 +542,86 @@ fn top_ten(state: App) -> List<Size> {
   }
 
   standings[..10].map(standing => standing.project)
+}
+
+// Types each piece, with a frame after each or only after the last, as when keys come quickly.
+fn press_each(edit state: App, pieces: [Str]) -> Text {
+  var session = ui.Session.new((80, 24))
+  is_quick = each(false, true)
+  for keys in pieces {
+    session.send_keys(keys)
+    if not is_quick { _ = render(edit session, edit state) }
+  }
+
+  render(edit session, edit state)
+}
+
+test "Ctrl-R edits the selected name from its end, whether or not it's set aside" {
+  var state = app_with_four()
+  (keys, aside) = each(("", ""), ("\r", "Billings"))
+  _ = press_each(edit state, ["l{down}{keys}", ctrl_r, left, lone_escape, ctrl_r, "s\r"])
+  expect state.work.list.names == ["Search", "Billings", "Export", "Dark mode"]
+  expect state.work.names_aside().join(", ") == aside and state.dialog is :listing
+}
+
+test "after a rename the project is still selected, and the search is kept unless it would hide it" {
+  (ending, name, search) =
+    each(("Reports\r", "Reports", "r"), ("CSV\r", "CSV", ""), ("CSV{lone_escape}", "Export", "r"))
+  var state = app_with_four()
+  _ = press_each(edit state, ["lr", down, ctrl_r, ctrl_u, ending, "\r"])
+  expect state.work.names_aside() == [name] and state.typed == search
+}
+
+test "a refused name stays to be corrected, with the reason" {
+  (keys, typed, reason) = each(
+    (ctrl_u, "", "a project needs a name"),
+    ("{ctrl_u}export", "export", "already on the list"),
+    ("\x1b[200~\rbar\x1b[201~", "Search\nbar", "a line break"),
+    ("\x1b[200~\n\x1b[201~", "Search\n", "a line break"),
+    ("\x1b[200~\u{2028}bar\x1b[201~", "Search\u{2028}bar", "a line break"),
+    ("\x1b\r", "Search\n", "a line break"),
+  )
+  var state = app_with_four()
+  expect press(edit state, "l{ctrl_r}{keys}\r").contains(reason)
+  expect state.new_name == typed and state.dialog == :renaming(0)
+  expect state.work == app_with_four().work
+}
+
+test "a rename leaves the postponements, the places and the question as they were" {
+  var state = app_with_four()
+  before = press(edit state, "1p{each("", "l\r")}{lone_escape}l{lone_escape}")
+  after = press(edit state, "lexp{ctrl_r}{ctrl_u}Alerts\r{escape}")
+  expect after == before.replace("Export", "Alerts") and state.work.postponed == [Pair(2, 3)]
+}
+
+type Listing = typing(Typing) | enter | down | rename | cancel
+type Listings = List<Listing> where it.size <= 20
+
+test "whatever I do in the Projects dialog, it stays open and nothing that's known changes" (
+  listings: Listings,
+) {
+  var state = app_with_four(), session = ui.Session.new((80, 24))
+  _ = press_in(edit session, edit state, "12pl")
+  before = copy state.work
+  for listing in listings {
+    keys = match listing {
+      :typing(typing) => typing.keys()
+      :enter => "\r"
+      :down => down
+      :rename => ctrl_r
+      :cancel => if state.dialog is :renaming(_) { lone_escape } else { "" }
+    }
+
+    _ = press_in(edit session, edit state, keys)
+    expect state.dialog is :listing | :renaming(_)
+    expect state.work.known.answers == before.known.answers and state.work.known.count() == 4
+    expect state.work.postponed == before.postponed and state.work.top == before.top
+    for a in 0..4 {
+      for b in 0..4 {
+        expect state.work.known.relation(a, b) == before.known.relation(a, b)
+      }
+    }
+
+    if keys.contains("\x1a") { session = ui.Session.new((80, 24)) }
+  }
 }
