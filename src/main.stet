@@ -103,7 +103,7 @@ fn save_on_request(folder: Path, edit state: App) {
 fn run_on_screen(folder: Path, edit state: App) -> ui.Ending {
   (ending, received) = terminal.full_screen(time_to_stop, screen => with ScreenIo = screen.io() {
     ui.run(edit state, (edit draft, edit provider) => with ui.View = edit provider {
-      // Ranking is the slow part of a pass, so the file and the screen share it.
+      // Ranking is the slow part of a pass, so the file, the question and the screen share it.
       standings = ranking.rank(draft.work.known)
       autosave(folder, edit draft, standings)
       view.show(edit draft, standings, (edit current) => save_on_request(folder, edit current))

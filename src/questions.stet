@@ -40,6 +40,12 @@ pub spec fn is_top_settled(known: Order, top: Int) -> Bool {
 
 // `postponed` has the pair that has waited longest first.
 pub fn next_pair(known: Order, top: Top, postponed: [Pair] = []) -> Pair? {
+  next_pair_with(known, ranking.rank(known), top, postponed)
+}
+
+// The same, for a caller that has already ranked the projects.
+pub fn next_pair_with(known: Order, standings: [Standing], top: Top, postponed: [Pair]) -> Pair? {
+  proved require ranking.is_ranking(known, standings)
   require postponed.all(pair => pair.right < known.count())
 
   claim if result is some(pair) { is_worth_asking(known, top, pair.left, pair.right) }
@@ -57,7 +63,7 @@ pub fn next_pair(known: Order, top: Top, postponed: [Pair] = []) -> Pair? {
     is_delayed(known, top, waiting, project) == is_delayed(known, top, postponed, project)
   }
 
-  if fresh_pair(known, top, waiting) is some(pair) { return pair }
+  if fresh_pair(known, standings, top, waiting) is some(pair) { return pair }
   if waiting.is_empty() {
     proof enough_to_ask_contenders(known, top)
   }
@@ -113,7 +119,8 @@ fn is_useful(known: Order, top: Top, pair: Pair) -> Bool {
     and ranking.standing_of(known, pair.right).best <= top
 }
 
-fn fresh_pair(known: Order, top: Top, waiting: [Pair]) -> Pair? {
+fn fresh_pair(known: Order, standings: [Standing], top: Top, waiting: [Pair]) -> Pair? {
+  proved require ranking.is_ranking(known, standings)
   proved require every pair in waiting { is_worth_asking(known, top, pair.left, pair.right) }
 
   claim if result is some(pair) { puts_others_first(known, top, waiting, pair) }
@@ -123,7 +130,7 @@ fn fresh_pair(known: Order, top: Top, waiting: [Pair]) -> Pair? {
 
   claim if result is none { are_all_postponed(known, top, waiting) }
 
-  contenders = contenders_in_turn(known, top, waiting)
+  contenders = contenders_in_turn(standings, top, waiting)
   undelayed = contenders.filter(standing => not waiting.any(pair => pair.has(standing.project)))
   prove every project in 0..known.count() {
     if remains(known, project)
@@ -180,15 +187,11 @@ fn pair_among(known: Order, contenders: [Standing], waiting: [Pair]) -> Pair? {
 // The least beaten go first, and of those the ones that have won least. That makes a balanced
 // knockout, after which each further place takes a playoff among those who lost to the winners.
 // A project in a postponed pair goes last.
-fn contenders_in_turn(known: Order, top: Top, waiting: [Pair]) -> List<Standing> {
-  claim every standing in result { ranking.is_right(known, standing) and standing.best <= top }
-  claim every project in 0..known.count() {
-    known.is_aside[project]
-      or beaten_by(known, project) >= top
-      or any standing in result { standing.project == project }
-  }
+fn contenders_in_turn(standings: [Standing], top: Top, waiting: [Pair]) -> List<Standing> {
+  claim every standing in result { standings.has(standing) and standing.best <= top }
+  claim every standing in standings { standing.best > top or result.has(standing) }
 
-  ranking.rank(known).filter(standing => standing.best <= top).sorted_by(standing => {
+  standings.filter(standing => standing.best <= top).sorted_by(standing => {
     delays = waiting.count(pair => pair.has(standing.project))
     (delays, standing.best, -standing.worst)
   })

@@ -91,6 +91,21 @@ pub fn rank(known: Order) -> List<Standing> {
   standings
 }
 
+// What `rank` claims of its result.
+pub spec fn is_ranking(known: Order, standings: [Standing]) -> Bool {
+  standings.size == known.remaining().size
+    and standings.all_distinct(standing => standing.project)
+    and (every project in 0..known.count() {
+      known.is_aside[project] or any standing in standings { standing.project == project }
+    })
+    and (every standing in standings { is_right(known, standing) })
+    and every later in 0..standings.size {
+      every earlier in 0..later {
+        known.relation(standings[later].project, standings[earlier].project) is not :above
+      }
+    }
+}
+
 // Counts only the pairs of remaining projects.
 pub fn open_pair_count(known: Order) -> Int {
   // Each open pair widens the ranges of its two projects by one.

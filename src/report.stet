@@ -3,7 +3,7 @@ part proofs/report
 
 import ./order { Answer, Order, follows }
 import ./questions { Top }
-import ./ranking { Standing }
+import ./ranking { Standing, is_ranking }
 import ./survey { Survey }
 
 // A settled place is "3", or "3=" if it's shared. One that's unsettled is "3-7?".

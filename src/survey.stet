@@ -2,6 +2,7 @@
 import ./order { Answer, Order, follows }
 import ./projects { BadName, Projects }
 import ./questions { Pair, Top }
+import ./ranking { Standing }
 
 pub type Choice = left | right | equal
 
@@ -114,6 +115,15 @@ pub fn Survey.question(self) -> Pair? {
   claim if result is some(pair) { questions.puts_others_first(@known, @top, @postponed, pair) }
 
   questions.next_pair(@known, @top, @postponed)
+}
+
+// The same, for a caller that has already ranked this work.
+pub fn Survey.question_with(self, standings: [Standing]) -> Pair? {
+  proved require standings == ranking.rank(@known)
+
+  claim result == @question()
+
+  questions.next_pair_with(@known, standings, @top, @postponed)
 }
 
 // Whether `given` is about this pair, and says what the user chose.

@@ -15,6 +15,8 @@ const settled_style = Style { color: :green }
 const unsettled_style = Style { color: :yellow }
 
 pub fn show(edit state: App, standings: [Standing], save_ranking: fn(edit App)) {
+  proved require standings == ranking.rank(state.work.known)
+
   ui.row(gap: 2, padding: (1, 0), () => {
     ui.label("This One or That", style: bold)
     ui.label(report.progress(state.work, standings), align: :right, width: :fill)
@@ -24,7 +26,7 @@ pub fn show(edit state: App, standings: [Standing], save_ranking: fn(edit App)) 
 
   // A dialog could cover the warnings, so it shows them itself.
   if state.dialog is :closed { warnings(state) }
-  if state.work.question() is some(pair) {
+  if state.work.question_with(standings) is some(pair) {
     question(state.work, pair)
   } else {
     no_question(state.work)

@@ -1,20 +1,5 @@
 part of report
 
-// What `ranking.rank` claims of its result.
-spec fn is_ranking(known: Order, standings: [Standing]) -> Bool {
-  standings.size == known.count()
-    and standings.all_distinct(standing => standing.project)
-    and (every project in 0..known.count() {
-      any standing in standings { standing.project == project }
-    })
-    and (every standing in standings { ranking.is_right(known, standing) })
-    and every later in 0..standings.size {
-      every earlier in 0..later {
-        known.relation(standings[later].project, standings[earlier].project) is not :above
-      }
-    }
-}
-
 spec fn projects_above(known: Order, project: Int) -> [Int] {
   claim result.size == ranking.beaten_by(known, project)
   claim every other in 0..known.count() {
