@@ -163,13 +163,8 @@ pub fn App.begin_renaming(edit self) {
 
 // A name that's refused stays in the input to be corrected.
 pub fn App.rename(edit self, project: Size) {
-  claim if @dialog is :listing and not identical(@work, old @work) {
-    survey.is_renaming(old @work, project, old @new_name, @work)
-  } else {
-    identical(@work, old @work)
-  }
-
-  claim @dialog is :listing or (@dialog == old @dialog and @new_name == old @new_name)
+  claim (@dialog is :listing and survey.is_renaming(old @work, project, old @new_name, @work))
+    or identical(self, App { ..old self, notice: @notice })
 
   former = Text(@work.name(project))
   @work.rename(project, @new_name) catch problem {
@@ -195,6 +190,7 @@ pub fn App.return_to_list(edit self, project: Size) {
 pub spec fn is_withdrawal(before: Survey, index: Int, after: Survey) -> Bool {
   0 <= index < before.known.answers.size
     and after.known.answers == before.known.answers.without(index)
+    and after.known.is_aside == before.known.is_aside
     and identical(after.list, before.list)
     and after.postponed == before.postponed
     and after.top == before.top

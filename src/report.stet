@@ -1,7 +1,7 @@
 // The words for places, answers and progress.
 part proofs/report
 
-import ./order { Answer, Order, follows }
+import ./order { Answer, Order, follows, remains }
 import ./questions { Top }
 import ./ranking { Standing, is_ranking }
 import ./survey { Survey }

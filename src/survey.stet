@@ -46,6 +46,7 @@ pub fn Survey.add_project(edit self, name: Str) {
   claim @known.answers == old @known.answers
   claim @postponed == old @postponed and @top == old @top
   claim (old @list.names).is_prefix_of(@list.names)
+  claim (old @known.is_aside).is_prefix_of(@known.is_aside)
 
   @list.add(name) catch problem { fail @explained(problem, name) }
   @known.add_project()
@@ -88,6 +89,7 @@ pub fn Survey.restore_project(edit self, name: Str) {
 pub spec fn is_toggle(before: Survey, project: Int, after: Survey) -> Bool {
   identical(after, Survey { ..before, known: after.known })
     and after.known.answers == before.known.answers
+    and after.known.count() == before.known.count()
     and every other in 0..before.known.count() {
       (after.known.is_aside[other] != before.known.is_aside[other]) == (other == project)
     }
@@ -98,12 +100,21 @@ pub fn Survey.toggle_aside(edit self, project: Size) {
 
   claim is_toggle(old self, project, self)
 
+  // Nothing is learned or forgotten about any pair.
+  claim every a in 0..@known.count() {
+    every b in 0..@known.count() { @known.relation(a, b) == (old @known).relation(a, b) }
+  }
+
   @known.toggle_aside(project)
 }
 
 pub fn Survey.question(self) -> Pair? {
   claim if result is some(pair) {
     questions.is_worth_asking(@known, @top, pair.left, pair.right)
+  }
+
+  claim if result is some(pair) {
+    not @known.is_aside[pair.left] and not @known.is_aside[pair.right]
   }
 
   claim (result is none) == questions.is_top_settled(@known, @top)
@@ -159,7 +170,7 @@ pub fn Survey.answer(edit self, choice: Choice) -> Answer? {
     identical(self, old self)
   }
 
-  claim identical(@list, old @list) and @top == old @top
+  claim identical(@list, old @list) and @top == old @top and @known.is_aside == old @known.is_aside
 
   pair = try @question()
   given = match choice {
@@ -178,7 +189,7 @@ pub fn Survey.record(edit self, given: Answer) {
 
   claim @known.answers == old @known.answers + [given]
   claim @postponed == still_open(@known, old @postponed)
-  claim identical(@list, old @list) and @top == old @top
+  claim identical(@list, old @list) and @top == old @top and @known.is_aside == old @known.is_aside
 
   @known.record(given)
   @postponed.retain(waiting => @known.relation(waiting.left, waiting.right) is :open)
@@ -199,6 +210,7 @@ pub fn Survey.withdraw(edit self, index: Size) {
   require index < @known.answers.size
 
   claim @known.answers == (old @known.answers).without(index)
+    and @known.is_aside == old @known.is_aside
   claim identical(self, Survey { ..old self, known: @known })
 
   @known.withdraw(index)

@@ -10,17 +10,20 @@ proof fn enough_to_ask_contenders(known: Order, top: Int) {
 
   prove every a in 0..known.count() {
     every b in 0..known.count() {
-      beaten_by(known, a) >= top or known.relation(a, b) is not :open
+      known.is_aside[a]
+        or known.is_aside[b]
+        or beaten_by(known, a) >= top
+        or known.relation(a, b) is not :open
     }
   } by {
-    contender_is_compared(known, top, a, b)
+    if remains(known, a) and remains(known, b) { contender_is_compared(known, top, a, b) }
   }
 }
 
 // Suppose that a and b are an open pair. By induction, all that's above b has been compared with a,
 // and so it's above a too. That makes b a contender.
 proof fn contender_is_compared(known: Order, top: Int, a: Int, b: Int) {
-  require 0 <= a < known.count(), 0 <= b < known.count()
+  require remains(known, a), remains(known, b)
   require every other in 0..known.count() { not is_worth_asking(known, top, a, other) }
   decreases beaten_by(known, b)
 
@@ -28,7 +31,9 @@ proof fn contender_is_compared(known: Order, top: Int, a: Int, b: Int) {
 
   if beaten_by(known, a) < top and known.relation(a, b) is :open {
     prove every other in 0..known.count() {
-      if known.relation(other, b) is :above { known.relation(other, a) is :above }
+      if remains(known, other) and known.relation(other, b) is :above {
+        known.relation(other, a) is :above
+      }
     } by {
       contender_is_compared(known, top, a, other)
     }

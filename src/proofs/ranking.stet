@@ -1,19 +1,28 @@
 part of ranking
 
 pub proof fn places_descend(known: Order, a: Int, b: Int) {
-  require 0 <= a < known.count(), follows(known.answers, a, b)
+  require remains(known, a), follows(known.answers, a, b)
 
   claim beaten_by(known, a) <= beaten_by(known, b)
-  claim meaning.reach(known, a) >= meaning.reach(known, b)
+  claim threatened_by(known, a) <= threatened_by(known, b)
   claim if not follows(known.answers, b, a) {
-    beaten_by(known, a) < beaten_by(known, b) and meaning.reach(known, a) > meaning.reach(known, b)
+    beaten_by(known, a) < beaten_by(known, b) and threatened_by(known, a) < threatened_by(known, b)
   }
 
-  meaning.reach_descends(known, a, b)
   meaning.count_grows(
     known.count(),
-    other => follows(known.answers, other, a) and not follows(known.answers, a, other),
-    other => follows(known.answers, other, b) and not follows(known.answers, b, other),
+    other => remains(known, other) and not follows(known.answers, a, other),
+    other => remains(known, other) and not follows(known.answers, b, other),
+    a,
+  )
+  meaning.count_grows(
+    known.count(),
+    other => remains(known, other)
+      and follows(known.answers, other, a)
+      and not follows(known.answers, a, other),
+    other => remains(known, other)
+      and follows(known.answers, other, b)
+      and not follows(known.answers, b, other),
     a,
   )
 }
@@ -33,11 +42,14 @@ proof fn higher_scores_are_bounded(known: Order, scores: [Int], project: Int, en
   decreases end
 
   claim range_list(0, end).count(other => {
-    follows(known.answers, other, project) and not follows(known.answers, project, other)
-  }) <= range_list(0, end).count(other => scores[other] > scores[project])
+    remains(known, other)
+      and follows(known.answers, other, project)
+      and not follows(known.answers, project, other)
+  }) <= range_list(0, end).count(other => remains(known, other) and scores[other] > scores[project])
 
-  claim range_list(0, end).count(other => scores[other] > scores[project])
-    <= end - range_list(0, end).count(other => follows(known.answers, project, other))
+  claim range_list(0, end).count(other => remains(known, other) and scores[other] > scores[project])
+    <= range_list(0, end)
+      .count(other => remains(known, other) and not follows(known.answers, project, other))
 
   if end > 0 {
     higher_scores_are_bounded(known, scores, project, end - 1)

@@ -3,13 +3,17 @@ part of report
 spec fn projects_above(known: Order, project: Int) -> [Int] {
   claim result.size == ranking.beaten_by(known, project)
   claim every other in 0..known.count() {
-    if follows(known.answers, other, project) and not follows(known.answers, project, other) {
+    if remains(known, other)
+        and follows(known.answers, other, project)
+        and not follows(known.answers, project, other) {
       result.has(other)
     }
   }
 
   range_list(0, known.count()).filter(other => {
-    follows(known.answers, other, project) and not follows(known.answers, project, other)
+    remains(known, other)
+      and follows(known.answers, other, project)
+      and not follows(known.answers, project, other)
   })
 }
 
@@ -53,7 +57,9 @@ proof fn counts_only_the_top(known: Order, standings: [Standing], top: Int) {
 
 spec fn is_compared_with_all(known: Order, project: Int) -> Bool {
   every other in 0..known.count() {
-    follows(known.answers, project, other) or follows(known.answers, other, project)
+    known.is_aside[other]
+      or follows(known.answers, project, other)
+      or follows(known.answers, other, project)
   }
 }
 
