@@ -47,12 +47,6 @@ proof fn counts_only_the_top(known: Order, standings: [Standing], top: Int) {
   prove every row in 0..first.size { standings[row].best <= top } by {
     place_is_within_row(known, standings, row)
   }
-
-  count_same(
-    first,
-    standing => standing.is_settled(),
-    standing => standing.is_settled() and standing.best <= top,
-  )
 }
 
 spec fn is_compared_with_all(known: Order, project: Int) -> Bool {
