@@ -1,5 +1,6 @@
 #!/usr/bin/env python3
-"""Settles the top ten of a long list in the built program, and then resumes and withdraws."""
+"""Settles the top ten of a long list in the built program, and then resumes, withdraws, sets half
+of the list aside, renames a project and brings them back."""
 import fcntl
 import json
 import os
@@ -14,6 +15,8 @@ import time
 
 COUNT = int(sys.argv[1]) if len(sys.argv) > 1 else 300
 PATIENCE_SECONDS = 300
+DOWN, CTRL_R, CTRL_U = "\x1b[B", "\x12", "\x15"
+ESCAPE = "\x1b[27u"  # A plain one would make the next key count as Alt.
 
 
 def run(keys, *options):
@@ -69,3 +72,17 @@ assert answers() == given[:-1] and ranking()[9][0].endswith("?")
 
 run("2")
 assert answers() == given and ranking()[:10] == true_top
+
+toggle_half = "l" + ("\r" + DOWN * 2) * len(names[::2]) + ESCAPE
+run(toggle_half)
+assert answers() == given
+
+# The rename hides the project from the search, so Enter shows whether it's still selected.
+run("2" * 120 + "l" + names[1] + CTRL_R + CTRL_U + "renamed\r\r" + ESCAPE)
+with open("plans/ranking.txt") as file:
+    aside = file.read().split("\n\nSet aside:\n")[1].split()
+assert aside == [names[0], "renamed", *names[2::2]]
+assert ranking()[:10] == [[str(index + 1), name] for index, name in enumerate(names[1::2][::-1][:10])]
+
+run(toggle_half + "lrenamed\r" + ESCAPE)
+assert ranking()[:10] == true_top and len({name for _, name in ranking()}) == COUNT
