@@ -1,7 +1,7 @@
 # Notes
 
 ## Open questions about the spec
-None.
+- What should Ctrl-R do with an answer that my other answers also imply? After A > B, C > B and C > A, reversing C > B would make a circle, and no ranking could keep all three (rule 1). Only changing another answer would mend that (rule 13). The ticket doesn't mention this case, so for now it's refused.
 
 ## Rules that must always hold
 1. The ranking never contradicts an answer that still stands.
@@ -16,6 +16,8 @@ None.
 10. A run never changes or removes a spare file that it didn't write.
 11. Nothing that I do in the Projects dialog changes an answer, or what's known about any pair.
 12. A project that's set aside never takes a place or appears in a question. The others' places are exactly those that all my standing answers allow among them.
+13. Reversing an answer changes no other answer, no project, and not how many places I've asked for.
+14. However the program stops, the next run has either the old answer or the reversed one, and never both or neither.
 
 ## Other rules
 - "Equal" is exact: if A equals B and B equals C, then A equals C, and whatever is above one is above all three.
@@ -25,6 +27,8 @@ None.
 - A postponement lasts until the pair's order is known. If a withdrawal opens that pair again, it's no longer postponed.
 - A postponed pair with a project that's set aside holds back no other question, and keeps its turn for when that project returns.
 - A withdrawn answer's order still holds if other answers imply it, and the screen says so. Otherwise it counts the pairs of remaining projects that are open again, which can be 0.
+- An answer can't be reversed while my other answers imply it, even through a tie or a project that's set aside. Nothing changes, and the Withdraw dialog stays open, with its search and selection, and says why.
+- A reversal ends only the postponements whose order is known once it's done.
 - The count of projects, the ties and the limits of `+` and `-` take in only the remaining projects. The count of answers takes in all. Setting projects aside doesn't change how many places I've asked for.
 - The Projects dialog searches only the names, and not the places or the words "set aside".
 - The name of a project that's set aside stays taken. `--add` skips it, and the dialogs refuse it and say that it's set aside.
