@@ -46,6 +46,15 @@ pub fn rankings(count: Size, answers: [Answer]) -> List<List<Int>> {
   found
 }
 
+// The answers after one is turned round. Returns none if it has no other way round, or if no
+// ranking would fit them.
+pub fn after_reversal(count: Size, answers: [Answer], index: Size) -> List<Answer>? {
+  var changed = copy answers
+  given = changed.remove(index)
+  changed.push(Answer { first: given.second, second: given.first })
+  if given.is_tie or rankings(count, changed).is_empty() { none } else { changed }
+}
+
 fn fits(scores: [Int], answer: Answer) -> Bool {
   (first, second) = (scores[answer.first], scores[answer.second])
   if answer.is_tie { first == second } else { first > second }

@@ -5,6 +5,7 @@ type Step =
   | answer(Choice)
   | postpone
   | withdraw(u8)
+  | reverse(u8)
   | aim_for(Top)
   | toggle_aside(u8)
   | rename(u8, Text)
@@ -30,6 +31,9 @@ test "a survey is the same after it's saved and read back" (steps: List<Step>) {
       :answer(choice) => _ = work.answer(choice)
       :postpone => if work.question() is some(pair) { work.postpone(pair) }
       :withdraw(index) => if index < work.known.answers.size { work.withdraw(Size(index)) }
+      :reverse(choice) => if not work.known.answers.is_empty() {
+        _ = work.reverse(Int(choice) % work.known.answers.size) catch _ {}
+      }
       :aim_for(top) => work.top = top
       :toggle_aside(choice) => work.toggle_aside(Int(choice) % work.known.count())
       :rename(choice, name) => work.rename(Int(choice) % work.known.count(), name) catch _ {}

@@ -6,6 +6,9 @@ import ./ranking { Standing }
 
 pub type Choice = left | right | equal
 
+// Why an answer can't be reversed.
+pub type Irreversible = tie | implied
+
 pub type Survey {
   pub readonly list: Projects = Projects.new(),
   pub readonly known: Order = Order.new(),
@@ -214,4 +217,22 @@ pub fn Survey.withdraw(edit self, index: Size) {
   claim identical(self, Survey { ..old self, known: @known })
 
   @known.withdraw(index)
+}
+
+// Replaces the answer with its opposite, which becomes the newest, and returns that.
+pub fn Survey.reverse(edit self, index: Size) -> Answer {
+  require index < @known.answers.size
+
+  given = @known.answers[index]
+  if given.is_tie { fail Irreversible.tie }
+
+  // Later answers may imply this one, and its opposite would then contradict them.
+  var changed = copy self
+  changed.withdraw(index)
+  if changed.known.relation(given.first, given.second) is not :open { fail Irreversible.implied }
+
+  opposite = Answer { first: given.second, second: given.first }
+  changed.record(opposite)
+  self = changed
+  opposite
 }
