@@ -236,6 +236,23 @@ fn App.withdraw(edit self, index: Size) {
   }
 }
 
+// If the selected answer can't be reversed, the dialog stays open and says why.
+pub fn App.reverse_selected(edit self) {
+  index = @matching_answers().get(@selected) else return
+  former = report.answer_text(@work, @work.known.answers[index])
+  opposite = @work.reverse(index) catch problem {
+    @notice = match problem {
+      :tie => `An answer of "equal" can't be reversed: it has no other way round.`
+      :implied => "Not reversed: your other answers also imply {former}."
+    }
+
+    return
+  }
+
+  @open(:closed)
+  @notice = "Reversed. Now {report.answer_text(@work, opposite)}."
+}
+
 pub fn App.widen_top(edit self) {
   claim identical(@work.known, old @work.known) and @work.postponed == old @work.postponed
 

@@ -162,8 +162,10 @@ fn withdraw_dialog(edit state: App) {
       ui.text("{"{index + 1}".pad_start(4)}  {text}")
     })
 
-    ui.label("↑ ↓ choose  Enter withdraw  Esc cancel", style: muted)
+    if not state.notice.is_empty() { ui.text(state.notice, style: notice_style) }
+    ui.label("↑ ↓ choose  Enter withdraw  Ctrl-R reverse  Esc cancel", style: muted)
     if is_entered { state.withdraw_selected() }
+    if ui.is_pressed(:char('r'), mods: :ctrl) { state.reverse_selected() }
     if ui.is_pressed(:escape) { state.open(:closed) }
   })
 }

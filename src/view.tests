@@ -294,6 +294,7 @@ type Action =
   | postpone
   | undo
   | withdraw(Row)
+  | reverse(Row)
   | toggle_aside(Row)
   | add
   | more
@@ -352,6 +353,13 @@ fn Diary.perform(edit self, action: Action, asked: Pair?) -> Text {
       if @answers.is_empty() { return "w\r{escape}" }
       @answers.remove(max(@answers.size - 1 - row, 0))
       "w{down.repeat(row)}\r"
+    }
+    :reverse(row) => {
+      keys = "w{down.repeat(row)}{ctrl_r}"
+      if @answers.is_empty() { return keys + escape }
+      index = max(@answers.size - 1 - row, 0)
+      @answers = model.after_reversal(@names.size, @answers, index) else return keys + escape
+      keys
     }
     :toggle_aside(row) => {
       project = min(row, @names.size - 1)
@@ -422,7 +430,8 @@ test "no dialog hides a warning" {
     (app.AnswersSave.not_on_disk("it's full", "it's full"), "Your answers aren't on the disk"),
   )
   (state.answers_save, state.ranking_save) = (outcome, :failed("it's a folder"))
-  screen = press_in(edit session, edit state, each("1", "1a", "1w", "1l", "1l\r", "1l{ctrl_r}"))
+  keys = each("1", "1a", "1w", "=w{ctrl_r}", "1l", "1l\r", "1l{ctrl_r}")
+  screen = press_in(edit session, edit state, keys)
   expect screen.contains("Not saved") and screen.contains(expected)
   expect screen.contains("Can't save the ranking")
 }
@@ -624,4 +633,42 @@ test "whatever I do in the Projects dialog, it stays open and nothing that's kno
 
     if keys.contains("\x1a") { session = ui.Session.new((80, 24)) }
   }
+}
+
+test "Ctrl-R reverses the answer that's chosen from the list, or found by searching" {
+  var state = app_with_four()
+  expect press(edit state, "121w").contains("Enter withdraw  Ctrl-R reverse  Esc cancel")
+  screen = press_each(edit state, [each("{down}{down}", "{down}BILL sea"), ctrl_r])
+  expect screen.contains("Reversed. Now Billing > Search.") and state.dialog is :closed
+  expect answers(state) == ["Dark mode > Export", "Search > Dark mode", "Billing > Search"]
+}
+
+test "an answer that others imply isn't reversed, and the dialog says why and carries on" {
+  var state = app_with(["A", "B", "C"]), session = ui.Session.new((80, 24))
+  _ = press_in(edit session, edit state, "1p22wc{down}")
+  before = copy state
+  screen = press_in(edit session, edit state, ctrl_r)
+  expect screen.contains("Not reversed: your other answers also imply C > B.")
+  expect state == App { ..before, notice: state.notice } and state.dialog is :withdrawing
+
+  // Once C > A is reversed, C > B has no other support.
+  expect press_in(edit session, edit state, "{up}{ctrl_r}").contains("Reversed. Now A > C.")
+  expect press_in(edit session, edit state, "w{down}{ctrl_r}").contains("Reversed. Now B > C.")
+  expect answers(state) == ["A > B", "A > C", "B > C"]
+}
+
+test "Enter and Esc still work after a refused reversal, whose reason goes with the dialog" {
+  var state = app_with(["A", "B"]), session = ui.Session.new((80, 24))
+  expect press_in(edit session, edit state, "=w{ctrl_r}").contains("can't be reversed")
+  (key, count) = each(("\r", 0), (escape, 1))
+  expect not press_in(edit session, edit state, key).contains("can't be reversed")
+  expect state.dialog is :closed and answers(state).size == count
+}
+
+test "Ctrl-R does nothing with no answer selected, on the main screen or with Alt" {
+  var state = app_with_four(), session = ui.Session.new((80, 24))
+  (opening, key) = each(("w", ctrl_r), ("1wzzz", ctrl_r), ("1", ctrl_r), ("1w", escape + ctrl_r))
+  screen = press_in(edit session, edit state, opening)
+  before = copy state
+  expect press_in(edit session, edit state, key) == screen and state == before
 }
