@@ -238,6 +238,16 @@ fn App.withdraw(edit self, index: Size) {
 
 // If the selected answer can't be reversed, the dialog stays open and says why.
 pub fn App.reverse_selected(edit self) {
+  claim if (old self).matching_answers().get(old @selected) is some(index) {
+    if survey.can_reverse(old @work.known.answers, index) {
+      survey.is_reversal(old @work, index, @work) and @dialog is :closed
+    } else {
+      identical(self, App { ..old self, notice: @notice })
+    }
+  } else {
+    identical(self, old self)
+  }
+
   index = @matching_answers().get(@selected) else return
   former = report.answer_text(@work, @work.known.answers[index])
   opposite = @work.reverse(index) catch problem {

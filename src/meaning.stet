@@ -2,6 +2,7 @@
 // mind, which is a score for each project. An answer is a fact about those scores, and a pair's
 // order is implied if all the scores that fit the answers agree on it. Nothing here runs.
 import ./order { Answer, Order, follows, remains }
+import ./survey
 
 pub spec fn fits(scores: [Int], answers: [Answer]) -> Bool {
   every answer in answers {
@@ -45,6 +46,19 @@ pub proof fn open_pairs_are_free(known: Order, a: Size, b: Size) {
   claim fits(favoring(known, a), known.answers) and favoring(known, a)[a] > favoring(known, a)[b]
 
   favoring_fits(known, a)
+}
+
+// A reversal is only refused when it has to be: no ranking that fits the other answers puts this
+// one's loser above its winner.
+pub proof fn refused_reversals_cannot_fit(known: Order, index: Size, scores: [Int]) {
+  require index < known.answers.size, not known.answers[index].is_tie
+  require not survey.can_reverse(known.answers, index)
+  require scores.size == known.count(), fits(scores, known.answers.without(index))
+
+  claim scores[known.answers[index].first] >= scores[known.answers[index].second]
+
+  given = known.answers[index]
+  chains_descend(known.answers.without(index), scores, given.first, given.second)
 }
 
 pub proof fn chains_descend(answers: [Answer], scores: [Int], a: Int, b: Int) {

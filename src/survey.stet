@@ -219,9 +219,41 @@ pub fn Survey.withdraw(edit self, index: Size) {
   @known.withdraw(index)
 }
 
+// Whether the answer at `index` has a winner, whom the other answers alone don't put above its
+// loser.
+pub spec fn can_reverse(answers: [Answer], index: Int) -> Bool {
+  answers.get(index) is some(given)
+    and not given.is_tie
+    and not follows(answers.without(index), given.first, given.second)
+}
+
+// Whether the only changes are that the answer at `index` is now the newest and the other way
+// round, and that the pairs which this decides are no longer postponed.
+pub spec fn is_reversal(before: Survey, index: Int, after: Survey) -> Bool {
+  before.known.answers.get(index) is some(given)
+    and after.known.answers
+      == before.known.answers.without(index) + [Answer { first: given.second, second: given.first }]
+    and after.known.is_aside == before.known.is_aside
+    and identical(after.list, before.list)
+    and after.postponed == still_open(after.known, before.postponed)
+    and after.top == before.top
+}
+
 // Replaces the answer with its opposite, which becomes the newest, and returns that.
 pub fn Survey.reverse(edit self, index: Size) -> Answer {
   require index < @known.answers.size
+
+  claim succeeds == can_reverse(old @known.answers, index)
+  claim if succeeds { is_reversal(old self, index, self) } else { identical(self, old self) }
+
+  // Whatever an answer's fields mean, the project that was below ends up above.
+  claim if succeeds {
+    (old @known).relation(result.first, result.second) is :below
+      and @known.relation(result.first, result.second) is :above
+      and @known.answers.last() == result
+  } by {
+    order.answers_follow(old @known.answers)
+  }
 
   given = @known.answers[index]
   if given.is_tie { fail Irreversible.tie }
