@@ -1,6 +1,6 @@
 #!/usr/bin/env python3
 """Settles the top ten of a long list in the built program, and then resumes, withdraws, sets half
-of the list aside, renames a project and brings them back."""
+of the list aside, renames a project, brings them back and reverses answers."""
 import fcntl
 import json
 import os
@@ -86,3 +86,11 @@ assert ranking()[:10] == [[str(index + 1), name] for index, name in enumerate(na
 
 run(toggle_half + "lrenamed\r" + ESCAPE)
 assert ranking()[:10] == true_top and len({name for _, name in ranking()}) == COUNT
+
+# Nothing else implies the newest answer, so it can be reversed any number of times.
+*earlier, newest = answers()
+run(("w" + CTRL_R) * 5)
+assert answers() == [*earlier, {**newest, "first": newest["second"], "second": newest["first"]}]
+
+run("w" + CTRL_R)
+assert answers() == [*earlier, newest] and ranking()[:10] == true_top
