@@ -18,7 +18,7 @@ While answers.json can't be saved, for that or any other reason, your work is ke
 | `a` | Adds projects, typed or pasted, until Esc. Enter on a blank line adds nothing |
 | `l` | Lists the projects, until Esc. Type to search. Enter sets the selected one aside or brings it back, and Ctrl-R renames it |
 | `u` | Withdraws the newest answer |
-| `w` | Lists the answers, to search for one and withdraw it |
+| `w` | Lists the answers. Type to search. Enter withdraws the selected one, and Ctrl-R reverses it |
 | `+`, `-` | Settles one place more, or one fewer |
 | `↑`, `↓`, Page Up, Page Down | Scrolls the ranking |
 | `s` | Saves the ranking again, and says where it is |
@@ -35,18 +35,21 @@ After the keys `1`, `2` and `1` in that example, ranking.txt has the following. 
 
     ? marks an unsettled place, which could be anywhere in the range shown.
 
+Reversing turns `Search > Billing` into `Billing > Search`, which replaces it and becomes your newest answer. `u` withdraws that like any other, and doesn't bring the old one back. An answer of "equal" can't be reversed. Nor can one that your other answers also imply, since the opposite would contradict them: with A > B and B > C standing, withdraw or reverse one of those before you reverse A > C.
+
 A project that's set aside takes no place and is never asked about, so the places and the top are counted among the remaining ones. Its answers still stand, and so does all that follows through it: A above X and X above B still put A above B. Its name stays taken, so `--add` leaves it aside. ranking.txt lists such projects at its end, under `Set aside:`.
 
 A renamed project keeps its answers, postponements and place. Its old name becomes free, so `--add` with a list that still has that name adds it as a new project.
 
 ## What's proved
-- The program concludes a pair's order exactly when every ranking that fits the standing answers agrees on it. That holds after any answer, addition or withdrawal, so a withdrawal removes just the conclusions that had no other support.
+- The program concludes a pair's order exactly when every ranking that fits the standing answers agrees on it. That holds after any answer, addition, withdrawal or reversal, so a withdrawal removes just the conclusions that had no other support.
 - The ranking has each remaining project once, and none that's set aside, in order of the middles of their ranges. If both remain, the winner of a standing answer is listed before its loser, with a better range of places, and equal projects have the same range.
 - In any ranking that fits all the standing answers, a project's place among the remaining ones is within its range, and each end of the range is its place in one of them. So a place is unsettled exactly when further answers could still change it.
 - A place's label ends in `?` exactly when it's unsettled, and in `=` exactly when it's settled and shared.
 - The count in "3 of the top 10 settled" is never more than the projects that are settled in a top place. It's full exactly when the questions stop.
 - The pair chosen for a question is never one whose order is implied, and both its projects remain and could still take a top place. There's a question exactly when some such project's place is unsettled.
 - An answer is recorded for the pair that was asked, on the side that was chosen. A withdrawal removes just the newest answer, or the selected one. Adding projects, postponing and changing the top leave the answers alone, and entering a name never closes the Add dialog.
+- A reversal replaces just the selected answer with its opposite, as the newest, and closes the dialog. It changes no project and not the top, and ends just the postponements whose order is then known. It's refused only for an answer of "equal", or if no ranking would fit the opposite along with the other answers. Then the work, the dialog, its search and its selection stay as they were.
 - Setting a project aside or bringing it back changes nothing else in the work: no answer, postponement or pair's order. It leaves the dialog open, with its search and selection. A rename changes just that project's name, and one that's refused changes nothing and leaves the text to be corrected.
 - A pair stays postponed, and keeps its turn, until an answer decides its order or it's postponed again. A pair whose order is known is never among the postponed. One with a project that's set aside isn't worth asking. While one is worth asking, questions about other projects come first. It comes back only when every pair that's worth asking has been postponed, and then the oldest is first.
 - A name is never empty, and has no control characters or direction marks.
@@ -59,7 +62,7 @@ A renamed project keeps its answers, postponements and place. Its old name becom
 The proofs are about calls that return, so they don't rule out a panic. They stop at the actions in app.stet, the standings, their labels' marks and their count. These are tested:
 - **The screen and its keys.** After drawn keys, the cards, the ranking, the count and the answers are compared with a model that lists every possible ranking of up to five projects. Drawn typing and pasting in the Add dialog has to leave it open, and the answers alone. So do drawn keys in the Projects dialog. Scrolling, colors, searching the answers and the projects, which project is selected, the notices and the warnings have examples.
 - **The lines of ranking.txt.** Over drawn work they're read back, and have to keep every standing answer, mark exactly the unsettled places, give the exact count and end with the projects that are set aside. That's against the model for up to five projects, and against the proved conclusions for fourteen. After drawn keys and outside changes, the file has to match the screen unless there's a warning.
-- **Saving and loading.** A survey reads back the same, and outlasts simulated kills, power cuts, full disks, panics, two runs at once and outside changes to answers.json and the spare files. That every change is saved, that the screen shows what a save reported, that the lock is held throughout, which spare file is chosen, and that the run knows which versions of a file are its own, are only tested. An outside change in the instant between the look and the save would be overwritten, and any other takes up to a second to be noticed.
+- **Saving and loading.** A survey reads back the same, and outlasts simulated kills, power cuts, full disks, panics, two runs at once and outside changes to answers.json and the spare files. A reversal that's cut short leaves the old answer or the reversed one. That every change is saved, that the screen shows what a save reported, that the lock is held throughout, which spare file is chosen, and that the run knows which versions of a file are its own, are only tested. An outside change in the instant between the look and the save would be overwritten, and any other takes up to a second to be noticed.
 - That adding a project, renaming one and changing the top take effect, which new names are refused, the count of pairs that are open again, how a list is split into names, which names count as blank or the same, and the number of questions.
 
 What's read from answers.json is checked each time it's loaded.
