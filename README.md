@@ -46,23 +46,24 @@ A renamed project keeps its answers, postponements and place. Its old name becom
 - The ranking has each remaining project once, and none that's set aside, in order of the middles of their ranges. If both remain, the winner of a standing answer is listed before its loser, with a better range of places, and equal projects have the same range.
 - In any ranking that fits all the standing answers, a project's place among the remaining ones is within its range, and each end of the range is its place in one of them. So a place is unsettled exactly when further answers could still change it.
 - A place's label ends in `?` exactly when it's unsettled, and in `=` exactly when it's settled and shared.
-- The count in "3 of the top 10 settled" is never more than the projects that are settled in a top place. It's full exactly when the questions stop.
-- The pair chosen for a question is never one whose order is implied, and both its projects remain and could still take a top place. There's a question exactly when some such project's place is unsettled.
+- The count in "3 of the top 10 settled" is never more than the projects that are settled in a top place. It reaches "10 of the top 10" exactly when the questions stop.
+- Only a pair that's worth asking is chosen for a question: its order isn't implied, neither project is set aside, and both could still take a top place. There's a question exactly when a project that could take a top place is unsettled.
 - An answer is recorded for the pair that was asked, on the side that was chosen. A withdrawal removes just the newest answer, or the selected one. Adding projects, postponing and changing the top leave the answers alone, and entering a name never closes the Add dialog.
 - A reversal replaces just the selected answer with its opposite, as the newest, and closes the dialog. It changes no project and not the top, and ends just the postponements whose order is then known. It's refused only for an answer of "equal", or if no ranking would fit the opposite along with the other answers. Then the work, the dialog, its search and its selection stay as they were.
 - Setting a project aside or bringing it back changes nothing else in the work: no answer, postponement or pair's order. It leaves the dialog open, with its search and selection. A rename changes just that project's name, and one that's refused changes nothing and leaves the text to be corrected.
-- A pair stays postponed, and keeps its turn, until an answer decides its order or it's postponed again. A pair whose order is known is never among the postponed. One with a project that's set aside isn't worth asking. While one is worth asking, questions about other projects come first. It comes back only when every pair that's worth asking has been postponed, and then the oldest is first.
+- A pair stays postponed, and keeps its turn, until an answer decides its order or it's postponed again. A pair whose order is known is never among the postponed.
+- While a postponed pair is worth asking, questions about other projects come first. It comes back only when every pair that's worth asking has been postponed, and then the oldest is first.
 - A name is never empty, and has no control characters or direction marks.
-- A run takes the folder's lock before it reads the answers, and fails if the file is there but can't be read. An attempt to save the answers reports them as not saved exactly if it failed.
-- A save of the answers succeeds only if it writes them, or has just read them in the file. It looks at the file first, and goes ahead only if that's missing or is known as this run's own.
-- If that attempt names a spare file, it has just written the work there, or read it there. Saving the work to a spare file, or removing one, touches an existing file only if it has been read and is known as this run's own. The attempt removes one only after it has saved the answers.
-- Unless a failed save is reported, keeping ranking.txt up to date writes the text that it's given, or has just read it in the file.
+- A run takes its lock before it reads answers.json. If that file is there but can't be read, loading fails, and doesn't start an empty list.
+- The answers count as saved exactly when their save succeeds, which means that they've just been written to answers.json, or found there. If a failed save names a spare file, the work has just been written to that file, or found there.
+- Saving the answers replaces or removes a file only after reading it and recognizing it as this run's own. It removes the spare file only after answers.json has the work.
+- Unless a failed save is reported, each update of ranking.txt leaves the file with the text that was prepared for it. That this text is the ranking on the screen is only tested.
 
 ## What's only tested
-The proofs are about calls that return, so they don't rule out a panic. They stop at the actions in app.stet, the standings, their labels' marks and their count. These are tested:
-- **The screen and its keys.** After drawn keys, the cards, the ranking, the count and the answers are compared with a model that lists every possible ranking of up to five projects. Drawn typing and pasting in the Add dialog has to leave it open, and the answers alone. So do drawn keys in the Projects dialog. Scrolling, colors, searching the answers and the projects, which project is selected, the notices and the warnings have examples.
-- **The lines of ranking.txt.** Over drawn work they're read back, and have to keep every standing answer, mark exactly the unsettled places, give the exact count and end with the projects that are set aside. That's against the model for up to five projects, and against the proved conclusions for fourteen. After drawn keys and outside changes, the file has to match the screen unless there's a warning.
-- **Saving and loading.** A survey reads back the same, and outlasts simulated kills, power cuts, full disks, panics, two runs at once and outside changes to answers.json and the spare files. A reversal that's cut short leaves the old answer or the reversed one. That every change is saved, that the screen shows what a save reported, that the lock is held throughout, which spare file is chosen, and that the run knows which versions of a file are its own, are only tested. An outside change in the instant between the look and the save would be overwritten, and any other takes up to a second to be noticed.
+The proofs don't rule out a panic. Nor do they cover which key does what, what the screen shows, or the text that goes in the files. These are tested:
+- **The screen and its keys.** After random keys, the cards, the ranking, the count and the answers are compared with a model that lists every possible ranking of up to five projects. Random typing and pasting in the Add dialog has to leave it open, and the answers alone. So do random keys in the Projects dialog. Scrolling, colors, searching the answers and the projects, which answer or project is selected, the notices and the warnings have examples. In a short window a warning can be cut off before it says where your answers are (see REVIEWS.md).
+- **The lines of ranking.txt.** Over random work they're read back, and have to keep every standing answer, mark exactly the unsettled places, give the exact count and end with the projects that are set aside. That's against the model for up to five projects, and against the proved conclusions for fourteen. After random keys and outside changes, the file has to match the screen unless there's a warning.
+- **Saving and loading.** Your work reads back the same, and outlasts simulated kills, power cuts, full disks, panics, two runs at once and outside changes to answers.json and the spare files. A reversal that's cut short leaves the old answer or the reversed one. It's only tested that every change is saved, that the screen shows how the save went, that the lock keeps a second run out, that the lowest free spare file is chosen, that a link can't make the ranking overwrite the answers, and that a run never mistakes someone else's file for its own. An outside change in the instant between reading a file and replacing it is overwritten, and any other takes up to a second to be noticed.
 - That adding a project, renaming one and changing the top take effect, which new names are refused, the count of pairs that are open again, how a list is split into names, which names count as blank or the same, and the number of questions.
 
 What's read from answers.json is checked each time it's loaded.
