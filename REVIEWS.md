@@ -24,3 +24,45 @@ All of it was on the built program, in a terminal.
 - answers.json cut short, empty, with CR LF, or with unknown or repeated fields. Links for the folder and both files, a pipe as ranking.txt or as the list, and the folder moved, removed or replaced during a run. Two runs at once, and kills during reversals, which always left exactly one answer.
 - Names with over 100,000 different characters, one of 200,000 bytes, and names that look like answers or headings. A paste of 2,000 lines, one that stalls, and one on the main screen. The largest `--top`, a click, and windows from 8 rows up.
 - Size. With 1,000 projects and 8,663 answers, a reversal takes 0.3 s. With 3,000 in one chain, it takes 3 s. Postponing all 1,770 pairs of sixty projects takes about 6 ms a key.
+
+## 2027-01-06, at 81561c8
+I looked where the review above didn't, and found four bugs. The first two leave projects out of the ranking, and the others are small ones in the notices. None loses or changes an answer. Unless it says otherwise, each case starts in a new folder with Search, Billing, Export and Dark mode, at 80 by 24.
+
+### Bug 1: in a paste that arrives as plain keys, a repeated name swallows the next one
+- **Input.** Press `a`, and paste the four lines Alpha, Search, Beta and Gamma, each with its line break, by tmux's `paste-buffer` without `-p`. That sends plain keys, as a terminal without bracketed paste does.
+- **Right answer.** Alpha, Beta and Gamma are added, and Search isn't. NOTES.md says that in a pasted list any line break ends a name, and an earlier ticket counted this kind of paste.
+- **What it did.** It added and saved Alpha, `SearchBeta` and Gamma. There's no Beta, and the dialog ends with just "Added Gamma." A longer version of a list that's already in is a likely thing to paste.
+
+### Bug 2: with two `--add` lists, the first is ignored without a word
+- **Input.** In a new folder, run `tmp/main p --add a.txt --add b.txt`, where a.txt has Search and Billing, and b.txt has Export and Dark mode.
+- **Right answer.** Four projects, since `--help` says that `--add` adds the projects in its list. Or else a refusal with exit code 2, as for any wrong command line.
+- **What it did.** It said "Added 2 projects.", listed only Export and Dark mode, and exited with 0 at `q`. A first list that doesn't exist goes unnoticed too.
+
+### Bug 3: opening a dialog wipes the notice of an earlier run's unsaved work
+- **Input.** Press `1`, edit answers.json, and press `2`, `1` and `q`. Start again, so that the screen says "An earlier run left unsaved work in answers-unsaved-1.json." Press `w` to see which answers there are, and then Esc.
+- **Right answer.** The notice is still there. NOTES.md says that it "stays until the next notice replaces it", and there has been none.
+- **What it did.** The line is blank. Nothing on the screen, or at `q`, mentions the file that has the two missing answers.
+
+### Bug 4: "No other question can help" stays under a different question
+- **Input.** Start with `--top 1`, and press `1`, `2`, `p` and `+`.
+- **Right answer.** That notice goes, since it was about Search or Dark mode, and the question is now Billing or Export.
+- **What it did.** Under Billing or Export, it says "No other question can help until this one is answered." That's false: `p` then asks Search or Export.
+
+### For the owner to decide
+I saw each of these, and the worst is first.
+1. **`u` is labelled "undo", but after a mistaken withdrawal it takes a second answer.** Press `1`, `2`, `1`, `w`, `↓`, `↓` and Enter, which withdraws Search > Billing. `u` then withdraws Search > Dark mode too, and no key brings either back. README.md describes `u` correctly, but the screen's word invites this.
+2. **Typing an answer exactly can select another.** With Project 1, Project 2, Project 11 and Project 12, press `1`, `1` and `w`, and type "Project 1 > Project 2". Project 11 > Project 12 is selected, and Ctrl-R reverses it. With sixty such names, an exact match was the last of 13. Should it come first?
+3. **"Esc done" in the Add dialog drops a pasted list.** Paste a list and press Esc without Enter. Nothing is added, and nothing says so.
+4. **A spare file isn't as private as answers.json.** After `chmod 600 p/answers.json`, the spare file has the same answers with mode 644.
+5. **Postponing costs many extra answers.** A top ten of sixty that takes 102 answers took 147 when a tenth of the questions were postponed at random, and 205 after 100 postponements at the start.
+
+### What I tried
+All of it was on the built program, in tmux or a pseudo-terminal. These showed no other bug.
+- The number of questions for sixty projects, in eight orders, among them sorted, reversed, three tiers and all equal. I added them at once or in batches between answers, and it took at most 215 for the top ten, and 325 for all sixty. Settling again after each of 40 withdrawals took at most 4.
+- Real write failures, by a limit on file size. The warning showed on the main screen and in the Add, Withdraw and Projects dialogs, and the save caught up when the limit was lifted. Otherwise the answers were printed at `q`, Ctrl-C, SIGTERM, SIGINT and SIGHUP.
+- 60 runs of 150 random keys, clicks and pastes, each sent one at a time and again in one burst. The files were always the same. Also 33 odd key codes, on the main screen and in the Add dialog.
+- Ctrl-Z, with a second run and a resize before `fg`. Windows of 30 and 40 columns, and names as long as a sentence. The first review's bug has a relative: at 14 rows, starting with `--add` cuts off the notice of an earlier run's spare file.
+- Lists in Latin-1 or UTF-16, which are refused, and from `<(…)`. Redirected input and output, and an empty folder name. Piping a list to `--add /dev/stdin` fails with "can't use the terminal".
+- 2,000 postponements among 300 projects, at up to 15 ms a key, and 2,000 saves in one run, with no growth in open files or memory.
+
+I didn't try real permission failures, since I could only run as root.
