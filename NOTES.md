@@ -1,7 +1,7 @@
 # Notes
 
 ## Open questions about the spec
-- What should Ctrl-R do with an answer that my other answers also imply? After A > B, C > B and C > A, reversing C > B would make a circle, and no ranking could keep all three (rule 1). Only changing another answer would mend that (rule 13). The ticket doesn't mention this case, so for now it's refused.
+None.
 
 ## Rules that must always hold
 1. The ranking never contradicts an answer that still stands.
