@@ -1303,3 +1303,31 @@ test "whatever fails during a reversal, the next run has the old answer or the r
     }
   })
 }
+
+// The screen's words, wherever its lines wrap.
+fn wording(process: HostProcess) -> Text { screen(process).words().list().join(" ") }
+
+test "an earlier run's spare file that's renamed during a run keeps its answers" with scenarios {
+  scenarios.run(main, autostart: false, () => {
+    first = launch_with_four()
+    press(first, "1", "Search > Billing")
+    _ = edit_answers_file()
+    press(first, "21", "Search > Dark mode")
+    expect quit(first) == 1
+
+    second = launch()
+    notice = wording(second)
+    rename_file(first_spare, answers_file)
+    press(second, "", "Your work is kept in answers-unsaved-2.json")
+    expect answer_count(second_spare) == 1 and read_file(first_spare) is none
+    expect not screen(second).contains("answers-unsaved-1.json")
+    expect wording(second).contains("quit and start again to open that file")
+    expect notice.contains("answers-unsaved-1.json") and notice.contains("Quit before renaming")
+    expect notice.contains("replaces the work now shown")
+    expect quit(second) == 1
+
+    shown = screen(launch())
+    expect shown.contains("4 projects, 3 answers,")
+    expect shown.contains("Export") and not shown.contains("Exports")
+  })
+}
