@@ -1331,3 +1331,48 @@ test "an earlier run's spare file that's renamed during a run keeps its answers"
     expect shown.contains("Export") and not shown.contains("Exports")
   })
 }
+
+type SpareFate = stays | removed | brought_back
+data LaterTurn { spare: SpareIndex, fate: SpareFate, to_answers: Mishap, move: Move }
+type LaterTurns = List<LaterTurn> where it.size <= 6
+
+test "an earlier run's spare name never gets this run's work, and no name outlasts its file" (
+  were_there: [Bool; 3],
+  turns: LaterTurns,
+) with scenarios {
+  set_time_limit(120s)
+  scenarios.run(main, autostart: false, () => {
+    var earlier = List<Text>()
+    for index, was_there in were_there {
+      if was_there { earlier.push(spare_names[index]) }
+    }
+
+    for name in earlier { write_file("plans/{name}", "an earlier run's") }
+    own = spare_names.first_where(name => not earlier.has(name)) else panic("none is free")
+    process = launch_with_four()
+    var work = saved_work(), is_first_notice = true
+    for turn in turns {
+      target = "plans/{spare_names[turn.spare]}"
+      if turn.fate is not :stays and read_file(target) is not none {
+        destination = if turn.fate is :removed { "elsewhere.json" } else { answers_file }
+        remove_folder(destination)
+        rename_file(target, destination)
+        earlier.retain(name => name != spare_names[turn.spare])
+      }
+
+      turn.to_answers.befall(answers_file)
+      process.type_text(turn.move.make(edit work))
+      if turn.move is not :scroll { is_first_notice = false }
+      scenarios.wait(2s)
+
+      shown = screen(process)
+      is_unsaved = shown.contains("Not saved")
+      expect files_with(work) == [if is_unsaved { own } else { "answers.json" }]
+      expect shown.contains("Added 4 projects.") == is_first_notice
+      for name in spare_names {
+        is_named = if name == own { is_unsaved } else { is_first_notice and earlier.has(name) }
+        expect shown.contains(name) == is_named
+      }
+    }
+  })
+}
