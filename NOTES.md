@@ -18,6 +18,7 @@ None.
 12. A project that's set aside never takes a place or appears in a question. The others' places are exactly those that all my standing answers allow among them.
 13. Reversing an answer changes no other answer, no project, and not how many places I've asked for.
 14. However the program stops, the next run has either the old answer or the reversed one, and never both or neither.
+15. A run never keeps its work under the name of a spare file that was there when it started.
 
 ## Other rules
 - "Equal" is exact: if A equals B and B equals C, then A equals C, and whatever is above one is above all three.
@@ -43,8 +44,8 @@ None.
 - ranking.txt is written at the start of a run, just after each save of answers.json, and at `s`. A kill between the two saves leaves it one change behind until the next run. If it's removed or changed during a run, it's written again within a second.
 - If ranking.txt can't be written, it's tried each second, and leaving fails. It isn't saved if a link makes it the same file as answers.json or a spare file.
 - If the answers can't be saved, a warning stays on the screen and the save is tried each second. Meanwhile ranking.txt waits, unless I press `s`.
-- If a run's spare file is removed or changed from outside, it's no longer that run's, and the work goes to the lowest number that's then free.
-- The notice of earlier runs' spare files stays until the next notice replaces it, as at an answer. They aren't read.
+- If a run's spare file is removed or changed from outside, it's no longer that run's, and the work goes to the lowest number that's then free and wasn't taken when the run started.
+- The notice of earlier runs' spare files stays until the next notice replaces it, as at an answer. It stops naming a file within a second of its going, even if it comes back. They aren't read.
 - If a run can't remove its spare file, the screen says so, it's tried each second, and leaving fails.
 - If a bug stops a change, the screen goes back to how it was and says so. The files follow within a second.
 - If answers.json is removed during a run, it's written again within a second. If something else changes it, that's noticed as soon. It's left as it is, and the answers count as not saved until it's moved away, or this run's spare file is renamed to it. Nor are they saved if a link makes it the same file as a spare one.

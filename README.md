@@ -6,9 +6,9 @@ Ranks a list of projects by asking which of two matters more. It skips every pai
     printf 'Search\nBilling\nExport\nDark mode\n' > tmp/projects.txt
     tmp/main tmp/plans --add tmp/projects.txt
 
-The first argument is a folder for your work. Every change is saved there at once, in answers.json, and `tmp/main tmp/plans` carries on where you left off. The ranking is kept up to date beside it, in ranking.txt, and the screen says so for as long as that can't be written. `--add` reads a project from each line of a file, and `--top 5` settles five places instead of ten. If answers.json is changed during a run, the program warns you, and saves nothing over it.
+The first argument is a folder for your work. Every change is saved there at once, in answers.json, and `tmp/main tmp/plans` carries on where you left off. The ranking is kept up to date beside it, in ranking.txt, and the screen says so for as long as that can't be written. `--add` reads a project from each line of a file, and `--top 5` settles five places instead of ten. If answers.json is changed during a run, the program warns you, and saves nothing over it. Quitting and starting again opens the changed file.
 
-While answers.json can't be saved, for that or any other reason, your work is kept beside it in a spare file, answers-unsaved-N.json, with the lowest N that's free. The warning names that file, and so does the error if you leave. Rename it to answers.json to bring the work back. A run removes its own spare file once answers.json has the work again. It leaves any others alone, and says at its start that they're there. If the spare file can't be written either, as on a full disk, the warning says that your answers aren't on the disk. They're then printed when you leave, so closing the window or killing the program can lose them.
+While answers.json can't be saved, for that or any other reason, your work is kept beside it in a spare file, answers-unsaved-N.json, with the lowest N that's free and wasn't taken when the run started. The warning names that file, and so does the error if you leave. To bring a spare file's work back, quit before renaming it to answers.json, and then start again. Renaming replaces the work now shown, which is what answers.json has, and doesn't merge the two. A run removes its own spare file once answers.json has the work again. It leaves any others alone, and says at its start that they're there. If the spare file can't be written either, as on a full disk, the warning says that your answers aren't on the disk. They're then printed when you leave, so closing the window or killing the program can lose them.
 
 | Key | What it does |
 |-|-|

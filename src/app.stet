@@ -18,6 +18,16 @@ pub type AnswersSave =
 // How the last attempt to save the ranking went.
 pub type RankingSave = not_tried | done | failed(reason: Text)
 
+pub data Notice {
+  // The spare files that earlier runs left, and that are still there. Only a run's first notice has
+  // any.
+  earlier_spares: List<Text> = [],
+  // What came of the last thing that the user did.
+  text: Text = "",
+}
+
+pub fn Notice.new(take text: Text) -> Notice { Notice { text } }
+
 pub data App {
   work: Survey = Survey.new(),
   dialog: Dialog = :closed,
@@ -27,8 +37,7 @@ pub data App {
   new_name: Text = "",
   // A position in `matching_answers` or `matching_projects`.
   selected: Size = 0,
-  // What came of the last thing that the user did.
-  notice: Text = "",
+  notice: Notice = Notice {},
   answers_save: AnswersSave = :done,
   ranking_save: RankingSave = :not_tried,
 }
@@ -39,7 +48,7 @@ pub fn App.open(edit self, dialog: Dialog) {
   @dialog = dialog
   @typed.clear()
   @selected = 0
-  @notice.clear()
+  @notice = Notice {}
 }
 
 // Adds a project for each typed line, so that a list can be pasted. A line that's refused stays in
@@ -55,10 +64,11 @@ pub fn App.add_typed(edit self) {
   if lines.is_empty() { return @typed.clear() }
 
   var refused = List<Text>()
-  @notice = if lines.size == 1 { "Added {lines[0]}." } else { "Added {lines.size} projects." }
+  @notice =
+    Notice(if lines.size == 1 { "Added {lines[0]}." } else { "Added {lines.size} projects." })
   for line in lines {
     @work.add_project(line) catch problem {
-      if refused.is_empty() { @notice = "Not added: {problem.message}." }
+      if refused.is_empty() { @notice = Notice("Not added: {problem.message}.") }
       refused.push(line)
     }
   }
@@ -77,7 +87,7 @@ pub fn App.answer(edit self, choice: Choice) {
   }
 
   given = @work.answer(choice) else return
-  @notice = report.answer_text(@work, given)
+  @notice = Notice(report.answer_text(@work, given))
 }
 
 pub fn App.postpone(edit self) {
@@ -90,11 +100,13 @@ pub fn App.postpone(edit self) {
 
   pair = @work.question() else return
   @work.postpone(pair)
-  @notice = if @work.question() == pair {
-    "No other question can help until this one is answered."
-  } else {
-    "Postponed: {@work.name(pair.left)} or {@work.name(pair.right)}"
-  }
+  @notice = Notice(
+    if @work.question() == pair {
+      "No other question can help until this one is answered."
+    } else {
+      "Postponed: {@work.name(pair.left)} or {@work.name(pair.right)}"
+    }
+  )
 }
 
 // Returns the indexes of the answers that have every typed word, the newest first.
@@ -140,11 +152,9 @@ pub fn App.toggle_selected(edit self) {
   project = @selected_project() else return
   @work.toggle_aside(project)
   name = @work.name(project)
-  @notice = if @work.known.is_aside[project] {
-    "{name} is set aside."
-  } else {
-    "Brought back {name}."
-  }
+  @notice = Notice(
+    if @work.known.is_aside[project] { "{name} is set aside." } else { "Brought back {name}." }
+  )
 }
 
 pub fn App.begin_renaming(edit self) {
@@ -158,7 +168,7 @@ pub fn App.begin_renaming(edit self) {
   project = @selected_project() else return
   @dialog = :renaming(project)
   @new_name = @work.name(project)
-  @notice.clear()
+  @notice = Notice {}
 }
 
 // A name that's refused stays in the input to be corrected.
@@ -168,12 +178,12 @@ pub fn App.rename(edit self, project: Size) {
 
   former = Text(@work.name(project))
   @work.rename(project, @new_name) catch problem {
-    @notice = "Not renamed: {problem.message}."
+    @notice = Notice("Not renamed: {problem.message}.")
     return
   }
 
   @return_to_list(project)
-  @notice = "Renamed {former} to {@work.name(project)}."
+  @notice = Notice("Renamed {former} to {@work.name(project)}.")
 }
 
 // Selects the project, and empties the search if that would hide it.
@@ -181,7 +191,7 @@ pub fn App.return_to_list(edit self, project: Size) {
   claim identical(@work, old @work) and @dialog is :listing
 
   @dialog = :listing
-  @notice.clear()
+  @notice = Notice {}
   if not @matching_projects().has(project) { @typed.clear() }
   @selected = @matching_projects().find(project) else panic("an empty search finds every project")
 }
@@ -216,7 +226,7 @@ pub fn App.withdraw_newest(edit self) {
   }
 
   count = @work.known.answers.size
-  if count == 0 { @notice = "There's no answer to withdraw." } else { @withdraw(count - 1) }
+  if count == 0 { @notice = Notice("There's no answer to withdraw.") } else { @withdraw(count - 1) }
 }
 
 fn App.withdraw(edit self, index: Size) {
@@ -229,11 +239,13 @@ fn App.withdraw(edit self, index: Size) {
   reopened = ranking.open_pair_count(@work.known) - open_before
 
   // With projects set aside, an answer can lose its support though no remaining pair is reopened.
-  @notice = if @work.known.relation(given.first, given.second) is not :open {
-    "Withdrew {withdrawn}, but it still follows from your other answers."
-  } else {
-    "Withdrew {withdrawn}. {reopened.with_noun("pair is", "pairs are")} open again."
-  }
+  @notice = Notice(
+    if @work.known.relation(given.first, given.second) is not :open {
+      "Withdrew {withdrawn}, but it still follows from your other answers."
+    } else {
+      "Withdrew {withdrawn}. {reopened.with_noun("pair is", "pairs are")} open again."
+    }
+  )
 }
 
 // If the selected answer can't be reversed, the dialog stays open and says why.
@@ -251,16 +263,16 @@ pub fn App.reverse_selected(edit self) {
   index = @matching_answers().get(@selected) else return
   former = report.answer_text(@work, @work.known.answers[index])
   opposite = @work.reverse(index) catch problem {
-    @notice = match problem {
+    @notice = Notice(match problem {
       :tie => `An answer of "equal" can't be reversed: it has no other way round.`
       :implied => "Not reversed: your other answers also imply {former}."
-    }
+    })
 
     return
   }
 
   @open(:closed)
-  @notice = "Reversed. Now {report.answer_text(@work, opposite)}."
+  @notice = Notice("Reversed. Now {report.answer_text(@work, opposite)}.")
 }
 
 pub fn App.widen_top(edit self) {

@@ -7,7 +7,7 @@ import io
 import screen_io { ScreenIo }
 import terminal
 import extra/term_ui as ui
-import ./app { AnswersSave, App }
+import ./app { AnswersSave, App, Notice }
 import ./questions { Top }
 import ./ranking { Standing }
 import ./report
@@ -94,9 +94,9 @@ fn try_saving_ranking(folder: Path, edit state: App, document: Str) {
 fn save_on_request(folder: Path, edit state: App) {
   try_saving_ranking(folder, edit state, report.document(state.work))
   state.notice = if state.ranking_save is :done {
-    "Saved the ranking in {workspace.ranking_path(folder).display()}"
+    Notice("Saved the ranking in {workspace.ranking_path(folder).display()}")
   } else {
-    ""  // The warning says why, and goes away once it's saved.
+    Notice {}  // The warning says why, and goes away once it's saved.
   }
 }
 
@@ -106,6 +106,7 @@ fn run_on_screen(folder: Path, edit state: App) -> ui.Ending {
       // Ranking is the slow part of a pass, so the file, the question and the screen share it.
       standings = ranking.rank(draft.work.known)
       autosave(folder, edit draft, standings)
+      draft.notice.earlier_spares.retain(name => not workspace.is_spare_gone(folder, name))
       view.show(edit draft, standings, (edit current) => save_on_request(folder, edit current))
     })
   }) catch e {
@@ -144,13 +145,11 @@ fn run(options: Options) -> ui.Ending {
   _lock = workspace.lock(folder)
   var state = App { work: workspace.load(folder) }
   if options.top is some(top) { state.work.top = top }
-  var notices = List<Text>()
   if options.add is some(list) {
-    notices.push(workspace.add_list(folder, list.path(), edit state.work))
+    state.notice = Notice(workspace.add_list(folder, list.path(), edit state.work))
   }
 
-  if workspace.spares_notice(folder) is some(notice) { notices.push(notice) }
-  state.notice = notices.join("\n")
+  state.notice.earlier_spares = workspace.find_earlier_spares(folder)
 
   ending = run_on_screen(folder, edit state)
   save_on_leaving(folder, state.work)

@@ -23,6 +23,24 @@ fn SpareFile.holds(edit self, take contents: List<u8>) { @written.holds(contents
 
 fn SpareFile.forget(edit self) { self = SpareFile {} }
 
+// The spare files that were in the folder when this run started. The user knows those names as
+// other work, so this run doesn't use them even once they're free.
+shared port EarlierSpares = SpareNames { has, remember }
+default EarlierSpares = SpareNames {}
+
+type SpareNames { names: List<Text> = [] }
+
+fn SpareNames.has(self, name: Str) -> Bool { @names.has(name) }
+
+fn SpareNames.remember(edit self, take names: List<Text>) { @names = names }
+
+// Call this as a run starts. It returns the names of the spare files that are there.
+pub fn find_earlier_spares(folder: Path) -> List<Text> {
+  names = spare_names(folder)
+  EarlierSpares.remember(names)
+  names
+}
+
 spec fn is_spare_of(work: Survey, folder: Path, name: Str, path: Path, contents: [u8]) -> Bool {
   path == spare_path(folder, name) and contents == saved.encode(work).bytes
 }
@@ -62,13 +80,17 @@ pub fn save_spare(folder: Path, work: Survey) -> Text {
 
 fn save_new_spare(folder: Path, contents: [u8]) -> Text {
   var number = 1
-  while io.exists(spare_path(folder, spare_name(number))) { number += 1 }
+  while is_taken(folder, spare_name(number)) { number += 1 }
 
   name = spare_name(number)
   OwnSpare.may_hold(name, [copy contents])
   io.save_new(spare_path(folder, name), contents, wait: 0s)
   OwnSpare.holds(contents)
   name
+}
+
+fn is_taken(folder: Path, name: Str) -> Bool {
+  EarlierSpares.has(name) or io.exists(spare_path(folder, name))
 }
 
 pub fn remove_spare(folder: Path) {
@@ -89,11 +111,10 @@ fn read_own_spare(folder: Path) -> (Text, List<u8>)? {
   if OwnSpare.is_own(found) { (name, found) } else { none }
 }
 
-// Returns a notice of the spare files that are in the folder, if there are any.
-pub fn spares_notice(folder: Path) -> Text? {
-  names = spare_names(folder)
-  if names.is_empty() { return none }
-  "An earlier run left unsaved work in {names.join(", ")}."
+// A file that can't be looked up isn't known to be gone.
+pub fn is_spare_gone(folder: Path, name: Str) -> Bool {
+  is_there = io.exists(spare_path(folder, name)) catch _ { return false }
+  not is_there
 }
 
 // Returns the name of the spare file that the path leads to, if there is one.

@@ -1,7 +1,7 @@
 // What the screen shows, and what each key does.
 import extra/term_ui as ui
 import extra/tui { Run, Style }
-import ./app { App }
+import ./app { App, Notice }
 import ./questions { Pair }
 import ./ranking { Standing }
 import ./report
@@ -33,7 +33,7 @@ pub fn show(edit state: App, standings: [Standing], save_ranking: fn(edit App)) 
   }
 
   ui.text(
-    if state.dialog is :closed { state.notice } else { "" },
+    if state.dialog is :closed { notice_text(state.notice) } else { "" },
     style: notice_style,
     align: :center,
   )
@@ -49,6 +49,14 @@ pub fn show(edit state: App, standings: [Standing], save_ranking: fn(edit App)) 
     :listing => projects_dialog(edit state, standings)
     :renaming(project) => rename_dialog(edit state, project)
   }
+}
+
+fn notice_text(notice: Notice) -> Text {
+  if notice.earlier_spares.is_empty() { return notice.text }
+  which = if notice.earlier_spares.size == 1 { "it" } else { "one" }
+  spares = "An earlier run left unsaved work in {notice.earlier_spares.join(", ")}.\n"
+    + "Quit before renaming {which} to answers.json. Renaming replaces the work now shown."
+  if notice.text.is_empty() { spares } else { "{notice.text}\n{spares}" }
 }
 
 fn warnings(state: App) {
@@ -136,7 +144,7 @@ fn add_dialog(edit state: App) {
     warnings(state)
     hint = "Type a name, or paste a list"
     if ui.text_input("name", edit state.typed, placeholder: hint, max_rows: 5) { state.add_typed() }
-    ui.text(state.notice, style: notice_style)
+    ui.text(state.notice.text, style: notice_style)
     ui.label("Enter add  Esc done", style: muted)
     if ui.is_pressed(:escape) { state.open(:closed) }
   })
@@ -162,7 +170,7 @@ fn withdraw_dialog(edit state: App) {
       ui.text("{"{index + 1}".pad_start(4)}  {text}")
     })
 
-    if not state.notice.is_empty() { ui.text(state.notice, style: notice_style) }
+    if not state.notice.text.is_empty() { ui.text(state.notice.text, style: notice_style) }
     ui.label("↑ ↓ choose  Enter withdraw  Ctrl-R reverse  Esc cancel", style: muted)
     if is_entered { state.withdraw_selected() }
     if ui.is_pressed(:char('r'), mods: :ctrl) { state.reverse_selected() }
@@ -182,7 +190,7 @@ fn projects_dialog(edit state: App, standings: [Standing]) {
       ui.text("{places[project]}  {state.work.name(project)}")
     })
 
-    ui.text(state.notice, style: notice_style)
+    ui.text(state.notice.text, style: notice_style)
     is_aside = matching.get(state.selected) is some(project) and state.work.known.is_aside[project]
     action = if is_aside { "bring back" } else { "set aside" }
     ui.label("↑ ↓ choose  Enter {action}  Ctrl-R rename  Esc done", style: muted)
@@ -198,7 +206,7 @@ fn rename_dialog(edit state: App, project: Size) {
 
     // A field of one row would turn a pasted line break into a space, and it has to be refused.
     is_entered = ui.text_input("new name", edit state.new_name, max_rows: 5)
-    ui.text(state.notice, style: notice_style)
+    ui.text(state.notice.text, style: notice_style)
     ui.label("Enter accept  Esc cancel", style: muted)
     if is_entered { state.rename(project) }
     if ui.is_pressed(:escape) { state.return_to_list(project) }

@@ -122,9 +122,9 @@ pub fn save_changes(folder: Path, work: Survey) {
   if read_answers(folder) is some(found) {
     // The user may have renamed this run's spare file to answers.json.
     if not OnDisk.is_own(found) and not OwnSpare.is_own(found) {
-      fail Unusable {
-        message: "something else changed {path.display()}, which has to be moved away first",
-      }
+      advice: LogLine =
+        "which has to be moved away first, or quit and start again to open that file"
+      fail Unusable { message: "something else changed {path.display()}, {advice}" }
     }
 
     // Before a spare file is removed, this run has to have synced the work here itself.
