@@ -18,8 +18,8 @@ const ctrl_u = "\x15"
 const add_three = "aSearch\rBilling\rExport\r{escape}"
 const leave_full_screen = "\x1b[?1049l"
 
-fn screen(process: HostProcess) -> Text {
-  var pane = tui.Pane.new(80, 24, 0)
+fn screen(process: HostProcess, columns: Int = 80, rows: Int = 24) -> Text {
+  var pane = tui.Pane.new(columns, rows, 0)
   _ = pane.push(process.terminal_output().bytes)
   pane.frame(0).text()
 }
@@ -499,9 +499,9 @@ test "no key with Alt closes a dialog or changes the work" with scenarios {
 
 // Starts on four projects, where the keys 1, 2, 1 give Search > Billing, Dark mode > Export and
 // Search > Dark mode.
-fn launch_with_four() -> HostProcess {
+fn launch_with_four(folder: Str = "plans") -> HostProcess {
   write_file("list.txt", "Search\nBilling\nExport\nDark mode\n")
-  launch("plans --add list.txt")
+  launch("{folder} --add list.txt")
 }
 
 test "a blank line in the Add dialog doesn't turn the next name into commands" with scenarios {
@@ -703,9 +703,9 @@ const first_spare = "plans/answers-unsaved-1.json"
 const second_spare = "plans/answers-unsaved-2.json"
 
 // Corrects a name from outside, and returns what answers.json then has.
-fn edit_answers_file() -> Text {
-  edited = (read_file(answers_file) else panic("nothing was saved")).replace("Export", "Exports")
-  write_file(answers_file, edited)
+fn edit_answers_file(path: Str = answers_file) -> Text {
+  edited = (read_file(path) else panic("nothing was saved")).replace("Export", "Exports")
+  write_file(path, edited)
   edited
 }
 
@@ -1374,5 +1374,38 @@ test "an earlier run's spare name never gets this run's work, and no name outlas
         expect shown.contains(name) == is_named
       }
     }
+  })
+}
+
+// Gives the window this size, types the keys and returns the screen.
+fn screen_at(process: HostProcess, size: (Int, Int), keys: Str = "") -> Text {
+  (columns, rows) = size
+  process.resize(columns, rows)
+  type_all(process, keys)
+  screen(process, columns, rows)
+}
+
+test "a short window says that the answers aren't on the disk, in a dialog too" with scenarios {
+  scenarios.run(main, autostart: false, () => {
+    process = launch_with_four()
+    press(process, "1", "Search > Billing")
+    scenarios.main_host().run_function(() => {
+      io.rename("plans", "moved") catch e { panic("{e}") }
+    })
+
+    shown = screen_at(process, each((80, 15), (40, 8)), "2{each("", "a", "w", "l")}")
+    expect shown.contains("Your answers aren't on the disk")
+  })
+}
+
+test "a short window names the spare file, however long the folder's name is" with scenarios {
+  scenarios.run(main, autostart: false, () => {
+    folder = "p".repeat(200)
+    first = launch_with_four(folder)
+    press(first, "1", "Search > Billing")
+    _ = edit_answers_file("{folder}/answers.json")
+    expect screen_at(first, each((80, 16), (40, 8)), "2").contains("answers-unsaved-1.json")
+    expect quit(first) == 1
+    expect screen_at(launch_with_four(folder), (80, 14)).contains("answers-unsaved-1.json")
   })
 }
