@@ -672,3 +672,49 @@ test "Ctrl-R does nothing with no answer selected, on the main screen or with Al
   before = copy state
   expect press_in(edit session, edit state, key) == screen and state == before
 }
+
+// README.md gives 40 by 8 as the smallest window.
+type Columns = Int where 40 <= it <= 100
+type Rows = Int where 8 <= it <= 30
+type Step = typing(Typing) | event(u8) | resize(Columns, Rows)
+type Steps = List<Step> where it.size <= 6
+
+// Draws the screen after each step, which always has to show the text on one row.
+fn expect_always_shown(edit session: ui.Session, edit state: App, steps: [Step], text: Str) {
+  expect render(edit session, edit state).contains(text)
+  for step in steps {
+    match step {
+      :typing(typing) => session.send_keys(typing.keys())
+      :event(choice) => {
+        events = session.active_events()
+        session.send_event(events[choice % events.size])
+      }
+      :resize(columns, rows) => session.resize((columns, rows))
+    }
+
+    expect render(edit session, edit state).contains(text)
+  }
+}
+
+test "whatever else is on the screen, it says where unsaved answers are" (
+  size: (Columns, Rows),
+  folder_length: u8,
+  name_length: u8,
+  spare_number: u16?,
+  steps: Steps,
+) {
+  set_time_limit(120s)
+  folder = "p".repeat(Int(folder_length))
+  var state = app_with(["A{" a".repeat(Int(name_length))}", "B", "C"])
+  spare = spare_number.map(number => "answers-unsaved-{Int(number) + 1}.json")
+  state.ranking_save = :failed("{folder} is full")
+  state.answers_save = if spare is some(name) {
+    :in_spare("{folder} has changed", name)
+  } else {
+    :not_on_disk("{folder} is full", "{folder} is full")
+  }
+
+  var session = ui.Session.new(size)
+  session.send_keys(each("1", "1a", "1w", "1l", "1l{ctrl_r}"))
+  expect_always_shown(edit session, edit state, steps, spare else "Your answers aren't on the disk")
+}
