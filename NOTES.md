@@ -19,6 +19,7 @@ None.
 13. Reversing an answer changes no other answer, no project, and not how many places I've asked for.
 14. However the program stops, the next run has either the old answer or the reversed one, and never both or neither.
 15. A run never keeps its work under the name of a spare file that was there when it started.
+16. While my answers can't be saved, any window of at least 40 by 8 says where they are, or that they aren't on the disk.
 
 ## Other rules
 - "Equal" is exact: if A equals B and B equals C, then A equals C, and whatever is above one is above all three.

@@ -1,7 +1,7 @@
 // What the screen shows, and what each key does.
 import extra/term_ui as ui
 import extra/tui { Run, Style }
-import ./app { App, Notice }
+import ./app { AnswersSave, App, Notice }
 import ./questions { Pair }
 import ./ranking { Standing }
 import ./report
@@ -49,27 +49,47 @@ pub fn show(edit state: App, standings: [Standing], save_ranking: fn(edit App)) 
     :listing => projects_dialog(edit state, standings)
     :renaming(project) => rename_dialog(edit state, project)
   }
+
+  // A small dialog can cut its warnings off or scroll them away, so the last row repeats this one.
+  if state.dialog is not :closed {
+    ui.overlay(:bottom_left, width: :fill, () => whereabouts(state.answers_save))
+  }
 }
 
+// The spare files come first, since a short window cuts off the end.
 fn notice_text(notice: Notice) -> Text {
   if notice.earlier_spares.is_empty() { return notice.text }
   which = if notice.earlier_spares.size == 1 { "it" } else { "one" }
   spares = "An earlier run left unsaved work in {notice.earlier_spares.join(", ")}.\n"
     + "Quit before renaming {which} to answers.json. Renaming replaces the work now shown."
-  if notice.text.is_empty() { spares } else { "{notice.text}\n{spares}" }
+  if notice.text.is_empty() { spares } else { "{spares}\n{notice.text}" }
 }
 
 fn warnings(state: App) {
+  whereabouts(state.answers_save)
   match state.answers_save {
     :done => {}
     :spare_left(reason) => warn("Can't remove the spare file, which isn't needed now: {reason}")
-    :in_spare(reason, name) => warn("Not saved: {reason}\nYour work is kept in {name}.")
+    :in_spare(reason, _) => warn("Not saved: {reason}")
     :not_on_disk(reason, spare_reason) => {
-      warn("Not saved: {reason}\nYour answers aren't on the disk: {spare_reason}")
+      warn("Not saved: {reason}\nNor in a spare file: {spare_reason}")
     }
   }
 
   if state.ranking_save is :failed(reason) { warn("Can't save the ranking: {reason}") }
+}
+
+// Says where unsaved answers are. It has to fit one row of 40 columns, since a small window can cut
+// off anything longer.
+fn whereabouts(outcome: AnswersSave) {
+  match outcome {
+    :done | :spare_left(_) => {}
+    :in_spare(_, name) => ui.with_size(height: :fixed(1), (columns, _) => {
+      sentence = "Your work is kept in {name}."
+      warn(if sentence.size <= columns { sentence } else { "Kept in {name}." })
+    })
+    :not_on_disk(_, _) => warn("Your answers aren't on the disk.")
+  }
 }
 
 fn warn(text: Str) { ui.text(text, style: warning_style) }
