@@ -1409,3 +1409,20 @@ test "a short window names the spare file, however long the folder's name is" wi
     expect screen_at(launch_with_four(folder), (80, 14)).contains("answers-unsaved-1.json")
   })
 }
+
+test "a first run doesn't replace a ranking.txt of mine, but a later one does" with scenarios {
+  scenarios.run(main, autostart: false, () => {
+    write_file(ranking_file, "My notes\n")
+    write_file("list.txt", "Search\nBilling\nExport\nDark mode\n")
+    refused = start_command("plans --add list.txt", has_terminal: true)
+    exit_code = refused.wait_for_exit(1s)
+    expect read_file(ranking_file) == "My notes\n" and read_file(answers_file) is none
+    expect exit_code == 1 and refused.terminal_output().contains(ranking_file)
+    expect refused.terminal_output().contains("move it away or choose another folder")
+
+    rename_file(ranking_file, "notes.txt")
+    expect quit(launch_with_four()) == 0
+    write_file(ranking_file, "My notes\n")
+    expect is_ranking_shown(screen(launch_with_four()))
+  })
+}
