@@ -1426,3 +1426,49 @@ test "a first run doesn't replace a ranking.txt of mine, but a later one does" w
     expect is_ranking_shown(screen(launch_with_four()))
   })
 }
+
+// What a run may find under the name ranking.txt.
+type Found = nothing | empty | notes | link_to_notes | broken_link | link_out | link_loop | folder
+
+fn Found.put(self) {
+  match self {
+    :nothing => {}
+    :empty => write_file(ranking_file, "")
+    :notes => write_file(ranking_file, each("\n", "My notes\n"))
+    :link_to_notes => make_link("notes.txt", "plans/ranking.txt")
+    :broken_link => make_link("missing.txt", "plans/ranking.txt")
+    :link_out => make_link("../notes.txt", "plans/ranking.txt")
+    :link_loop => make_link("ranking.txt", "plans/ranking.txt")
+    :folder => put_folder_at(ranking_file)
+  }
+}
+
+fn all_files() -> Map<Text, List<u8>> { scenarios.main_host().edit_disk(disk => copy disk.files) }
+
+test "in a folder with no work, a run is refused exactly when it would destroy something"
+    with scenarios {
+  scenarios.run(main, autostart: false, () => {
+    for path in ["notes.txt", "plans/notes.txt"] { write_file(path, "My notes\n") }
+    found = each(Found.all)
+    found.put()
+    (beside, is_work) = each(
+      ("answers.json", true),
+      ("answers-unsaved-7.json", true),
+      ("answers-unsaved-old.json", false),
+    )
+    write_file("plans/{beside}", saved.encode(Survey.new()))
+    before = all_files()
+
+    exit_code = start_command("plans", has_terminal: true).wait_for_exit(2s)
+    after = all_files()
+    if not is_work {
+      for path, contents in before { expect contents.is_empty() or after.get(path) == contents }
+    }
+
+    if not is_work and found is :notes | :link_to_notes {
+      expect exit_code == 1 and after == before
+    } else {
+      expect exit_code is none and read_file(answers_file) is not none
+    }
+  })
+}
