@@ -8,6 +8,8 @@ Ranks a list of projects by asking which of two matters more. It skips every pai
 
 The first argument is a folder for your work. Every change is saved there at once, in answers.json, and `tmp/main tmp/plans` carries on where you left off. The ranking is kept up to date beside it, in ranking.txt, and the screen says so for as long as that can't be written. `--add` reads a project from each line of a file, and `--top 5` settles five places instead of ten. If answers.json is changed during a run, the program warns you, and saves nothing over it. Quitting and starting again opens the changed file.
 
+If ranking.txt is an ordinary file that isn't empty, and the folder has neither answers.json nor a spare file, the program takes it for yours. It refuses to start and changes nothing, so move that file away or choose another folder. That's the limit of the protection: in a folder that has either, or once a run has started, ranking.txt is replaced whoever wrote it.
+
 While answers.json can't be saved, for that or any other reason, your work is kept beside it in a spare file, answers-unsaved-N.json, with the lowest N that's free and wasn't taken when the run started. The warning names that file, and so does the error if you leave. To bring a spare file's work back, quit before renaming it to answers.json, and then start again. Renaming replaces the work now shown, which is what answers.json has, and doesn't merge the two. A run removes its own spare file once answers.json has the work again. It leaves any others alone, and says at its start that they're there. If the spare file can't be written either, as on a full disk, the warning says that your answers aren't on the disk. They're then printed when you leave, so closing the window or killing the program can lose them. In any window of at least 40 columns by 8 rows, with or without a dialog, the warning shows the spare file's whole name or says that your answers aren't on the disk. The rest of it may be cut off.
 
 | Key | What it does |
@@ -63,7 +65,7 @@ A renamed project keeps its answers, postponements and place. Its old name becom
 The proofs don't rule out a panic. Nor do they cover which key does what, what the screen shows, or the text that goes in the files. These are tested:
 - **The screen and its keys.** After random keys, the cards, the ranking, the count and the answers are compared with a model that lists every possible ranking of up to five projects. Random typing and pasting in the Add dialog has to leave it open, and the answers alone. So do random keys in the Projects dialog. Scrolling, colors, searching the answers and the projects, which answer or project is selected, the notices and the warnings have examples. In random windows from 40 by 8 up, and after random keys in each dialog, the warning has to say where your answers are.
 - **The lines of ranking.txt.** Over random work they're read back, and have to keep every standing answer, mark exactly the unsettled places, give the exact count and end with the projects that are set aside. That's against the model for up to five projects, and against the proved conclusions for fourteen. After random keys and outside changes, the file has to match the screen unless there's a warning.
-- **Saving and loading.** Your work reads back the same, and outlasts simulated kills, power cuts, full disks, panics, two runs at once and outside changes to answers.json and the spare files. A reversal that's cut short leaves the old answer or the reversed one. It's only tested that every change is saved, that the screen shows how the save went, that the lock keeps a second run out, that the lowest free spare file is chosen, that a link can't make the ranking overwrite the answers, and that a run never mistakes someone else's file for its own. An outside change in the instant between reading a file and replacing it is overwritten, and any other takes up to a second to be noticed.
+- **Saving and loading.** Your work reads back the same, and outlasts simulated kills, power cuts, full disks, panics, two runs at once and outside changes to answers.json and the spare files. A reversal that's cut short leaves the old answer or the reversed one. It's only tested that every change is saved, that the screen shows how the save went, that the lock keeps a second run out, that the lowest free spare file is chosen and never one that was there at the start, that a first run leaves your own ranking.txt alone, that a link can't make the ranking overwrite the answers, and that a run never mistakes someone else's file for its own. An outside change in the instant between reading a file and replacing it is overwritten, and any other takes up to a second to be noticed.
 - That adding a project, renaming one and changing the top take effect, which new names are refused, the count of pairs that are open again, how a list is split into names, which names count as blank or the same, and the number of questions.
 
 What's read from answers.json is checked each time it's loaded.

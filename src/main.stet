@@ -149,6 +149,7 @@ fn run(options: Options) -> ui.Ending {
     state.notice = Notice(workspace.add_list(folder, list.path(), edit state.work))
   }
 
+  workspace.refuse_foreign_ranking(folder)
   state.notice.earlier_spares = workspace.find_earlier_spares(folder)
 
   ending = run_on_screen(folder, edit state)

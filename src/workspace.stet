@@ -35,6 +35,20 @@ pub fn load(folder: Path) -> Survey {
   }
 }
 
+// In a folder that has no work, ranking.txt can only be someone else's.
+pub fn refuse_foreign_ranking(folder: Path) {
+  if io.exists(answers_path(folder)) or not spare_names(folder).is_empty() { return }
+
+  // Nothing can be saved through a link that loops or leaves the folder.
+  path = ranking_path(folder)
+  found = io.stat(path) catch io.Error { reason: :denied | :invalid, .. } { none }
+  if found is some(stat) and stat.kind is :file and stat.size > 0 {
+    fail Unusable {
+      message: "the ranking would replace {path.display()}, so move it away or choose another folder",
+    }
+  }
+}
+
 // Adds a project for each line of the file, and returns a notice. It skips those that are already
 // there, so the same list can be added again after it has grown.
 pub fn add_list(folder: Path, list: Path, edit work: Survey) -> Text {
