@@ -1472,3 +1472,34 @@ test "in a folder with no work, a run is refused exactly when it would destroy s
     }
   })
 }
+
+const empty_name_field = "Type a name, or paste a list"
+
+test "a name that's already listed doesn't swallow the next one" with scenarios {
+  scenarios.run(main, autostart: false, () => {
+    process = launch_with_four()
+    lines = "Alpha\rSearch\rBeta\rGamma\r"
+    type_all(process, each("a{lines}", "a\x1b[200~{lines}\x1b[201~\r"))
+    expect saved_work().list.names[4..] == ["Alpha", "Beta", "Gamma"]
+    shown = screen(process)
+    expect shown.contains(empty_name_field) and shown.contains("1 name was refused: Search")
+    expect shown.contains("already on the list")
+
+    type_all(process, "{escape}a")
+    expect screen(process).contains(empty_name_field) and not screen(process).contains("refused")
+    expect not screen(process).contains("Not added")
+  })
+}
+
+test "nor does one that has a direction mark or is set aside" with scenarios {
+  scenarios.run(main, autostart: false, () => {
+    process = launch_with_four()
+    type_all(process, toggle("billing"))
+    type_all(process, "aBe\u{202e}ta\rGamma\rbilling\r\rDelta\r")
+    expect saved_work().list.names[4..] == ["Gamma", "Delta"]
+    expect saved_work().names_aside() == ["Billing"]
+    expect screen(process).contains("2 names were refused. The latest: billing")
+    expect screen(process).contains("that project is on the list, but set aside")
+    expect not process.terminal_output().contains("\u{202e}")
+  })
+}
