@@ -718,3 +718,50 @@ test "whatever else is on the screen, it says where unsaved answers are" (
   session.send_keys(each("1", "1a", "1w", "1l", "1l{ctrl_r}"))
   expect_always_shown(edit session, edit state, steps, spare else "Your answers aren't on the disk")
 }
+
+// What can be entered in the Add dialog, once Billing is set aside.
+table Entry   | text: Str      | reason: Str {
+  fresh       | "New"          | ""
+  blank       | " "            | ""
+  listed      | "SEARCH"       | "already on the list"
+  aside       | "billing"      | "but set aside"
+  unprintable | "Be\u{202e}ta" | "control characters"
+}
+
+// As plain keys, CR is Enter. A vertical tab or a form feed would be Ctrl-K or Ctrl-L.
+table LineEnd | text: Str {
+  cr          | "\r"
+  cr_lf       | "\r\n"
+  lf          | "\n"
+  next_line   | "\u{85}"
+  line        | "\u{2028}"
+  paragraph   | "\u{2029}"
+}
+
+data EnteredLine { entry: Entry, end: LineEnd, is_marked_paste: Bool }
+type EnteredLines = List<EnteredLine> where it.size <= 8
+
+test "however names arrive, each becomes its own project or is counted as refused" (
+  lines: EnteredLines,
+) {
+  var state = app_with_four(), added = List<Text>(), refused = List<Entry>()
+  var pieces: List<Text> = ["lbilling\r{lone_escape}a"]
+  for number, line in lines {
+    name = if line.entry is :fresh { "{line.entry.text} {number}" } else { Text(line.entry.text) }
+    if line.entry is :fresh { added.push(name) }
+    if line.entry is not :fresh | :blank { refused.push(line.entry) }
+    keys = "{name}{line.end.text}"
+    pieces.push(if line.is_marked_paste { "\x1b[200~{keys}\x1b[201~" } else { keys })
+  }
+
+  pieces.push("\r")
+  screen = press_each(edit state, pieces.map(piece => piece[..]))
+  expect state.work.list.names[4..] == added and state.typed.is_empty()
+  if refused.last() is some(latest) {
+    expect screen.contains(" {refused.size.with_noun("name was", "names were")} refused")
+    expect screen.contains(": {latest.text.cut_text("\u{202e}").0}")
+    expect screen.contains(latest.reason)
+  } else {
+    expect not screen.contains("refused")
+  }
+}
