@@ -20,6 +20,7 @@ None.
 14. However the program stops, the next run has either the old answer or the reversed one, and never both or neither.
 15. A run never keeps its work under the name of a spare file that was there when it started.
 16. While my answers can't be saved, any window of at least 40 by 8 says where they are, or that they aren't on the disk.
+17. Each name that I enter, or list for `--add`, becomes its own project unless I'm told otherwise. Two names are never joined.
 
 ## Other rules
 - "Equal" is exact: if A equals B and B equals C, then A equals C, and whatever is above one is above all three.
@@ -40,7 +41,8 @@ None.
 - Names that differ only in case or spacing are one project. Spacing is tidied, byte-order marks are dropped, and a name with control characters or direction marks is refused.
 - A key with Alt is never a command. In a dialog it can only edit the text. Esc and another key within 50 ms count as one such key.
 - Characters that can't be seen, such as a zero-width space, stay in a name, since some scripts need them. But they don't make a new name differ from another or from a blank, and a search ignores them. Such names that are already in answers.json are kept.
-- In a list that's read or pasted, any of Unicode's line breaks ends a name, even a bare CR.
+- In a list that's read or pasted, any of Unicode's line breaks ends a name, even a bare CR. But in a paste that arrives as plain keys, a vertical tab or a form feed can't be told from Ctrl-K or Ctrl-L, and acts as that key.
+- The Add dialog counts a name each time that it's refused, and doesn't count blank lines. It shows up to three rows of the latest.
 - `--add` skips blank lines and projects that are already there. If any other line is refused, nothing is added. The folder's own answers.json, spare files and ranking.txt are refused as lists.
 - In deciding whether to start, a ranking.txt that's a link to a file in the folder counts as that file, since saving would replace it. Anything with the name of answers.json or of a spare file counts as one.
 - ranking.txt is written at the start of a run, just after each save of answers.json, and at `s`. A kill between the two saves leaves it one change behind until the next run. If it's removed or changed during a run, it's written again within a second.

@@ -17,7 +17,7 @@ While answers.json can't be saved, for that or any other reason, your work is ke
 | `←` or `1`, `→` or `2` | Picks the left or the right project |
 | `=` or `e` | Calls them equal |
 | `p` or Space | Postpones the question until no other is worth asking |
-| `a` | Adds projects, typed or pasted, until Esc. Enter on a blank line adds nothing |
+| `a` | Adds projects, typed or pasted, until Esc. Enter always empties the text, and adds nothing for a blank line. The dialog shows how many names it has refused, and the latest with its reason |
 | `l` | Lists the projects, until Esc. Type to search. Enter sets the selected one aside or brings it back, and Ctrl-R renames it |
 | `u` | Withdraws the newest answer |
 | `w` | Lists the answers. Type to search. Enter withdraws the selected one, and Ctrl-R reverses it |
@@ -63,7 +63,7 @@ A renamed project keeps its answers, postponements and place. Its old name becom
 
 ## What's only tested
 The proofs don't rule out a panic. Nor do they cover which key does what, what the screen shows, or the text that goes in the files. These are tested:
-- **The screen and its keys.** After random keys, the cards, the ranking, the count and the answers are compared with a model that lists every possible ranking of up to five projects. Random typing and pasting in the Add dialog has to leave it open, and the answers alone. So do random keys in the Projects dialog. Scrolling, colors, searching the answers and the projects, which answer or project is selected, the notices and the warnings have examples. In random windows from 40 by 8 up, and after random keys in each dialog, the warning has to say where your answers are.
+- **The screen and its keys.** After random keys, the cards, the ranking, the count and the answers are compared with a model that lists every possible ranking of up to five projects. Random typing and pasting in the Add dialog has to leave it open, and the answers alone. So do random keys in the Projects dialog. Of random names, sent as plain keys or as a paste, each has to become its own project or be counted as refused. Scrolling, colors, searching the answers and the projects, which answer or project is selected, the notices and the warnings have examples. In random windows from 40 by 8 up, and after random keys in each dialog, the warning has to say where your answers are.
 - **The lines of ranking.txt.** Over random work they're read back, and have to keep every standing answer, mark exactly the unsettled places, give the exact count and end with the projects that are set aside. That's against the model for up to five projects, and against the proved conclusions for fourteen. After random keys and outside changes, the file has to match the screen unless there's a warning.
 - **Saving and loading.** Your work reads back the same, and outlasts simulated kills, power cuts, full disks, panics, two runs at once and outside changes to answers.json and the spare files. A reversal that's cut short leaves the old answer or the reversed one. It's only tested that every change is saved, that the screen shows how the save went, that the lock keeps a second run out, that the lowest free spare file is chosen and never one that was there at the start, that a first run leaves your own ranking.txt alone, that a link can't make the ranking overwrite the answers, and that a run never mistakes someone else's file for its own. An outside change in the instant between reading a file and replacing it is overwritten, and any other takes up to a second to be noticed.
 - That adding a project, renaming one and changing the top take effect, which new names are refused, the count of pairs that are open again, how a list is split into names, which names count as blank or the same, and the number of questions.

@@ -1,6 +1,6 @@
 // The state of the interface, and what the user can do to it. Nothing here draws or saves.
 import unicode
-import ./projects
+import ./projects { BadName }
 import ./ranking
 import ./report
 import ./survey { Choice, Survey }
@@ -28,6 +28,8 @@ pub data Notice {
 
 pub fn Notice.new(take text: Text) -> Notice { Notice { text } }
 
+pub data Refusal { name: Text, problem: BadName }
+
 pub data App {
   work: Survey = Survey.new(),
   dialog: Dialog = :closed,
@@ -37,6 +39,8 @@ pub data App {
   new_name: Text = "",
   // A position in `matching_answers` or `matching_projects`.
   selected: Size = 0,
+  // The names that the Add dialog has refused since it opened, the latest last.
+  refusals: List<Refusal> = [],
   notice: Notice = Notice {},
   answers_save: AnswersSave = :done,
   ranking_save: RankingSave = :not_tried,
@@ -48,11 +52,12 @@ pub fn App.open(edit self, dialog: Dialog) {
   @dialog = dialog
   @typed.clear()
   @selected = 0
+  @refusals.clear()
   @notice = Notice {}
 }
 
-// Adds a project for each typed line, so that a list can be pasted. A line that's refused stays in
-// the input to be corrected.
+// Adds a project for each typed line, so that a list can be pasted. Even a refused line leaves the
+// input, since a paste can arrive as plain keys and its next name would be joined to that.
 pub fn App.add_typed(edit self) {
   claim @work.known.answers == old @work.known.answers and @work.postponed == old @work.postponed
   claim (old @work.list.names).is_prefix_of(@work.list.names)
@@ -61,19 +66,24 @@ pub fn App.add_typed(edit self) {
   claim @dialog == old @dialog
 
   lines = projects.lines_of(@typed).filter(line => not projects.appearance(line).is_empty())
-  if lines.is_empty() { return @typed.clear() }
+  @typed.clear()
+  if lines.is_empty() { return }
 
-  var refused = List<Text>()
-  @notice =
-    Notice(if lines.size == 1 { "Added {lines[0]}." } else { "Added {lines.size} projects." })
+  var added = List<Text>()
   for line in lines {
     @work.add_project(line) catch problem {
-      if refused.is_empty() { @notice = Notice("Not added: {problem.message}.") }
-      refused.push(line)
+      @refusals.push(Refusal { name: projects.tidy(line), problem })
+      continue
     }
+
+    added.push(line)
   }
 
-  @typed = refused.join("\n")
+  @notice = match added {
+    [] => Notice {}
+    [name] => Notice("Added {name}.")
+    else => Notice("Added {added.size} projects.")
+  }
 }
 
 pub fn App.answer(edit self, choice: Choice) {

@@ -1,7 +1,7 @@
 // What the screen shows, and what each key does.
 import extra/term_ui as ui
 import extra/tui { Run, Style }
-import ./app { AnswersSave, App, Notice }
+import ./app { AnswersSave, App, Notice, Refusal }
 import ./questions { Pair }
 import ./ranking { Standing }
 import ./report
@@ -165,8 +165,31 @@ fn add_dialog(edit state: App) {
     hint = "Type a name, or paste a list"
     if ui.text_input("name", edit state.typed, placeholder: hint, max_rows: 5) { state.add_typed() }
     ui.text(state.notice.text, style: notice_style)
+    refusals(state.refusals)
     ui.label("Enter add  Esc done", style: muted)
     if ui.is_pressed(:escape) { state.open(:closed) }
+
+    // Among plain keys the input would drop this line break, and so join two names.
+    ui.on_event(event => {
+      is_next_line = event is :unknown(bytes) and bytes == "\u{85}".bytes
+      if is_next_line { state.add_typed() }
+      is_next_line
+    })
+  })
+}
+
+fn refusals(refused: [Refusal]) {
+  latest = refused.last() else return
+  heading = if refused.size == 1 {
+    "1 name was refused"
+  } else {
+    "{refused.size} names were refused. The latest"
+  }
+
+  ui.column(style: notice_style, () => {
+    // A very long name mustn't push its reason out of sight.
+    ui.column(height: :at_most(3), () => ui.text("{heading}: {latest.name}"))
+    ui.text("Not added: {latest.problem.message}.")
   })
 }
 

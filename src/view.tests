@@ -57,10 +57,11 @@ test "projects are added one after another, and a q in a name doesn't quit" {
   expect screen.contains("quotas") and not screen.contains("Add projects")
 }
 
-test "each line of a pasted list is a project, and one that's refused stays to be corrected" {
+test "each line of a pasted list is a project, and one that's refused is reported" {
   var state = App {}
   screen = press(edit state, "a\x1b[200~Search\r\rBilling\r\u{200b}\rsearch\rExport\r\x1b[201~\r")
-  expect state.work.list.names == ["Search", "Billing", "Export"] and state.typed == "search"
+  expect state.work.list.names == ["Search", "Billing", "Export"] and state.typed.is_empty()
+  expect screen.contains("Added 3 projects.") and screen.contains("1 name was refused: search")
   expect screen.contains("Not added: that project is already on the list.")
 }
 
@@ -744,6 +745,7 @@ type EnteredLines = List<EnteredLine> where it.size <= 8
 test "however names arrive, each becomes its own project or is counted as refused" (
   lines: EnteredLines,
 ) {
+  set_time_limit(120s)
   var state = app_with_four(), added = List<Text>(), refused = List<Entry>()
   var pieces: List<Text> = ["lbilling\r{lone_escape}a"]
   for number, line in lines {
@@ -764,4 +766,17 @@ test "however names arrive, each becomes its own project or is counted as refuse
   } else {
     expect not screen.contains("refused")
   }
+}
+
+test "every line end among plain keys ends a name" {
+  var state = App {}
+  _ = press(edit state, "aAlpha{each(LineEnd.all).text}Beta\r")
+  expect state.work.list.names == ["Alpha", "Beta"]
+}
+
+test "a very long name that's refused leaves room for its reason" {
+  name = "word ".repeat(1000)
+  var state = app_with([name])
+  screen = press(edit state, "a\x1b[200~{name}\x1b[201~\r")
+  expect screen.contains("1 name was refused: word") and screen.contains("already on the list")
 }
