@@ -1503,3 +1503,30 @@ test "nor does one that has a direction mark or is set aside" with scenarios {
     expect not process.terminal_output().contains("\u{202e}")
   })
 }
+
+test "two lists are added in order, with one count" with scenarios {
+  scenarios.run(main, autostart: false, () => {
+    write_file("a.txt", "Search\nBilling")
+    write_file("b.txt", "billing\nExport\nDark mode\n")
+    process = launch("plans --add a.txt --add b.txt")
+    expect saved_work().list.names == ["Search", "Billing", "Export", "Dark mode"]
+    expect screen(process).contains("Added 4 projects, and skipped 1 already on the list.")
+    expect is_asking(process, "Search", "Billing")
+  })
+}
+
+test "if either of two lists is bad, it's named and no file changes" with scenarios {
+  scenarios.run(main, autostart: false, () => {
+    first = launch_with_four()
+    press(first, "1", "Search > Billing")
+    expect quit(first) == 0
+    write_file("c.txt", "Alerts\n")
+    before = all_files()
+
+    bad = each("none.txt", ranking_file)
+    lists = each("--add {bad} --add c.txt", "--add c.txt --add {bad}")
+    second = start_command("plans {lists}", has_terminal: true)
+    expect second.wait_for_exit(1s) == 1 and second.terminal_output().contains(bad)
+    expect all_files() == before
+  })
+}
