@@ -1530,3 +1530,43 @@ test "if either of two lists is bad, it's named and no file changes" with scenar
     expect all_files() == before
   })
 }
+
+type Flaw = missing | not_utf8 | unprintable
+type ProjectNumber = Int where 0 <= it < 6
+type ProjectNumbers = List<ProjectNumber> where it.size <= 4
+data ListFile { numbers: ProjectNumbers, has_last_break: Bool }
+type ListFiles = List<ListFile> where 1 <= it.size <= 4
+
+test "every name in every list is added or counted, or else the bad list is named and none is" (
+  lists: ListFiles,
+  flawed: (u8, Flaw)?,
+) with scenarios {
+  scenarios.run(main, autostart: false, () => {
+    var arguments = "plans", distinct = List<Text>()
+    for index, list in lists {
+      names = list.numbers.map(number => "Project {number}")
+      write_file("list{index}.txt", names.join("\n") + if list.has_last_break { "\n" } else { "" })
+      arguments.add(" --add list{index}.txt")
+      for name in names { distinct.push_unique(name) }
+    }
+
+    if flawed is some((choice, flaw)) {
+      bad = "list{Int(choice) % lists.size}.txt"
+      match flaw {
+        :missing => remove_file(bad)
+        :not_utf8 => write_file(bad, [0xff])
+        :unprintable => write_file(bad, "Alerts\n\x1b[2J")
+      }
+
+      result = run_command(arguments)
+      expect result.exit_code == 1 and result.stderr.contains(bad)
+      expect read_file(answers_file) is none
+    } else {
+      shown = screen(launch(arguments))
+      expect saved_work().list.names == distinct
+      skipped = lists.sum(list => list.numbers.size) - distinct.size
+      ending = if skipped == 0 { "." } else { ", and skipped {skipped} " }
+      expect shown.contains("Added {distinct.size.with_noun("project", "projects")}{ending}")
+    }
+  })
+}
