@@ -43,7 +43,7 @@ None.
 - Characters that can't be seen, such as a zero-width space, stay in a name, since some scripts need them. But they don't make a new name differ from another or from a blank, and a search ignores them. Such names that are already in answers.json are kept.
 - In a list that's read or pasted, any of Unicode's line breaks ends a name, even a bare CR. But in a paste that arrives as plain keys, a vertical tab or a form feed can't be told from Ctrl-K or Ctrl-L, and acts as that key.
 - The Add dialog counts a name each time that it's refused, and doesn't count blank lines. It shows up to three rows of the latest.
-- `--add` skips blank lines and projects that are already there. If any other line is refused, nothing is added. The folder's own answers.json, spare files and ranking.txt are refused as lists.
+- `--add` skips blank lines and projects that are already there. If any other line is refused, nothing is added from any list. The folder's own answers.json, spare files and ranking.txt are refused as lists.
 - In deciding whether to start, a ranking.txt that's a link to a file in the folder counts as that file, since saving would replace it. Anything with the name of answers.json or of a spare file counts as one.
 - ranking.txt is written at the start of a run, just after each save of answers.json, and at `s`. A kill between the two saves leaves it one change behind until the next run. If it's removed or changed during a run, it's written again within a second.
 - If ranking.txt can't be written, it's tried each second, and leaving fails. It isn't saved if a link makes it the same file as answers.json or a spare file.

@@ -6,7 +6,7 @@ Ranks a list of projects by asking which of two matters more. It skips every pai
     printf 'Search\nBilling\nExport\nDark mode\n' > tmp/projects.txt
     tmp/main tmp/plans --add tmp/projects.txt
 
-The first argument is a folder for your work. Every change is saved there at once, in answers.json, and `tmp/main tmp/plans` carries on where you left off. The ranking is kept up to date beside it, in ranking.txt, and the screen says so for as long as that can't be written. `--add` reads a project from each line of a file, and `--top 5` settles five places instead of ten. If answers.json is changed during a run, the program warns you, and saves nothing over it. Quitting and starting again opens the changed file.
+The first argument is a folder for your work. Every change is saved there at once, in answers.json, and `tmp/main tmp/plans` carries on where you left off. The ranking is kept up to date beside it, in ranking.txt, and the screen says so for as long as that can't be written. `--add` reads a project from each line of a file. It can be repeated, and the lists are added in the order given, or not at all if one can't be read or is refused. `--top 5` settles five places instead of ten. If answers.json is changed during a run, the program warns you, and saves nothing over it. Quitting and starting again opens the changed file.
 
 If ranking.txt is an ordinary file that isn't empty, and the folder has neither answers.json nor a spare file, the program takes it for yours. It refuses to start and changes nothing, so move that file away or choose another folder. That's the limit of the protection: in a folder that has either, or once a run has started, ranking.txt is replaced whoever wrote it.
 

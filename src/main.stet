@@ -1,4 +1,4 @@
-// thisorthat FOLDER [--add LIST] [--top N]
+// thisorthat FOLDER [--add LIST]... [--top N]
 //
 // Ranks projects by asking which of two matters more. Every change is saved in FOLDER at once, and
 // a later run on the same folder carries on from there.
@@ -19,8 +19,8 @@ import ./workspace { Unusable }
 // Ranks projects by asking which of two matters more, and keeps the work in FOLDER.
 data Options {
   folder: cli.File,
-  add: cli.File?,  // add the projects in LIST, which has one on each line
-  top: Top?,       // settle the first N places, which is 10 in a new folder
+  add: List<cli.File>,  // add the projects in LIST, which has one on each line
+  top: Top?,            // settle the first N places, which is 10 in a new folder
 }
 
 Options is cli.Cli { folder as "FOLDER", add as "--add LIST" }
@@ -145,8 +145,9 @@ fn run(options: Options) -> ui.Ending {
   _lock = workspace.lock(folder)
   var state = App { work: workspace.load(folder) }
   if options.top is some(top) { state.work.top = top }
-  if options.add is some(list) {
-    state.notice = Notice(workspace.add_list(folder, list.path(), edit state.work))
+  if not options.add.is_empty() {
+    lists = options.add.map(list => list.path())
+    state.notice = Notice(workspace.add_lists(folder, lists, edit state.work))
   }
 
   workspace.refuse_foreign_ranking(folder)

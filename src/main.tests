@@ -1570,3 +1570,10 @@ test "every name in every list is added or counted, or else the bad list is name
     }
   })
 }
+
+test "--help says that --add can be repeated" with scenarios {
+  scenarios.run(main, autostart: false, () => {
+    help = run_command("--help").stdout
+    expect help.lines().any(line => line.contains("--add") and line.contains("can be repeated"))
+  })
+}

@@ -49,9 +49,20 @@ pub fn refuse_foreign_ranking(folder: Path) {
   }
 }
 
-// Adds a project for each line of the file, and returns a notice. It skips those that are already
+// Adds a project for each line of each file, and returns a notice. It skips those that are already
 // there, so the same list can be added again after it has grown.
-pub fn add_list(folder: Path, list: Path, edit work: Survey) -> Text {
+pub fn add_lists(folder: Path, lists: [Path], edit work: Survey) -> Text {
+  count_before = work.known.count()
+  var skipped = 0
+  for list in lists { skipped += add_list(folder, list, edit work) }
+
+  added = work.known.count() - count_before
+  notice = "Added {added.with_noun("project", "projects")}"
+  if skipped == 0 { "{notice}." } else { "{notice}, and skipped {skipped} already on the list." }
+}
+
+// Returns how many names it skipped.
+fn add_list(folder: Path, list: Path, edit work: Survey) -> Int {
   if io.is_same_file(list, ranking_path(folder)) {
     fail Unusable { message: "{list.display()} would be overwritten by the ranking" }
   }
@@ -60,7 +71,7 @@ pub fn add_list(folder: Path, list: Path, edit work: Survey) -> Text {
     fail Unusable { message: "{list.display()} has the answers, and isn't a list of projects" }
   }
 
-  var added = 0, skipped = 0
+  var skipped = 0
   for index, line in projects.lines_of(io.read_text(list)) {
     work.add_project(line) catch problem {
       match problem {
@@ -70,15 +81,10 @@ pub fn add_list(folder: Path, list: Path, edit work: Survey) -> Text {
           message: "line {index + 1} of {list.display()}: {problem.message}",
         }
       }
-
-      continue
     }
-
-    added += 1
   }
 
-  notice = "Added {added.with_noun("project", "projects")}"
-  if skipped == 0 { "{notice}." } else { "{notice}, and skipped {skipped} already on the list." }
+  skipped
 }
 
 // The versions of answers.json that this run has loaded or written, and that may still be there.

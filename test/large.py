@@ -58,11 +58,12 @@ def answers():
 
 
 names = [f"project-{number}" for number in range(COUNT)]
-with open("list.txt", "w") as file:
-    file.write("\n".join(names))
+for path, half in [("a.txt", names[:COUNT // 2]), ("b.txt", names[COUNT // 2:])]:
+    with open(path, "w") as file:
+        file.write("\n".join(half))
 
 # The project that was added later is on the right, so always choosing it reverses the list.
-run("2" * (COUNT + 120), "--add", "list.txt")
+run("2" * (COUNT + 120), "--add", "a.txt", "--add", "b.txt")
 true_top = [[str(index + 1), name] for index, name in enumerate(names[::-1][:10])]
 assert ranking()[:10] == true_top and len({name for _, name in ranking()}) == COUNT
 given = answers()
