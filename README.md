@@ -56,6 +56,7 @@ A renamed project keeps its answers, postponements and place. Its old name becom
 - A pair stays postponed, and keeps its turn, until an answer decides its order or it's postponed again. A pair whose order is known is never among the postponed.
 - While a postponed pair is worth asking, questions about other projects come first. It comes back only when every pair that's worth asking has been postponed, and then the oldest is first.
 - A name is never empty, and has no control characters or direction marks.
+- Entering names in the Add dialog empties its text, and each of them makes exactly one new project or one refusal. Splitting the text into names, which names are refused and showing the refusals are only tested.
 - A run takes its lock before it reads answers.json. If that file is there but can't be read, loading fails, and doesn't start an empty list.
 - The answers count as saved exactly when their save succeeds, which means that they've just been written to answers.json, or found there. If a failed save names a spare file, the work has just been written to that file, or found there.
 - Saving the answers replaces or removes a file only after reading it and recognizing it as this run's own. It removes the spare file only after answers.json has the work.
@@ -66,7 +67,7 @@ The proofs don't rule out a panic. Nor do they cover which key does what, what t
 - **The screen and its keys.** After random keys, the cards, the ranking, the count and the answers are compared with a model that lists every possible ranking of up to five projects. Random typing and pasting in the Add dialog has to leave it open, and the answers alone. So do random keys in the Projects dialog. Of random names, sent as plain keys or as a paste, each has to become its own project or be counted as refused. Scrolling, colors, searching the answers and the projects, which answer or project is selected, the notices and the warnings have examples. In random windows from 40 by 8 up, and after random keys in each dialog, the warning has to say where your answers are.
 - **The lines of ranking.txt.** Over random work they're read back, and have to keep every standing answer, mark exactly the unsettled places, give the exact count and end with the projects that are set aside. That's against the model for up to five projects, and against the proved conclusions for fourteen. After random keys and outside changes, the file has to match the screen unless there's a warning.
 - **Saving and loading.** Your work reads back the same, and outlasts simulated kills, power cuts, full disks, panics, two runs at once and outside changes to answers.json and the spare files. A reversal that's cut short leaves the old answer or the reversed one. It's only tested that every change is saved, that the screen shows how the save went, that the lock keeps a second run out, that the lowest free spare file is chosen and never one that was there at the start, that a first run leaves your own ranking.txt alone, that a link can't make the ranking overwrite the answers, and that a run never mistakes someone else's file for its own. An outside change in the instant between reading a file and replacing it is overwritten, and any other takes up to a second to be noticed.
-- That adding a project, renaming one and changing the top take effect, which new names are refused, the count of pairs that are open again, how a list is split into names, which names count as blank or the same, and the number of questions.
+- That adding a project, renaming one and changing the top take effect, which new names are refused, the count of pairs that are open again, how a list is split into names, that every list for `--add` is added or none is, which names count as blank or the same, and the number of questions.
 
 What's read from answers.json is checked each time it's loaded.
 

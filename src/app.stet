@@ -65,12 +65,22 @@ pub fn App.add_typed(edit self) {
   // If the dialog closed, whatever is typed next would count as commands.
   claim @dialog == old @dialog
 
-  lines = projects.lines_of(@typed).filter(line => not projects.appearance(line).is_empty())
+  // Each name makes one project or one refusal, and nothing is left for the next to join.
+  claim @typed.is_empty()
+  claim @work.list.names.size + @refusals.size
+    == old @work.list.names.size + old @refusals.size + names_in(old @typed).size
+  claim every name in names_in(old @typed) { is_accounted_for(name, @work.list.names, @refusals) }
+
+  lines = names_in(@typed)
   @typed.clear()
   if lines.is_empty() { return }
 
   var added = List<Text>()
-  for line in lines {
+  for done, line in lines {
+    invariant @work.list.names.size + @refusals.size
+      == old @work.list.names.size + old @refusals.size + done
+    invariant every name in lines[..done] { is_accounted_for(name, @work.list.names, @refusals) }
+
     @work.add_project(line) catch problem {
       @refusals.push(Refusal { name: projects.tidy(line), problem })
       continue
@@ -84,6 +94,15 @@ pub fn App.add_typed(edit self) {
     [name] => Notice("Added {name}.")
     else => Notice("Added {added.size} projects.")
   }
+}
+
+fn names_in(typed: Str) -> List<Text> {
+  projects.lines_of(typed).filter(line => not projects.appearance(line).is_empty())
+}
+
+spec fn is_accounted_for(typed: Str, names: [Text], refusals: [Refusal]) -> Bool {
+  name = projects.tidy(typed)
+  names.has(name) or refusals.any(refusal => refusal.name == name)
 }
 
 pub fn App.answer(edit self, choice: Choice) {

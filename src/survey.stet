@@ -50,6 +50,11 @@ pub fn Survey.add_project(edit self, name: Str) {
   claim @postponed == old @postponed and @top == old @top
   claim (old @list.names).is_prefix_of(@list.names)
   claim (old @known.is_aside).is_prefix_of(@known.is_aside)
+  claim if succeeds {
+    @list.names == old @list.names + [projects.tidy(name)]
+  } else {
+    @list.names == old @list.names
+  }
 
   @list.add(name) catch problem { fail @explained(problem, name) }
   @known.add_project()
