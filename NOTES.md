@@ -1,7 +1,7 @@
 # Notes
 
 ## Open questions about the spec
-None.
+- Should Ctrl-K and Ctrl-L end a name in the Add dialog? In a paste that arrives as plain keys, a vertical tab or a form feed is the very same byte as one of those keys, so names that only it separates are joined, against rule 17. The mend would take away Ctrl-K's deleting to the end of the line, and make Ctrl-L's redraw enter half a name. For now they stay keys.
 
 ## Rules that must always hold
 1. The ranking never contradicts an answer that still stands.
@@ -41,7 +41,7 @@ None.
 - Names that differ only in case or spacing are one project. Spacing is tidied, byte-order marks are dropped, and a name with control characters or direction marks is refused.
 - A key with Alt is never a command. In a dialog it can only edit the text. Esc and another key within 50 ms count as one such key.
 - Characters that can't be seen, such as a zero-width space, stay in a name, since some scripts need them. But they don't make a new name differ from another or from a blank, and a search ignores them. Such names that are already in answers.json are kept.
-- In a list that's read or pasted, any of Unicode's line breaks ends a name, even a bare CR. But in a paste that arrives as plain keys, a vertical tab or a form feed can't be told from Ctrl-K or Ctrl-L, and acts as that key.
+- In a list that's read or pasted, any of Unicode's line breaks ends a name, even a bare CR.
 - The Add dialog counts a name each time that it's refused, and doesn't count blank lines. It shows up to three rows of the latest.
 - `--add` skips blank lines and projects that are already there. If any other line is refused, nothing is added from any list. The folder's own answers.json, spare files and ranking.txt are refused as lists.
 - In deciding whether to start, a ranking.txt that's a link to a file in the folder counts as that file, since saving would replace it. Anything with the name of answers.json or of a spare file counts as one.
@@ -49,7 +49,7 @@ None.
 - If ranking.txt can't be written, it's tried each second, and leaving fails. It isn't saved if a link makes it the same file as answers.json or a spare file.
 - If the answers can't be saved, a warning stays on the screen and the save is tried each second. Meanwhile ranking.txt waits, unless I press `s`.
 - If a run's spare file is removed or changed from outside, it's no longer that run's, and the work goes to the lowest number that's then free and wasn't taken when the run started.
-- The notice of earlier runs' spare files stays until the next notice replaces it, as at an answer. It stops naming a file within a second of its going, even if it comes back. They aren't read.
+- The notice of earlier runs' spare files stays until the next notice replaces it, as at an answer. It stops naming a file within a second of its going, and doesn't name it again if it comes back. They aren't read.
 - If a run can't remove its spare file, the screen says so, it's tried each second, and leaving fails.
 - If a bug stops a change, the screen goes back to how it was and says so. The files follow within a second.
 - If answers.json is removed during a run, it's written again within a second. If something else changes it, that's noticed as soon. It's left as it is, and the answers count as not saved until it's moved away, or this run's spare file is renamed to it. Nor are they saved if a link makes it the same file as a spare one.
