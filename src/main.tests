@@ -6,15 +6,11 @@ import server/scenarios {
   HostProcess, becomes_true, power_loss, read_file, remove_file, run_command, set_disk_fault,
   start_command, write_file,
 }
-import ./reader
+import ./keyboard { ctrl_c, ctrl_r, ctrl_u, ctrl_z, down, escape, marked_paste, plain_escape, up }
+import ./reader { squeeze_spaces }
 import ./samples
 import ./survey { Survey }
 
-// This is Esc as kitty's protocol sends it. A plain one needs a pause, or the next key counts as
-// Alt.
-const escape = "\x1b[27u"
-const ctrl_r = "\x12"
-const ctrl_u = "\x15"
 const add_three = "aSearch\rBilling\rExport\r{escape}"
 const leave_full_screen = "\x1b[?1049l"
 
@@ -58,7 +54,7 @@ test "however it's stopped, the next run carries on with every answer" with scen
     match way {
       0 => expect quit(first) == 0
       1 => {
-        first.type_text("\x03")
+        first.type_text(ctrl_c)
         expect first.wait_for_exit(1s) == 130
       }
       2 => first.signal(each(:term, :hup))
@@ -193,7 +189,7 @@ test "they're printed after Ctrl-C or a signal too" with scenarios {
     process = launch()
     set_disk_fault(:full)
     press(process, "{add_three}2", "Not saved")
-    if each(true, false) { process.type_text("\x03") } else { process.signal(:term) }
+    if each(true, false) { process.type_text(ctrl_c) } else { process.signal(:term) }
     expect process.wait_for_exit(10s) is not none
     expect process.terminal_output().contains(`"first": "Billing"`)
   })
@@ -267,7 +263,7 @@ test "whatever happens to answers.json, the work is in it or I'm told, and nobod
       process.type_text(match happening {
         :answer => "1"
         :undo => "u"
-        else => "\x1b[B"
+        else => down
       })
 
       scenarios.wait(2s)
@@ -327,7 +323,7 @@ test "a ranking that a kill left out of date is replaced by the next run" with s
     expect first.wait_for_exit(10s) is not none
 
     second = launch()
-    second.type_text(each("q", "\x03"))
+    second.type_text(each("q", ctrl_c))
     expect second.wait_for_exit(10s) is not none
     expect read_file("plans/ranking.txt") == report.document(saved_work())
     expect saved_answers() == ["Search > Billing", "Search > Export"]
@@ -423,7 +419,7 @@ test "each line of a list is a project, however it ends and whether it's read or
     is_pasted = each(false, true)
     write_file("list.txt", if is_pasted { "" } else { list })
     process = launch("plans --add list.txt")
-    if is_pasted { process.type_text("a\x1b[200~{list}\x1b[201~\r{escape}") }
+    if is_pasted { process.type_text("a{marked_paste(list)}\r{escape}") }
     expect quit(process) == 0 and saved_work().list.names == names
   })
 }
@@ -497,11 +493,13 @@ test "no key with Alt closes a dialog or changes the work" with scenarios {
   })
 }
 
-// Starts on four projects, where the keys 1, 2, 1 give Search > Billing, Dark mode > Export and
-// Search > Dark mode.
-fn launch_with_four(folder: Str = "plans") -> HostProcess {
-  write_file("list.txt", "Search\nBilling\nExport\nDark mode\n")
-  launch("{folder} --add list.txt")
+fn write_list_of_four() {
+  write_file("list.txt", samples.four_projects.join("\n") + "\n")
+}
+
+fn launch_with_four(arguments: Str = "plans") -> HostProcess {
+  write_list_of_four()
+  launch("{arguments} --add list.txt")
 }
 
 test "a blank line in the Add dialog doesn't turn the next name into commands" with scenarios {
@@ -517,7 +515,7 @@ test "a blank line in the Add dialog doesn't turn the next name into commands" w
     expect saved_work().list.names[4..].join(", ") == added
     expect process.exit_code() is none and screen(process).contains("Add projects")
 
-    process.type_text("\x1b")
+    process.type_text(plain_escape)
     expect becomes_true(1s, () => not screen(process).contains("Add projects"))
   })
 }
@@ -526,7 +524,7 @@ test "the Add dialog carries on after Ctrl-Z" with scenarios {
   scenarios.run(main, autostart: false, () => {
     process = launch_with_four()
     press(process, "1aMe", "Add projects")
-    process.type_text("\x1a")
+    process.type_text(ctrl_z)
     expect becomes_true(1s, () => process.terminal_output().contains(leave_full_screen))
     process.signal(:cont)
     press(process, "nu\r", "Added Menu.")
@@ -634,7 +632,7 @@ table Keys | text: Str {
   more     | "+"
   fewer    | "-"
   save     | "s"
-  scroll   | "\x1b[A"
+  scroll   | up
 }
 
 // What can happen to a file before a key is pressed.
@@ -654,7 +652,7 @@ fn is_ranking_shown(shown: Str) -> Bool {
   [count, "", ..] = file.lines() else return false
   rows = file.lines()[2..].split_where(line => line.is_empty() or line == "Set aside:")[0]
   shown.lines()[0].ends_with("  {count}")
-    and rows.map(row => row.words().list().join(" ")) == reader.ranking_rows(shown)
+    and rows.map(row => squeeze_spaces(row)) == reader.ranking_rows(shown)
 }
 
 data RankingTurn { to_ranking: Mishap, to_answers: Mishap, is_disk_full: Bool, keys: Keys }
@@ -749,7 +747,7 @@ test "leaving under the warning fails, and names the spare file in place of prin
     press(process, "1", "Search > Billing")
     _ = edit_answers_file()
     press(process, "21", "Search > Dark mode")
-    process.type_text(each("q", "\x03"))
+    process.type_text(each("q", ctrl_c))
     expect process.wait_for_exit(10s) == 1 and answer_count(first_spare) == 3
 
     printed = process.terminal_output().cut_text(leave_full_screen).1 else panic("it didn't leave")
@@ -795,7 +793,7 @@ fn Move.make(self, edit work: Survey) -> Str {
       if work.known.answers.size > 0 { work.withdraw(work.known.answers.size - 1) }
       "u"
     }
-    :scroll => "\x1b[A"
+    :scroll => up
   }
 }
 
@@ -875,7 +873,7 @@ test "whatever fails, a confirmed answer is in a file unless the screen says tha
     // The next save is to answers.json, to a new spare file, to that again, or back from it.
     stage = each(0..4)
     if stage >= 1 { _ = edit_answers_file() }
-    if stage >= 2 { press(process, "\x1b[A", "Not saved") }
+    if stage >= 2 { press(process, up, "Not saved") }
     if stage >= 3 { remove_file(answers_file) }
     simulate(() => {
       process.type_text("2")
@@ -1023,7 +1021,7 @@ fn toggle(search: Str) -> Text { "l{search}\r{escape}" }
 fn places(process: HostProcess) -> List<Text> { reader.ranking_rows(screen(process)) }
 
 fn is_asking(process: HostProcess, left: Str, right: Str) -> Bool {
-  screen(process).lines().any(line => line.words().list().join(" ") == "│ {left} │ │ {right} │")
+  screen(process).lines().any(line => squeeze_spaces(line) == "│ {left} │ │ {right} │")
 }
 
 // Types the keys, and gives the program time to handle them all.
@@ -1062,8 +1060,7 @@ test "what follows through a project that's set aside isn't asked, and it return
 
 test "the questions resume if the top needs filling" with scenarios {
   scenarios.run(main, autostart: false, () => {
-    write_file("list.txt", "Search\nBilling\nExport\nDark mode\n")
-    process = launch("plans --add list.txt --top 1")
+    process = launch_with_four("plans --top 1")
     press(process, "121", "The top 1 is settled.")
     type_all(process, toggle("search"))
     expect is_asking(process, "Billing", "Dark mode")
@@ -1141,15 +1138,14 @@ test "a project stays aside through a kill and --add, and its postponed pair kee
 test "renamed projects keep their answers and places, in the next run too" with scenarios {
   scenarios.run(main, autostart: false, () => {
     first = launch_with_four()
-    (up, down) = ("\x1b[A", "\x1b[B")
     press(first, "121l{down}\r", "Billing is set aside.")
     press(first, "{down}{ctrl_r}{ctrl_u}billing\r", "Not renamed: that project is on the list, but")
     expect screen(first).contains("│ billing ")
     press(first, "{ctrl_u}CSV  export\r", "Renamed Export to CSV export.")
     press(first, "{up}{up}{ctrl_r}{ctrl_u}SEARCH\r", "Renamed Search to SEARCH.")
     press(first, "{down}{down}{down}{ctrl_r}queue", "Dark modequeue")
-    press(first, "\x1b", "Ctrl-R rename")
-    press(first, "\x1b", "q quit")
+    press(first, plain_escape, "Ctrl-R rename")
+    press(first, plain_escape, "q quit")
 
     expected: List<Text> = ["1 SEARCH", "2 Dark mode", "3 CSV export"]
     expect places(first) == expected and is_ranking_shown(screen(first))
@@ -1222,10 +1218,9 @@ test "a reversed answer is the newest in the next run too, and u doesn't bring t
 test "a reversal resumes the questions if it unsettles the top, and stops them if it settles it"
     with scenarios {
   scenarios.run(main, autostart: false, () => {
-    write_file("list.txt", "Search\nBilling\nExport\nDark mode\n")
-    process = launch("plans --add list.txt --top 1")
+    process = launch_with_four("plans --top 1")
     press(process, "121", "The top 1 is settled.")
-    press(process, "w\x1b[B{ctrl_r}", "Reversed. Now Export > Dark mode.")
+    press(process, "w{down}{ctrl_r}", "Reversed. Now Export > Dark mode.")
     expect is_asking(process, "Search", "Export")
     expect read_file(ranking_file)?.lines().first()
       == "4 projects, 3 answers, 0 of the top 1 settled"
@@ -1305,7 +1300,7 @@ test "whatever fails during a reversal, the next run has the old answer or the r
 }
 
 // The screen's words, wherever its lines wrap.
-fn wording(process: HostProcess) -> Text { screen(process).words().list().join(" ") }
+fn wording(process: HostProcess) -> Text { squeeze_spaces(screen(process)) }
 
 test "an earlier run's spare file that's renamed during a run keeps its answers" with scenarios {
   scenarios.run(main, autostart: false, () => {
@@ -1413,7 +1408,7 @@ test "a short window names the spare file, however long the folder's name is" wi
 test "a first run doesn't replace a ranking.txt of mine, but a later one does" with scenarios {
   scenarios.run(main, autostart: false, () => {
     write_file(ranking_file, "My notes\n")
-    write_file("list.txt", "Search\nBilling\nExport\nDark mode\n")
+    write_list_of_four()
     refused = start_command("plans --add list.txt", has_terminal: true)
     exit_code = refused.wait_for_exit(1s)
     expect read_file(ranking_file) == "My notes\n" and read_file(answers_file) is none
@@ -1479,7 +1474,7 @@ test "a name that's already listed doesn't swallow the next one" with scenarios 
   scenarios.run(main, autostart: false, () => {
     process = launch_with_four()
     lines = "Alpha\rSearch\rBeta\rGamma\r"
-    type_all(process, each("a{lines}", "a\x1b[200~{lines}\x1b[201~\r"))
+    type_all(process, each("a{lines}", "a{marked_paste(lines)}\r"))
     expect saved_work().list.names[4..] == ["Alpha", "Beta", "Gamma"]
     shown = screen(process)
     expect shown.contains(empty_name_field) and shown.contains("1 name was refused: Search")
@@ -1509,7 +1504,7 @@ test "two lists are added in order, with one count" with scenarios {
     write_file("a.txt", "Search\nBilling")
     write_file("b.txt", "billing\nExport\nDark mode\n")
     process = launch("plans --add a.txt --add b.txt")
-    expect saved_work().list.names == ["Search", "Billing", "Export", "Dark mode"]
+    expect saved_work().list.names == samples.four_projects
     expect screen(process).contains("Added 4 projects, and skipped 1 already on the list.")
     expect is_asking(process, "Search", "Billing")
   })

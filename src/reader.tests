@@ -18,12 +18,15 @@ pub fn parse_line(text: Str) -> Line {
   }
 }
 
+// Returns the text's words, with one space between them.
+pub fn squeeze_spaces(text: Str) -> Text { text.words().list().join(" ") }
+
 // Returns the rows of the screen's ranking, with single spaces and no scrollbar.
 pub fn ranking_rows(screen: Str) -> List<Text> {
   panel = screen.cut_text("Ranking").1 else panic("there's no ranking in {screen}")
   rows = panel.lines().filter_map(line => line.strip_prefix("│"))
   rows
-    .map(row => row.replace("│", "").replace("┃", "").words().list().join(" "))
+    .map(row => squeeze_spaces(row.replace("│", "").replace("┃", "")))
     .filter(row => not row.is_empty())
 }
 

@@ -2,6 +2,9 @@
 import ./order { Answer, Order }
 import ./survey { Survey }
 
+// With these, the keys 1, 2, 1 give Search > Billing, Dark mode > Export and Search > Dark mode.
+pub const four_projects: List<Text> = ["Search", "Billing", "Export", "Dark mode"]
+
 pub fn order_of(count: Int, answers: [Answer]) -> Order {
   var order = Order.new()
   for _ in 0..count { order.add_project() }

@@ -1,24 +1,15 @@
 // A Session runs the view with no terminal.
+import ./keyboard {
+  ctrl_c, ctrl_r, ctrl_u, ctrl_z, down, escape, left, marked_paste, page_down, page_up,
+  plain_escape, right, up,
+}
 import ./model
 import ./order { Answer }
-import ./reader { ranking_rows }
+import ./reader { ranking_rows, squeeze_spaces }
 import ./samples { over, tie }
 import ./survey { Choice }
 
-const escape = "\x1b"
-
-// This is Esc as kitty's protocol sends it, which doesn't make the next key count as Alt.
-const lone_escape = "\x1b[27u"
-const ctrl_r = "\x12"
-const ctrl_u = "\x15"
-const up = "\x1b[A"
-const down = "\x1b[B"
-const page_up = "\x1b[5~"
-const page_down = "\x1b[6~"
-const left = "\x1b[D"
-const right = "\x1b[C"
-
-fn app_with(names: [Str]) -> App {
+fn app_with(names: [Text]) -> App {
   var state = App {}
   for name in names { state.work.add_project(name) }
   state
@@ -52,14 +43,15 @@ fn press(edit state: App, keys: Str) -> Text {
 
 test "projects are added one after another, and a q in a name doesn't quit" {
   var state = App {}
-  screen = press(edit state, "aSearch\rquotas\r{escape}")
+  screen = press(edit state, "aSearch\rquotas\r{plain_escape}")
   expect state.work.list.names == ["Search", "quotas"]
   expect screen.contains("quotas") and not screen.contains("Add projects")
 }
 
 test "each line of a pasted list is a project, and one that's refused is reported" {
   var state = App {}
-  screen = press(edit state, "a\x1b[200~Search\r\rBilling\r\u{200b}\rsearch\rExport\r\x1b[201~\r")
+  list = marked_paste("Search\r\rBilling\r\u{200b}\rsearch\rExport\r")
+  screen = press(edit state, "a{list}\r")
   expect state.work.list.names == ["Search", "Billing", "Export"] and state.typed.is_empty()
   expect screen.contains("Added 3 projects.") and screen.contains("1 name was refused: search")
   expect screen.contains("Not added: that project is already on the list.")
@@ -81,7 +73,7 @@ test "each key gives the answer that it's shown beside" {
     ("e", "Search = Billing"),
   )
   var state = app_with(["Search", "Billing"])
-  cards = press(edit state, "").lines().map(line => line.words().list().join(" "))
+  cards = press(edit state, "").lines().map(line => squeeze_spaces(line))
   expect cards.has("│ Search │ │ Billing │")
   expect cards.any(line => line.cut_text("← or 1").1?.contains("→ or 2") == true)
   expect press(edit state, key).contains(expected) and answers(state) == [expected]
@@ -115,7 +107,6 @@ test "a digit in a new name isn't an answer" {
 
 type Ascii = u8 where it < 128
 
-// A paste arrives as plain keys unless the terminal marks it.
 type Typing = key(Ascii) | enter | sequence(u8) | text(Text) | marked_paste(Text)
 
 type Typings = List<Typing> where it.size <= 20
@@ -127,12 +118,12 @@ fn Typing.keys(self) -> Text {
     :enter => "\r"
     :sequence(choice) => sequences[choice % sequences.size]
     :text(text) => without_exits(text)
-    :marked_paste(text) => "\x1b[200~{text.replace("\x1b[201~", "")}\x1b[201~"
+    :marked_paste(text) => marked_paste(text.replace("\x1b[201~", ""))
   }
 }
 
 // Esc and Ctrl-C are the two ways out of the dialog.
-fn without_exits(keys: Str) -> Text { keys.replace(escape, "").replace("\x03", "") }
+fn without_exits(keys: Str) -> Text { keys.replace(plain_escape, "").replace(ctrl_c, "") }
 
 test "whatever is typed or pasted in the Add dialog, it stays open and no answer changes" (
   typings: Typings,
@@ -145,11 +136,12 @@ test "whatever is typed or pasted in the Add dialog, it stays open and no answer
     expect answers(state) == ["A > B"] and state.work.postponed.is_empty() and state.work.top == 10
 
     // Ctrl-Z suspends the program. A Session can't be resumed, so a new one carries on its state.
-    if typing.keys().contains("\x1a") { session = ui.Session.new((80, 24)) }
+    if typing.keys().contains(ctrl_z) { session = ui.Session.new((80, 24)) }
   }
 
   // A project can have the dialog's title as its name.
-  expect press_in(edit session, edit state, escape).contains("q quit") and state.dialog is :closed
+  expect press_in(edit session, edit state, plain_escape).contains("q quit")
+    and state.dialog is :closed
 }
 
 test "postponed pairs come back in turn when nothing else is left" {
@@ -194,7 +186,7 @@ test "an old answer is chosen from the list, or found by searching" {
 test "the newest match is selected after typing, and when the list is opened again" {
   var state = app_with(["Search", "Billing", "Export", "Quotas"])
   var session = ui.Session.new((80, 24))
-  (first, then) = each(("s", "\r"), (escape, "w\r"))
+  (first, then) = each(("s", "\r"), (plain_escape, "w\r"))
   _ = press_in(edit session, edit state, "121w{down}{first}")
   _ = press_in(edit session, edit state, then)
   expect answers(state) == ["Search > Billing", "Quotas > Export"]
@@ -207,7 +199,7 @@ test "a search looks past what can't be seen in a name" {
 
 test "nothing is withdrawn after Esc, or if the search finds nothing" {
   var state = app_with(["A", "B"])
-  _ = press(edit state, "1w{escape}")
+  _ = press(edit state, "1w{plain_escape}")
   expect press(edit state, "wzebra\r").contains("No answers found.")
   expect answers(state) == ["A > B"]
 }
@@ -232,11 +224,15 @@ fn long_app() -> App {
 
 test "scrolling shows every line of the saved ranking, in order" {
   var state = long_app(), session = ui.Session.new((80, 24))
-  lines = report.document(state.work).lines()[2..62].map(line => line.words().list().join(" "))
+  lines = report.document(state.work).lines()[2..62].map(line => squeeze_spaces(line))
 
   // The keys also have to work once a dialog has given the focus back.
   first_page = ranking_rows(
-    press_in(edit session, edit state, each("", "a{escape}", "w{escape}", "l{escape}"))
+    press_in(
+      edit session,
+      edit state,
+      each("", "a{plain_escape}", "w{plain_escape}", "l{plain_escape}"),
+    )
   )
   expect first_page.size >= 5 and first_page == lines[..first_page.size]
 
@@ -351,27 +347,27 @@ fn Diary.perform(edit self, action: Action, asked: Pair?) -> Text {
       "u"
     }
     :withdraw(row) => {
-      if @answers.is_empty() { return "w\r{escape}" }
+      if @answers.is_empty() { return "w\r{plain_escape}" }
       @answers.remove(max(@answers.size - 1 - row, 0))
       "w{down.repeat(row)}\r"
     }
     :reverse(row) => {
       keys = "w{down.repeat(row)}{ctrl_r}"
-      if @answers.is_empty() { return keys + escape }
+      if @answers.is_empty() { return keys + plain_escape }
       index = max(@answers.size - 1 - row, 0)
-      @answers = model.after_reversal(@names.size, @answers, index) else return keys + escape
+      @answers = model.after_reversal(@names.size, @answers, index) else return keys + plain_escape
       keys
     }
     :toggle_aside(row) => {
       project = min(row, @names.size - 1)
       @is_aside[project] = not @is_aside[project]
-      "l{down.repeat(row)}\r{escape}"
+      "l{down.repeat(row)}\r{plain_escape}"
     }
     :add => {
-      name = ["A", "B", "C", "D", "E"].get(@names.size) else return "aA\r{escape}"
+      name = ["A", "B", "C", "D", "E"].get(@names.size) else return "aA\r{plain_escape}"
       @names.push(name)
       @is_aside.push(false)
-      "a{name}\r{escape}"
+      "a{name}\r{plain_escape}"
     }
     :more => {
       if @top < @remaining() { @top += 1 }
@@ -447,8 +443,7 @@ test "a warning that comes and goes doesn't disturb the typing" {
   expect state.typed == "Menus"
 }
 
-// Here the keys 1, 2, 1 give Search > Billing, Dark mode > Export and Search > Dark mode.
-fn app_with_four() -> App { app_with(["Search", "Billing", "Export", "Dark mode"]) }
+fn app_with_four() -> App { app_with(samples.four_projects) }
 
 // Returns the lines under the Projects dialog's search, with single spaces, on 80 columns.
 fn dialog_rows(screen: Str) -> List<Text> {
@@ -456,7 +451,7 @@ fn dialog_rows(screen: Str) -> List<Text> {
   end = lines.find_where(line => line.contains("↑ ↓ choose")) else panic("it's cut off: {screen}")
   lines[3..end]
     .map(line => line.char_list()[5..74].map(char => "{char}").join(""))
-    .map(line => line.words().list().join(" "))
+    .map(line => squeeze_spaces(line))
     .filter(line => not line.is_empty())
 }
 
@@ -483,7 +478,7 @@ test "Enter keeps the search and the selection, so a second Enter brings the pro
 
 test "a project is found by the words of its name, and Enter does nothing if none is" {
   var state = app_with_four()
-  expect press(edit state, "lMODE ark\r{lone_escape}laside\r").contains("No projects found.")
+  expect press(edit state, "lMODE ark\r{escape}laside\r").contains("No projects found.")
   expect state.work.names_aside() == ["Dark mode"] and state.dialog is :listing
 
   var empty = App {}
@@ -498,7 +493,7 @@ test "a project that's far down the list can be set aside" {
 
 test "u still withdraws an answer, and counts the remaining pairs that are open again" {
   var state = app_with_four()
-  screen = press(edit state, "121ldark\r{lone_escape}u")
+  screen = press(edit state, "121ldark\r{escape}u")
   expect screen.contains("Withdrew Search > Dark mode. 1 pair is open again.")
   expect state.work.names_aside() == ["Dark mode"] and screen.contains("1 set aside")
   expect ranking_rows(screen) == ["1-2? Search", "1-3? Export", "2-3? Billing"]
@@ -506,13 +501,13 @@ test "u still withdraws an answer, and counts the remaining pairs that are open 
 
 test "an answer isn't said to follow still, just because no remaining pair is open again" {
   var state = app_with_four()
-  expect press(edit state, "1lbill\r{lone_escape}{each("u", "wbill\r")}")
+  expect press(edit state, "1lbill\r{escape}{each("u", "wbill\r")}")
     .contains("Withdrew Search > Billing. 0 pairs are open again.")
 }
 
 test "+ and - go by the remaining projects" {
   var state = app_with_four()
-  expect press(edit state, "l\r{lone_escape}-").contains("of the top 2")
+  expect press(edit state, "l\r{escape}-").contains("of the top 2")
   expect press(edit state, "+++").contains("of the top 3") and state.work.top == 3
   expect press(edit state, "11111").contains("Every place is settled.")
 }
@@ -525,7 +520,7 @@ test "a top ten is filled from sixty projects, with nothing asked twice, and the
   answer_by(edit state, scores)
   expect top_ten(state) == truth[..10]
 
-  keys = [1, 4, 7].map(row => "l{truth[row].zero_pad(2)}\r{lone_escape}").join("")
+  keys = [1, 4, 7].map(row => "l{truth[row].zero_pad(2)}\r{escape}").join("")
   _ = press(edit state, keys)
   expect state.work.question() is not none
   answer_by(edit state, scores)
@@ -569,14 +564,14 @@ fn press_each(edit state: App, pieces: [Str]) -> Text {
 test "Ctrl-R edits the selected name from its end, whether or not it's set aside" {
   var state = app_with_four()
   (keys, aside) = each(("", ""), ("\r", "Billings"))
-  _ = press_each(edit state, ["l{down}{keys}", ctrl_r, left, lone_escape, ctrl_r, "s\r"])
+  _ = press_each(edit state, ["l{down}{keys}", ctrl_r, left, escape, ctrl_r, "s\r"])
   expect state.work.list.names == ["Search", "Billings", "Export", "Dark mode"]
   expect state.work.names_aside().join(", ") == aside and state.dialog is :listing
 }
 
 test "after a rename the project is still selected, and the search is kept unless it would hide it" {
   (ending, name, search) =
-    each(("Reports\r", "Reports", "r"), ("CSV\r", "CSV", ""), ("CSV{lone_escape}", "Export", "r"))
+    each(("Reports\r", "Reports", "r"), ("CSV\r", "CSV", ""), ("CSV{escape}", "Export", "r"))
   var state = app_with_four()
   _ = press_each(edit state, ["lr", down, ctrl_r, ctrl_u, ending, "\r"])
   expect state.work.names_aside() == [name] and state.typed == search
@@ -586,9 +581,9 @@ test "a refused name stays to be corrected, with the reason" {
   (keys, typed, reason) = each(
     (ctrl_u, "", "a project needs a name"),
     ("{ctrl_u}export", "export", "already on the list"),
-    ("\x1b[200~\rbar\x1b[201~", "Search\nbar", "a line break"),
-    ("\x1b[200~\n\x1b[201~", "Search\n", "a line break"),
-    ("\x1b[200~\u{2028}bar\x1b[201~", "Search\u{2028}bar", "a line break"),
+    (marked_paste("\rbar"), "Search\nbar", "a line break"),
+    (marked_paste("\n"), "Search\n", "a line break"),
+    (marked_paste("\u{2028}bar"), "Search\u{2028}bar", "a line break"),
     ("\x1b\r", "Search\n", "a line break"),
   )
   var state = app_with_four()
@@ -599,8 +594,8 @@ test "a refused name stays to be corrected, with the reason" {
 
 test "a rename leaves the postponements, the places and the question as they were" {
   var state = app_with_four()
-  before = press(edit state, "1p{each("", "l\r")}{lone_escape}l{lone_escape}")
-  after = press(edit state, "lexp{ctrl_r}{ctrl_u}Alerts\r{escape}")
+  before = press(edit state, "1p{each("", "l\r")}{escape}l{escape}")
+  after = press(edit state, "lexp{ctrl_r}{ctrl_u}Alerts\r{plain_escape}")
   expect after == before.replace("Export", "Alerts") and state.work.postponed == [Pair(2, 3)]
 }
 
@@ -619,7 +614,7 @@ test "whatever I do in the Projects dialog, it stays open and nothing that's kno
       :enter => "\r"
       :down => down
       :rename => ctrl_r
-      :cancel => if state.dialog is :renaming(_) { lone_escape } else { "" }
+      :cancel => if state.dialog is :renaming(_) { escape } else { "" }
     }
 
     _ = press_in(edit session, edit state, keys)
@@ -632,7 +627,7 @@ test "whatever I do in the Projects dialog, it stays open and nothing that's kno
       }
     }
 
-    if keys.contains("\x1a") { session = ui.Session.new((80, 24)) }
+    if keys.contains(ctrl_z) { session = ui.Session.new((80, 24)) }
   }
 }
 
@@ -661,14 +656,15 @@ test "an answer that others imply isn't reversed, and the dialog says why and ca
 test "Enter and Esc still work after a refused reversal, whose reason goes with the dialog" {
   var state = app_with(["A", "B"]), session = ui.Session.new((80, 24))
   expect press_in(edit session, edit state, "=w{ctrl_r}").contains("can't be reversed")
-  (key, count) = each(("\r", 0), (escape, 1))
+  (key, count) = each(("\r", 0), (plain_escape, 1))
   expect not press_in(edit session, edit state, key).contains("can't be reversed")
   expect state.dialog is :closed and answers(state).size == count
 }
 
 test "Ctrl-R does nothing with no answer selected, on the main screen or with Alt" {
   var state = app_with_four(), session = ui.Session.new((80, 24))
-  (opening, key) = each(("w", ctrl_r), ("1wzzz", ctrl_r), ("1", ctrl_r), ("1w", escape + ctrl_r))
+  (opening, key) =
+    each(("w", ctrl_r), ("1wzzz", ctrl_r), ("1", ctrl_r), ("1w", plain_escape + ctrl_r))
   screen = press_in(edit session, edit state, opening)
   before = copy state
   expect press_in(edit session, edit state, key) == screen and state == before
@@ -747,13 +743,13 @@ test "however names arrive, each becomes its own project or is counted as refuse
 ) {
   set_time_limit(120s)
   var state = app_with_four(), added = List<Text>(), refused = List<Entry>()
-  var pieces: List<Text> = ["lbilling\r{lone_escape}a"]
+  var pieces: List<Text> = ["lbilling\r{escape}a"]
   for number, line in lines {
     name = if line.entry is :fresh { "{line.entry.text} {number}" } else { Text(line.entry.text) }
     if line.entry is :fresh { added.push(name) }
     if line.entry is not :fresh | :blank { refused.push(line.entry) }
     keys = "{name}{line.end.text}"
-    pieces.push(if line.is_marked_paste { "\x1b[200~{keys}\x1b[201~" } else { keys })
+    pieces.push(if line.is_marked_paste { marked_paste(keys) } else { keys })
   }
 
   pieces.push("\r")
@@ -777,6 +773,6 @@ test "every line end among plain keys ends a name" {
 test "a very long name that's refused leaves room for its reason" {
   name = "word ".repeat(1000)
   var state = app_with([name])
-  screen = press(edit state, "a\x1b[200~{name}\x1b[201~\r")
+  screen = press(edit state, "a{marked_paste(name)}\r")
   expect screen.contains("1 name was refused: word") and screen.contains("already on the list")
 }

@@ -1,0 +1,21 @@
+// What a terminal sends for each key.
+
+// Esc as kitty's protocol sends it, so that another key can follow at once.
+pub const escape = "\x1b[27u"
+
+// Esc as other terminals send it. Without a pause, it makes the next key count as Alt.
+pub const plain_escape = "\x1b"
+
+pub const ctrl_c = "\x03"
+pub const ctrl_r = "\x12"
+pub const ctrl_u = "\x15"
+pub const ctrl_z = "\x1a"
+pub const up = "\x1b[A"
+pub const down = "\x1b[B"
+pub const right = "\x1b[C"
+pub const left = "\x1b[D"
+pub const page_up = "\x1b[5~"
+pub const page_down = "\x1b[6~"
+
+// A paste arrives as plain keys unless the terminal marks it.
+pub fn marked_paste(text: Str) -> Text { "\x1b[200~{text}\x1b[201~" }
