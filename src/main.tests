@@ -32,13 +32,28 @@ fn launch(arguments: Str = "plans") -> HostProcess {
   process
 }
 
-fn quit(process: HostProcess) -> Int? {
-  process.type_text("q")
-  process.wait_for_exit(10s)
+type Stop = quit | ctrl_c | terminate | hang_up | kill | power_cut
+
+// Stops the program in this way, and returns its exit code. It has to end within a second.
+fn Stop.end(self, process: HostProcess) -> Int {
+  match self {
+    :quit => process.type_text("q")
+    :ctrl_c => process.type_text(ctrl_c)
+    :terminate => process.signal(:term)
+    :hang_up => process.signal(:hup)
+    :kill => process.signal(:kill)
+    :power_cut => power_loss()
+  }
+
+  process.wait_for_exit(1s) else panic("it's still running after {self}")
 }
 
+fn quit(process: HostProcess) -> Int { Stop.quit.end(process) }
+
+fn kill(process: HostProcess) { _ = Stop.kill.end(process) }
+
 fn saved_work() -> Survey {
-  saved.decode(read_file("plans/answers.json") else panic("nothing was saved"))
+  saved.decode(read_file(answers_file) else panic("nothing was saved"))
 }
 
 fn saved_answers() -> List<Text> {
@@ -50,20 +65,11 @@ test "however it's stopped, the next run carries on with every answer" with scen
   scenarios.run(main, autostart: false, () => {
     first = launch()
     press(first, "{add_three}2", "Billing > Search")
-    way = each(0..5)
-    match way {
-      0 => expect quit(first) == 0
-      1 => {
-        first.type_text(ctrl_c)
-        expect first.wait_for_exit(1s) == 130
-      }
-      2 => first.signal(each(:term, :hup))
-      3 => first.signal(:kill)
-      else => power_loss()
-    }
-
-    expect first.wait_for_exit(10s) is not none
-    if way <= 2 { expect first.terminal_output().contains(leave_full_screen) }
+    stop = each(Stop.all)
+    exit_code = stop.end(first)
+    if stop is :quit { expect exit_code == 0 }
+    if stop is :ctrl_c { expect exit_code == 130 }
+    if stop is not :kill | :power_cut { expect first.terminal_output().contains(leave_full_screen) }
     second = launch()
     press(second, "1", "Billing > Export")
     expect quit(second) == 0 and saved_answers() == ["Billing > Search", "Billing > Export"]
@@ -189,8 +195,7 @@ test "they're printed after Ctrl-C or a signal too" with scenarios {
     process = launch()
     set_disk_fault(:full)
     press(process, "{add_three}2", "Not saved")
-    if each(true, false) { process.type_text(ctrl_c) } else { process.signal(:term) }
-    expect process.wait_for_exit(10s) is not none
+    _ = each(Stop.ctrl_c, Stop.terminate).end(process)
     expect process.terminal_output().contains(`"first": "Billing"`)
   })
 }
@@ -210,7 +215,7 @@ test "answers.json is written again if it's removed during a run" with scenarios
   scenarios.run(main, autostart: false, () => {
     process = launch()
     press(process, "{add_three}2", "Billing > Search")
-    remove_file("plans/answers.json")
+    remove_file(answers_file)
     expect quit(process) == 0 and saved_answers() == ["Billing > Search"]
   })
 }
@@ -220,77 +225,64 @@ test "if answers.json is replaced during a run, neither side's work is lost" wit
     process = launch()
     press(process, "{add_three}2", "Billing > Search")
     theirs = saved.encode(samples.survey_of(["Quotas", "Themes"], [samples.over(0, 1)]))
-    write_file("plans/answers.json", theirs)
+    write_file(answers_file, theirs)
     process.type_text(each("1", ""))
     exit_code = quit(process)
-    expect read_file("plans/answers.json") == theirs
+    expect read_file(answers_file) == theirs
     expect exit_code == 1 and scenarios.holds(read_file(first_spare), `"first": "Billing"`)
   })
 }
 
-// The user's keys, and what else can happen to answers.json meanwhile.
-type Happening = answer | undo | scroll | removed | cut_short | restored | disk_full | disk_freed
-type Happenings = List<Happening> where it.size <= 12
+data AnswersTurn { to_answers: Mishap, is_disk_full: Bool, move: Move }
+type AnswersTurns = List<AnswersTurn> where it.size <= 12
 
 test "whatever happens to answers.json, the work is in it or I'm told, and nobody else's is lost" (
-  happenings: Happenings,
+  turns: AnswersTurns,
 ) with scenarios {
   set_time_limit(120s)
   scenarios.run(main, autostart: false, () => {
-    path = "plans/answers.json"
     process = launch()
     press(process, add_three, "3 projects")
-    backup = saved.encode(samples.survey_of(["Search", "Billing"], []))
-    var work = saved_work(), theirs: Text? = none, is_full = false
-    for happening in happenings {
+    var work = saved_work(), is_in_the_way = false, theirs: Text? = none
+    for turn in turns {
       set_disk_fault(:ok)
-      match happening {
-        :answer => _ = work.answer(:left)
-        :undo => if work.known.answers.size > 0 { work.withdraw(work.known.answers.size - 1) }
-        :scroll => {}
-        :removed => {
-          if read_file(path) is not none { remove_file(path) }
-          theirs = none
-        }
-        :cut_short => theirs = saved.encode(work).first_bytes(20)
-        :restored => theirs = backup
-        :disk_full => is_full = true
-        :disk_freed => is_full = false
+      turn.to_answers.befall(answers_file)
+      if turn.to_answers is not :nothing {
+        (is_in_the_way, theirs) = (turn.to_answers is not :removed, read_file(answers_file))
       }
 
-      if happening is :cut_short | :restored and theirs is some(text) { write_file(path, text) }
-      if is_full { set_disk_fault(:full, optional: true) }
-      process.type_text(match happening {
-        :answer => "1"
-        :undo => "u"
-        else => down
-      })
-
+      if turn.is_disk_full { set_disk_fault(:full, optional: true) }
+      process.type_text(turn.move.make(edit work))
       scenarios.wait(2s)
-      is_saved = read_file(path) == saved.encode(work)
-      if is_full and theirs is none {
+      is_saved = read_file(answers_file) == saved.encode(work)
+      if turn.is_disk_full and not is_in_the_way {
         expect is_saved or screen(process).contains("Not saved")
       } else {
-        expect read_file(path) == (theirs else saved.encode(work))
+        expect if is_in_the_way { read_file(answers_file) == theirs } else { is_saved }
         expect screen(process).contains("Not saved") == not is_saved
       }
     }
 
     set_disk_fault(:ok)
     exit_code = quit(process)
-    expect read_file(path) == (theirs else saved.encode(work))
-    expect exit_code == if theirs is none { 0 } else { 1 }
-    expect read_file(first_spare) == theirs.map(_ => saved.encode(work))
+    if is_in_the_way {
+      expect exit_code == 1 and read_file(answers_file) == theirs
+      expect read_file(first_spare) == saved.encode(work)
+    } else {
+      expect exit_code == 0 and read_file(answers_file) == saved.encode(work)
+      expect read_file(first_spare) is none
+    }
+
     expect not process.terminal_output().contains(`"projects": [`)
   })
 }
 
 test "a damaged file is left alone" with scenarios {
   scenarios.run(main, autostart: false, () => {
-    write_file("plans/answers.json", "shopping list")
+    write_file(answers_file, "shopping list")
     result = run_command("plans")
     expect result.exit_code == 1 and result.stderr.contains("plans/answers.json")
-    expect read_file("plans/answers.json") == "shopping list"
+    expect read_file(answers_file) == "shopping list"
   })
 }
 
@@ -305,12 +297,11 @@ test "s saves the ranking, and leaving brings it up to date" with scenarios {
   scenarios.run(main, autostart: false, () => {
     process = launch()
     press(process, "{add_three}21s", "Saved the ranking in plans/ranking.txt")
-    expect scenarios.holds(read_file("plans/ranking.txt"), "1     Billing\n2-3?  Search\n")
+    expect scenarios.holds(read_file(ranking_file), "1     Billing\n2-3?  Search\n")
 
     press(process, "uu11", "Search > Export")
-    if each(true, false) { process.type_text("q") } else { process.signal(:term) }
-    expect process.wait_for_exit(10s) is not none
-    expect scenarios.holds(read_file("plans/ranking.txt"), "1     Search\n2-3?  Billing\n")
+    _ = each(Stop.quit, Stop.terminate).end(process)
+    expect scenarios.holds(read_file(ranking_file), "1     Search\n2-3?  Billing\n")
   })
 }
 
@@ -319,13 +310,11 @@ test "a ranking that a kill left out of date is replaced by the next run" with s
     first = launch()
     press(first, "{add_three}21s", "Saved the ranking")
     press(first, "uu11", "Search > Export")
-    first.signal(:kill)
-    expect first.wait_for_exit(10s) is not none
+    kill(first)
 
     second = launch()
-    second.type_text(each("q", ctrl_c))
-    expect second.wait_for_exit(10s) is not none
-    expect read_file("plans/ranking.txt") == report.document(saved_work())
+    _ = each(Stop.quit, Stop.ctrl_c).end(second)
+    expect read_file(ranking_file) == report.document(saved_work())
     expect saved_answers() == ["Search > Billing", "Search > Export"]
   })
 }
@@ -345,7 +334,7 @@ test "the ranking isn't saved over the answers through a link" with scenarios {
     first = launch()
     press(first, "{add_three}2", "Billing > Search")
     expect quit(first) == 0
-    remove_file("plans/ranking.txt")
+    remove_file(ranking_file)
     make_link("answers.json", "plans/ranking.txt")
 
     second = launch()
@@ -435,7 +424,7 @@ test "a bad list or option is reported, and nothing is saved" with scenarios {
   scenarios.run(main, autostart: false, () => {
     write_file("escape.txt", "Search{each("\n", "\r\n", "\r")}\x1b[2J\n")
     write_file("binary.txt", [0xff, 0xfe])
-    write_file("plans/ranking.txt", "Search\n")
+    write_file(ranking_file, "Search\n")
     (arguments, exit_code, message) = each(
       ("--add escape.txt", 1, "line 2 of escape.txt: a name can't have control characters"),
       ("--add binary.txt", 1, "UTF-8"),
@@ -445,7 +434,7 @@ test "a bad list or option is reported, and nothing is saved" with scenarios {
     )
     result = run_command("plans {arguments}")
     expect result.exit_code == exit_code and result.stderr.contains(message)
-    expect read_file("plans/answers.json") is none and read_file("plans/ranking.txt") == "Search\n"
+    expect read_file(answers_file) is none and read_file(ranking_file) == "Search\n"
   })
 }
 
@@ -536,11 +525,6 @@ test "the Add dialog carries on after Ctrl-Z" with scenarios {
 const ranking_file = "plans/ranking.txt"
 const ranking_warning = "Can't save the ranking"
 
-fn kill(process: HostProcess) {
-  process.signal(:kill)
-  expect process.wait_for_exit(10s) is not none
-}
-
 fn put_folder_at(path: Str) {
   remove_file(path)
   scenarios.main_host().edit_disk(disk => { disk.folders[path] = true })
@@ -587,7 +571,7 @@ test "ranking.txt is kept up to date without s" with scenarios {
 test "a run begins by saving the ranking, even if it can't save the answers" with scenarios {
   scenarios.run(main, autostart: false, () => {
     work = samples.survey_of(["Search", "Billing"], [samples.over(1, 0)])
-    write_file("plans/answers.json", saved.encode(work))
+    write_file(answers_file, saved.encode(work))
     write_file(ranking_file, "1  Search\n2  Billing\n")
     is_read_only = each(false, true)
     if is_read_only { make_read_only("plans/answers.json") }
@@ -635,14 +619,26 @@ table Keys | text: Str {
   scroll   | up
 }
 
+// What someone else might write in a file.
+type Foreign = junk | cut_short | backup
+
+fn Foreign.contents(self) -> Text {
+  backup = saved.encode(samples.survey_of(["Search", "Billing"], []))
+  match self {
+    :junk => "someone else's"
+    :cut_short => backup.first_bytes(20)
+    :backup => backup
+  }
+}
+
 // What can happen to a file before a key is pressed.
-type Mishap = nothing | removed | overwritten | blocked
+type Mishap = nothing | removed | overwritten(Foreign) | blocked
 
 fn Mishap.befall(self, path: Str) {
   if self is :nothing { return }
   remove_folder(path)
   remove_file(path)
-  if self is :overwritten { write_file(path, "someone else's") }
+  if self is :overwritten(foreign) { write_file(path, foreign.contents()) }
   if self is :blocked { put_folder_at(path) }
 }
 
@@ -669,7 +665,7 @@ test "unless the screen warns of a failed save, ranking.txt has the ranking that
     for turn in turns {
       set_disk_fault(:ok)
       turn.to_ranking.befall(ranking_file)
-      turn.to_answers.befall("plans/answers.json")
+      turn.to_answers.befall(answers_file)
       if turn.to_ranking is not :nothing { is_ranking_blocked = turn.to_ranking is :blocked }
       if turn.to_answers is not :nothing { are_answers_blocked = turn.to_answers is not :removed }
       if turn.is_disk_full { set_disk_fault(:full, optional: true) }
@@ -688,7 +684,7 @@ test "unless the screen warns of a failed save, ranking.txt has the ranking that
     // Once nothing is in the way, it catches up with no key.
     set_disk_fault(:ok)
     if is_ranking_blocked { remove_folder(ranking_file) }
-    if are_answers_blocked { Mishap.removed.befall("plans/answers.json") }
+    if are_answers_blocked { Mishap.removed.befall(answers_file) }
     scenarios.wait(2s)
     shown = screen(process)
     expect is_ranking_shown(shown)
@@ -721,13 +717,8 @@ test "answers given under the warning outlast a kill, and come back by a rename"
     edited = edit_answers_file()
     press(first, "21", "Search > Dark mode")
     expect screen(first).contains("Not saved") and screen(first).contains("answers-unsaved-1.json")
-    match each(0..3) {
-      0 => first.signal(:kill)
-      1 => first.signal(:hup)
-      else => power_loss()
-    }
-
-    expect first.wait_for_exit(10s) is not none and read_file(answers_file) == edited
+    _ = each(Stop.kill, Stop.hang_up, Stop.power_cut).end(first)
+    expect read_file(answers_file) == edited
 
     second = launch()
     press(second, "", "4 projects, 1 answer,")
@@ -747,8 +738,7 @@ test "leaving under the warning fails, and names the spare file in place of prin
     press(process, "1", "Search > Billing")
     _ = edit_answers_file()
     press(process, "21", "Search > Dark mode")
-    process.type_text(each("q", ctrl_c))
-    expect process.wait_for_exit(10s) == 1 and answer_count(first_spare) == 3
+    expect each(Stop.quit, Stop.ctrl_c).end(process) == 1 and answer_count(first_spare) == 3
 
     printed = process.terminal_output().cut_text(leave_full_screen).1 else panic("it didn't leave")
     expect printed.contains("answers-unsaved-1.json") and not printed.contains("Billing")
@@ -809,7 +799,6 @@ data SpareTurn {
 }
 
 type SpareTurns = List<SpareTurn> where it.size <= 8
-type Stop = quit | hang_up | kill | power_cut
 
 test "the work is in a file unless the screen says that it isn't, and nobody else's file changes" (
   turns: SpareTurns,
@@ -825,7 +814,7 @@ test "the work is in a file unless the screen says that it isn't, and nobody els
       for (name, mishap) in mishaps {
         mishap.befall("plans/{name}")
         if mishap is :removed { _ = theirs.swap_remove(name) }
-        if mishap is :overwritten | :blocked { theirs[name] = read_file("plans/{name}") }
+        if mishap is :overwritten(_) | :blocked { theirs[name] = read_file("plans/{name}") }
       }
 
       if turn.is_disk_full { set_disk_fault(:full, optional: true) }
@@ -850,14 +839,7 @@ test "the work is in a file unless the screen says that it isn't, and nobody els
     }
 
     was_warned = screen(process).contains(loss_warning)
-    match stop {
-      :quit => process.type_text("q")
-      :hang_up => process.signal(:hup)
-      :kill => process.signal(:kill)
-      :power_cut => power_loss()
-    }
-
-    expect process.wait_for_exit(10s) is not none
+    _ = stop.end(process)
     expect was_warned or not files_with(work).is_empty()
     expect theirs.all((name, contents) => read_file("plans/{name}") == contents)
   })
@@ -986,7 +968,7 @@ test "whatever happens to the files while no key is pressed, they soon have the 
     process = launch_with_four()
     press(process, "1", "Search > Billing")
     work = saved_work()
-    mishap = each(Mishap.removed, Mishap.overwritten)
+    mishap = each(Mishap.removed, Mishap.overwritten(:junk))
     mishap.befall(each(answers_file, ranking_file))
     scenarios.wait(2s)
     kill(process)
