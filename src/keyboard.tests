@@ -1,4 +1,4 @@
-// What a terminal sends for each key.
+// What a terminal sends for each key, and for some common runs of keys.
 
 // Esc as kitty's protocol sends it, so that another key can follow at once.
 pub const escape = "\x1b[27u"
@@ -19,3 +19,8 @@ pub const page_down = "\x1b[6~"
 
 // A paste arrives as plain keys unless the terminal marks it.
 pub fn marked_paste(text: Str) -> Text { "\x1b[200~{text}\x1b[201~" }
+
+pub const add_three = "aSearch\rBilling\rExport\r{escape}"
+
+// Sets the first project that the search finds aside, or brings it back.
+pub fn toggle(search: Str) -> Text { "l{search}\r{escape}" }

@@ -1,68 +1,28 @@
 // These tests run the real main on a simulated machine, with a terminal and a disk.
-import file_details
 import sim
-import extra/tui
 import server/scenarios {
   HostProcess, becomes_true, power_loss, read_file, remove_file, run_command, set_disk_fault,
   start_command, write_file,
 }
-import ./keyboard { ctrl_c, ctrl_r, ctrl_u, ctrl_z, down, escape, marked_paste, plain_escape, up }
+import ./keyboard {
+  add_three, ctrl_r, ctrl_u, ctrl_z, down, escape, left, marked_paste, plain_escape, right, toggle,
+  up,
+}
 import ./reader { squeeze_spaces }
+import ./runs/machine {
+  Stop, all_files, answer_count, answers_file, files_with, first_spare, is_asking, is_ranking_shown,
+  kill, launch, launch_with_four, leave_full_screen, loss_warning, places, press, quit,
+  ranking_file, ranking_warning, saved_answers, saved_work, screen, second_spare, spare_names,
+  type_all, write_list_of_four,
+}
+import ./runs/mishaps {
+  Mishap, Move, SpareIndex, edit_answers_file, make_link, make_read_only, put_folder_at,
+  remove_folder, rename_file,
+}
 import ./samples
-import ./survey { Survey }
-
-const add_three = "aSearch\rBilling\rExport\r{escape}"
-const leave_full_screen = "\x1b[?1049l"
-
-fn screen(process: HostProcess, columns: Int = 80, rows: Int = 24) -> Text {
-  var pane = tui.Pane.new(columns, rows, 0)
-  _ = pane.push(process.terminal_output().bytes)
-  pane.frame(0).text()
-}
-
-// Types the keys, and waits for the screen to show the text.
-fn press(process: HostProcess, keys: Str, expected: Str) {
-  process.type_text(keys)
-  expect becomes_true(3s, () => screen(process).contains(expected))
-}
-
-fn launch(arguments: Str = "plans") -> HostProcess {
-  process = start_command(arguments, has_terminal: true)
-  press(process, "", "This One or That")
-  process
-}
-
-type Stop = quit | ctrl_c | terminate | hang_up | kill | power_cut
-
-// Stops the program in this way, and returns its exit code. It has to end within a second.
-fn Stop.end(self, process: HostProcess) -> Int {
-  match self {
-    :quit => process.type_text("q")
-    :ctrl_c => process.type_text(ctrl_c)
-    :terminate => process.signal(:term)
-    :hang_up => process.signal(:hup)
-    :kill => process.signal(:kill)
-    :power_cut => power_loss()
-  }
-
-  process.wait_for_exit(1s) else panic("it's still running after {self}")
-}
-
-fn quit(process: HostProcess) -> Int { Stop.quit.end(process) }
-
-fn kill(process: HostProcess) { _ = Stop.kill.end(process) }
-
-fn saved_work() -> Survey {
-  saved.decode(read_file(answers_file) else panic("nothing was saved"))
-}
-
-fn saved_answers() -> List<Text> {
-  work = saved_work()
-  work.known.answers.map(answer => report.answer_text(work, answer))
-}
 
 test "however it's stopped, the next run carries on with every answer" with scenarios {
-  scenarios.run(main, autostart: false, () => {
+  machine.run(() => {
     first = launch()
     press(first, "{add_three}2", "Billing > Search")
     stop = each(Stop.all)
@@ -77,7 +37,7 @@ test "however it's stopped, the next run carries on with every answer" with scen
 }
 
 test "whatever fails, an answer that's confirmed with no warning is kept" with scenarios {
-  scenarios.run(main, autostart: false, () => {
+  machine.run(() => {
     process = launch()
     press(process, "{add_three}2", "Billing > Search")
     simulate(() => {
@@ -98,7 +58,7 @@ test "whatever fails, an answer that's confirmed with no warning is kept" with s
 }
 
 test "every kind of change outlasts a power cut, as soon as the screen shows it" with scenarios {
-  scenarios.run(main, autostart: false, () => {
+  machine.run(() => {
     process = launch()
     press(process, "{add_three}2", "Billing > Search")
 
@@ -119,7 +79,7 @@ test "every kind of change outlasts a power cut, as soon as the screen shows it"
 }
 
 test "a change that leaves the file the same size is saved too" with scenarios {
-  scenarios.run(main, autostart: false, () => {
+  machine.run(() => {
     process = launch("plans --top 1")
     press(process, add_three, "of the top 1")
     press(process, "+", "of the top 2")
@@ -143,7 +103,7 @@ fn expect_second_answer_can_be_taken_back(process: HostProcess) {
 
 test "whatever fails, an answer that's gone from the screen doesn't stay in the file"
     with scenarios {
-  scenarios.run(main, autostart: false, () => {
+  machine.run(() => {
     process = launch()
     press(process, "{add_three}2", "Billing > Search")
     simulate(() => {
@@ -156,7 +116,7 @@ test "whatever fails, an answer that's gone from the screen doesn't stay in the 
 }
 
 test "nor does one whose event panicked once the file had been replaced" with scenarios {
-  scenarios.run(main, autostart: false, () => {
+  machine.run(() => {
     process = launch()
     press(process, "{add_three}2", "Billing > Search")
     simulate(replay: "cancel(Disk.sync_yielding, 2), task_panic(Disk.sync, 1)", () => {
@@ -169,7 +129,7 @@ test "nor does one whose event panicked once the file had been replaced" with sc
 }
 
 test "on a full disk it warns, and saves once there's room" with scenarios {
-  scenarios.run(main, autostart: false, () => {
+  machine.run(() => {
     process = launch()
     press(process, add_three, "3 projects")
     set_disk_fault(:full)
@@ -181,7 +141,7 @@ test "on a full disk it warns, and saves once there's room" with scenarios {
 }
 
 test "answers that can't be saved in any file are printed at the end" with scenarios {
-  scenarios.run(main, autostart: false, () => {
+  machine.run(() => {
     process = launch()
     set_disk_fault(:full)
     press(process, "{add_three}2", "Not saved")
@@ -191,7 +151,7 @@ test "answers that can't be saved in any file are printed at the end" with scena
 }
 
 test "they're printed after Ctrl-C or a signal too" with scenarios {
-  scenarios.run(main, autostart: false, () => {
+  machine.run(() => {
     process = launch()
     set_disk_fault(:full)
     press(process, "{add_three}2", "Not saved")
@@ -201,7 +161,7 @@ test "they're printed after Ctrl-C or a signal too" with scenarios {
 }
 
 test "of two runs that start on one folder at once, one is turned away" with scenarios {
-  scenarios.run(main, autostart: false, () => {
+  machine.run(() => {
     runs = [0, 1].map(_ => start_command("plans", has_terminal: true))
     scenarios.wait(1s)
     refused = runs.find_where(process => process.exit_code() == 1) else panic("both are running")
@@ -212,7 +172,7 @@ test "of two runs that start on one folder at once, one is turned away" with sce
 }
 
 test "answers.json is written again if it's removed during a run" with scenarios {
-  scenarios.run(main, autostart: false, () => {
+  machine.run(() => {
     process = launch()
     press(process, "{add_three}2", "Billing > Search")
     remove_file(answers_file)
@@ -221,7 +181,7 @@ test "answers.json is written again if it's removed during a run" with scenarios
 }
 
 test "if answers.json is replaced during a run, neither side's work is lost" with scenarios {
-  scenarios.run(main, autostart: false, () => {
+  machine.run(() => {
     process = launch()
     press(process, "{add_three}2", "Billing > Search")
     theirs = saved.encode(samples.survey_of(["Quotas", "Themes"], [samples.over(0, 1)]))
@@ -240,7 +200,7 @@ test "whatever happens to answers.json, the work is in it or I'm told, and nobod
   turns: AnswersTurns,
 ) with scenarios {
   set_time_limit(120s)
-  scenarios.run(main, autostart: false, () => {
+  machine.run(() => {
     process = launch()
     press(process, add_three, "3 projects")
     var work = saved_work(), is_in_the_way = false, theirs: Text? = none
@@ -278,7 +238,7 @@ test "whatever happens to answers.json, the work is in it or I'm told, and nobod
 }
 
 test "a damaged file is left alone" with scenarios {
-  scenarios.run(main, autostart: false, () => {
+  machine.run(() => {
     write_file(answers_file, "shopping list")
     result = run_command("plans")
     expect result.exit_code == 1 and result.stderr.contains("plans/answers.json")
@@ -287,14 +247,14 @@ test "a damaged file is left alone" with scenarios {
 }
 
 test "it says so if there's no terminal" with scenarios {
-  scenarios.run(main, autostart: false, () => {
+  machine.run(() => {
     result = run_command("plans")
     expect result.exit_code == 1 and result.stderr.contains("can't use the terminal")
   })
 }
 
 test "s saves the ranking, and leaving brings it up to date" with scenarios {
-  scenarios.run(main, autostart: false, () => {
+  machine.run(() => {
     process = launch()
     press(process, "{add_three}21s", "Saved the ranking in plans/ranking.txt")
     expect scenarios.holds(read_file(ranking_file), "1     Billing\n2-3?  Search\n")
@@ -306,7 +266,7 @@ test "s saves the ranking, and leaving brings it up to date" with scenarios {
 }
 
 test "a ranking that a kill left out of date is replaced by the next run" with scenarios {
-  scenarios.run(main, autostart: false, () => {
+  machine.run(() => {
     first = launch()
     press(first, "{add_three}21s", "Saved the ranking")
     press(first, "uu11", "Search > Export")
@@ -320,7 +280,7 @@ test "a ranking that a kill left out of date is replaced by the next run" with s
 }
 
 test "it says so if the ranking can't be saved" with scenarios {
-  scenarios.run(main, autostart: false, () => {
+  machine.run(() => {
     process = launch()
     press(process, add_three, "3 projects")
     set_disk_fault(:full)
@@ -330,7 +290,7 @@ test "it says so if the ranking can't be saved" with scenarios {
 }
 
 test "the ranking isn't saved over the answers through a link" with scenarios {
-  scenarios.run(main, autostart: false, () => {
+  machine.run(() => {
     first = launch()
     press(first, "{add_three}2", "Billing > Search")
     expect quit(first) == 0
@@ -346,7 +306,7 @@ test "the ranking isn't saved over the answers through a link" with scenarios {
 }
 
 test "the lines of answers.json aren't added as projects" with scenarios {
-  scenarios.run(main, autostart: false, () => {
+  machine.run(() => {
     first = launch()
     press(first, add_three, "3 projects")
     expect quit(first) == 0
@@ -360,7 +320,7 @@ test "the lines of answers.json aren't added as projects" with scenarios {
 }
 
 test "a list can be added again after it has grown, and --top is remembered" with scenarios {
-  scenarios.run(main, autostart: false, () => {
+  machine.run(() => {
     write_file("list.txt", "\u{feff}Search\r\n\r\nBilling\r\n")
     first = launch("plans --add list.txt --top 1")
     press(first, "", "Added 2 projects.")
@@ -376,7 +336,7 @@ test "a list can be added again after it has grown, and --top is remembered" wit
 }
 
 test "a list whose lines end in a bare CR has a project for each" with scenarios {
-  scenarios.run(main, autostart: false, () => {
+  machine.run(() => {
     write_file("list.txt", "Search\rBilling\rExport\r")
     expect quit(launch("plans --add list.txt")) == 0
     expect saved_work().list.names == ["Search", "Billing", "Export"]
@@ -400,7 +360,7 @@ type Breaks = List<Break> where 1 <= it.size <= 5
 test "each line of a list is a project, however it ends and whether it's read or pasted" (
   breaks: Breaks,
 ) with scenarios {
-  scenarios.run(main, autostart: false, () => {
+  machine.run(() => {
     names = List.filled_by(breaks.size + 1, number => "Project {number}")
     var list = copy names[0]
     for index, ending in breaks { list.add("{ending.text}{names[index + 1]}") }
@@ -414,14 +374,14 @@ test "each line of a list is a project, however it ends and whether it's read or
 }
 
 test "--top can ask for more places than were remembered" with scenarios {
-  scenarios.run(main, autostart: false, () => {
+  machine.run(() => {
     expect quit(launch()) == 0 and saved_work().top == 10
     expect quit(launch("plans --top 25")) == 0 and saved_work().top == 25
   })
 }
 
 test "a bad list or option is reported, and nothing is saved" with scenarios {
-  scenarios.run(main, autostart: false, () => {
+  machine.run(() => {
     write_file("escape.txt", "Search{each("\n", "\r\n", "\r")}\x1b[2J\n")
     write_file("binary.txt", [0xff, 0xfe])
     write_file(ranking_file, "Search\n")
@@ -440,7 +400,7 @@ test "a bad list or option is reported, and nothing is saved" with scenarios {
 
 // A terminal sends Alt-Backspace as Esc and Backspace.
 test "Alt-Backspace in a name doesn't turn the rest of it into answers" with scenarios {
-  scenarios.run(main, autostart: false, () => {
+  machine.run(() => {
     process = launch()
     press(process, "{add_three}2", "Billing > Search")
     process.type_text("aNew\x1b\x7fQueue\r")
@@ -462,7 +422,7 @@ fn alt_keys() -> List<Text> {
 }
 
 test "no key with Alt closes a dialog or changes the work" with scenarios {
-  scenarios.run(main, autostart: false, () => {
+  machine.run(() => {
     process = launch()
     press(process, "{add_three}2", "Billing > Search")
     before = saved_work()
@@ -482,17 +442,8 @@ test "no key with Alt closes a dialog or changes the work" with scenarios {
   })
 }
 
-fn write_list_of_four() {
-  write_file("list.txt", samples.four_projects.join("\n") + "\n")
-}
-
-fn launch_with_four(arguments: Str = "plans") -> HostProcess {
-  write_list_of_four()
-  launch("{arguments} --add list.txt")
-}
-
 test "a blank line in the Add dialog doesn't turn the next name into commands" with scenarios {
-  scenarios.run(main, autostart: false, () => {
+  machine.run(() => {
     process = launch_with_four()
     (keys, added) = each(
       ("Alerts\r\rMenu\r", "Alerts, Menu"),
@@ -510,7 +461,7 @@ test "a blank line in the Add dialog doesn't turn the next name into commands" w
 }
 
 test "the Add dialog carries on after Ctrl-Z" with scenarios {
-  scenarios.run(main, autostart: false, () => {
+  machine.run(() => {
     process = launch_with_four()
     press(process, "1aMe", "Add projects")
     process.type_text(ctrl_z)
@@ -522,20 +473,8 @@ test "the Add dialog carries on after Ctrl-Z" with scenarios {
   })
 }
 
-const ranking_file = "plans/ranking.txt"
-const ranking_warning = "Can't save the ranking"
-
-fn put_folder_at(path: Str) {
-  remove_file(path)
-  scenarios.main_host().edit_disk(disk => { disk.folders[path] = true })
-}
-
-fn remove_folder(path: Str) {
-  scenarios.main_host().edit_disk(disk => { _ = disk.folders.swap_remove(path) })
-}
-
 test "ranking.txt follows a reversed answer, even if the program is then killed" with scenarios {
-  scenarios.run(main, autostart: false, () => {
+  machine.run(() => {
     write_file("list.txt", "Search\nBilling\n")
     process = launch("plans --add list.txt")
     press(process, "1s", "Saved the ranking in plans/ranking.txt")
@@ -546,7 +485,7 @@ test "ranking.txt follows a reversed answer, even if the program is then killed"
 }
 
 test "ranking.txt is kept up to date without s" with scenarios {
-  scenarios.run(main, autostart: false, () => {
+  machine.run(() => {
     process = launch_with_four()
     expect scenarios.holds(read_file(ranking_file), "4 projects, 0 answers, 0 of the top 4")
     press(process, "121", "Search > Dark mode")
@@ -569,7 +508,7 @@ test "ranking.txt is kept up to date without s" with scenarios {
 }
 
 test "a run begins by saving the ranking, even if it can't save the answers" with scenarios {
-  scenarios.run(main, autostart: false, () => {
+  machine.run(() => {
     work = samples.survey_of(["Search", "Billing"], [samples.over(1, 0)])
     write_file(answers_file, saved.encode(work))
     write_file(ranking_file, "1  Search\n2  Billing\n")
@@ -580,15 +519,9 @@ test "a run begins by saving the ranking, even if it can't save the answers" wit
   })
 }
 
-fn make_read_only(path: Path) {
-  scenarios.main_host().edit_disk(disk => with Fs, Disk, FileInfo, FileControl = edit disk {
-    file_details.chmod(path, 0o444) catch e { panic("{e}") }
-  })
-}
-
 test "while ranking.txt can't be written the screen says so, and the answers are saved"
     with scenarios {
-  scenarios.run(main, autostart: false, () => {
+  machine.run(() => {
     put_folder_at(ranking_file)
     process = launch_with_four()
     press(process, "1", "Search > Billing")
@@ -619,38 +552,6 @@ table Keys | text: Str {
   scroll   | up
 }
 
-// What someone else might write in a file.
-type Foreign = junk | cut_short | backup
-
-fn Foreign.contents(self) -> Text {
-  backup = saved.encode(samples.survey_of(["Search", "Billing"], []))
-  match self {
-    :junk => "someone else's"
-    :cut_short => backup.first_bytes(20)
-    :backup => backup
-  }
-}
-
-// What can happen to a file before a key is pressed.
-type Mishap = nothing | removed | overwritten(Foreign) | blocked
-
-fn Mishap.befall(self, path: Str) {
-  if self is :nothing { return }
-  remove_folder(path)
-  remove_file(path)
-  if self is :overwritten(foreign) { write_file(path, foreign.contents()) }
-  if self is :blocked { put_folder_at(path) }
-}
-
-// Whether ranking.txt has the screen's count, and then its rows.
-fn is_ranking_shown(shown: Str) -> Bool {
-  file = read_file(ranking_file) else return false
-  [count, "", ..] = file.lines() else return false
-  rows = file.lines()[2..].split_where(line => line.is_empty() or line == "Set aside:")[0]
-  shown.lines()[0].ends_with("  {count}")
-    and rows.map(row => squeeze_spaces(row)) == reader.ranking_rows(shown)
-}
-
 data RankingTurn { to_ranking: Mishap, to_answers: Mishap, is_disk_full: Bool, keys: Keys }
 type RankingTurns = List<RankingTurn> where it.size <= 8
 
@@ -659,7 +560,7 @@ test "unless the screen warns of a failed save, ranking.txt has the ranking that
 ) with scenarios {
   set_time_limit(120s)
   sim.set_max_delay(0ms)  // Otherwise the disk calls for a whole name outlast a turn's short wait.
-  scenarios.run(main, autostart: false, () => {
+  machine.run(() => {
     process = launch_with_four()
     var is_ranking_blocked = false, are_answers_blocked = false
     for turn in turns {
@@ -692,26 +593,8 @@ test "unless the screen warns of a failed save, ranking.txt has the ranking that
   })
 }
 
-const answers_file = "plans/answers.json"
-const first_spare = "plans/answers-unsaved-1.json"
-const second_spare = "plans/answers-unsaved-2.json"
-
-// Corrects a name from outside, and returns what answers.json then has.
-fn edit_answers_file(path: Str = answers_file) -> Text {
-  edited = (read_file(path) else panic("nothing was saved")).replace("Export", "Exports")
-  write_file(path, edited)
-  edited
-}
-
-fn rename_file(from: Str, to: Str) {
-  write_file(to, read_file(from) else panic("there's no {from}"))
-  remove_file(from)
-}
-
-fn answer_count(path: Str) -> Int? { saved.decode(try read_file(path)).known.answers.size }
-
 test "answers given under the warning outlast a kill, and come back by a rename" with scenarios {
-  scenarios.run(main, autostart: false, () => {
+  machine.run(() => {
     first = launch_with_four()
     press(first, "1", "Search > Billing")
     edited = edit_answers_file()
@@ -733,7 +616,7 @@ test "answers given under the warning outlast a kill, and come back by a rename"
 
 test "leaving under the warning fails, and names the spare file in place of printing the answers"
     with scenarios {
-  scenarios.run(main, autostart: false, () => {
+  machine.run(() => {
     process = launch_with_four()
     press(process, "1", "Search > Billing")
     _ = edit_answers_file()
@@ -746,7 +629,7 @@ test "leaving under the warning fails, and names the spare file in place of prin
 }
 
 test "a run takes the lowest free spare file, and removes only that one" with scenarios {
-  scenarios.run(main, autostart: false, () => {
+  machine.run(() => {
     write_file(first_spare, "an earlier run's")
     write_file("plans/answers-unsaved-3.json", "another's")
     process = launch_with_four()
@@ -763,33 +646,6 @@ test "a run takes the lowest free spare file, and removes only that one" with sc
   })
 }
 
-const loss_warning = "aren't on the disk"
-const spare_names: List<Text> = List.filled_by(4, index => "answers-unsaved-{index + 1}.json")
-
-fn files_with(work: Survey) -> List<Text> {
-  (spare_names + ["answers.json"]).filter(name => read_file("plans/{name}") == saved.encode(work))
-}
-
-type Move = answer | undo | scroll
-
-// Makes the move in `work`, and returns its key.
-fn Move.make(self, edit work: Survey) -> Str {
-  match self {
-    :answer => {
-      _ = work.answer(:left)
-      "1"
-    }
-    :undo => {
-      if work.known.answers.size > 0 { work.withdraw(work.known.answers.size - 1) }
-      "u"
-    }
-    :scroll => up
-  }
-}
-
-// Mishaps spare the last of `spare_names`, so that one of them is always free.
-type SpareIndex = Int where 0 <= it < 3
-
 data SpareTurn {
   to_answers: Mishap,
   to_spare: Mishap,
@@ -805,7 +661,7 @@ test "the work is in a file unless the screen says that it isn't, and nobody els
   stop: Stop,
 ) with scenarios {
   set_time_limit(120s)
-  scenarios.run(main, autostart: false, () => {
+  machine.run(() => {
     process = launch_with_four()
     var work = saved_work(), theirs = Map<Text, Text?>()
     for turn in turns {
@@ -848,7 +704,7 @@ test "the work is in a file unless the screen says that it isn't, and nobody els
 test "whatever fails, a confirmed answer is in a file unless the screen says that it isn't"
     with scenarios {
   set_time_limit(120s)
-  scenarios.run(main, autostart: false, () => {
+  machine.run(() => {
     process = launch_with_four()
     press(process, "1", "Search > Billing")
 
@@ -875,7 +731,7 @@ test "whatever fails, a confirmed answer is in a file unless the screen says tha
 }
 
 test "a run says which spare files are there, along with what it has added" with scenarios {
-  scenarios.run(main, autostart: false, () => {
+  machine.run(() => {
     for middle in ["0", "01", "-1", "old", ""] {
       write_file("plans/answers-unsaved-{middle}.json", "not a spare file")
     }
@@ -889,14 +745,8 @@ test "a run says which spare files are there, along with what it has added" with
   })
 }
 
-fn make_link(target: Path, at: Path) {
-  scenarios.main_host().edit_disk(disk => with Fs, Disk, FileInfo, FileControl = edit disk {
-    file_details.make_symlink(target, at) catch e { panic("{e}") }
-  })
-}
-
 test "the lines of a spare file aren't added as projects" with scenarios {
-  scenarios.run(main, autostart: false, () => {
+  machine.run(() => {
     write_file(second_spare, saved.encode(samples.survey_of(["Search"], [])))
     make_link("plans/answers-unsaved-2.json", "list.txt")
     result = run_command("plans --add {each(second_spare, "./{second_spare}", "list.txt")}")
@@ -906,7 +756,7 @@ test "the lines of a spare file aren't added as projects" with scenarios {
 }
 
 test "the ranking isn't saved over a spare file through a link" with scenarios {
-  scenarios.run(main, autostart: false, () => {
+  machine.run(() => {
     write_file(first_spare, "an earlier run's")
     make_link("answers-unsaved-1.json", "plans/ranking.txt")
     process = launch()
@@ -916,7 +766,7 @@ test "the ranking isn't saved over a spare file through a link" with scenarios {
 }
 
 test "a link that has a spare file's name only takes up that name" with scenarios {
-  scenarios.run(main, autostart: false, () => {
+  machine.run(() => {
     write_file("outside.json", "someone else's")
     write_file(ranking_file, "")  // This makes the folder.
     target: Path = each("../outside.json", "missing.json", "answers-unsaved-1.json")
@@ -931,7 +781,7 @@ test "a link that has a spare file's name only takes up that name" with scenario
 }
 
 test "the spare file can be renamed to answers.json while the run goes on" with scenarios {
-  scenarios.run(main, autostart: false, () => {
+  machine.run(() => {
     process = launch_with_four()
     press(process, "1", "Search > Billing")
     _ = edit_answers_file()
@@ -946,7 +796,7 @@ test "the spare file can be renamed to answers.json while the run goes on" with 
 }
 
 test "a spare file isn't changed or removed because answers.json is a link to it" with scenarios {
-  scenarios.run(main, autostart: false, () => {
+  machine.run(() => {
     first = launch_with_four()
     press(first, "1", "Search > Billing")
     _ = edit_answers_file()
@@ -964,7 +814,7 @@ test "a spare file isn't changed or removed because answers.json is a link to it
 // An editor that was opened before an answer writes the file back without it.
 test "whatever happens to the files while no key is pressed, they soon have the work again"
     with scenarios {
-  scenarios.run(main, autostart: false, () => {
+  machine.run(() => {
     process = launch_with_four()
     press(process, "1", "Search > Billing")
     work = saved_work()
@@ -977,7 +827,7 @@ test "whatever happens to the files while no key is pressed, they soon have the 
 }
 
 test "it says so for as long as its spare file can't be removed" with scenarios {
-  scenarios.run(main, autostart: false, () => {
+  machine.run(() => {
     process = launch_with_four()
     _ = edit_answers_file()
     press(process, "1", "answers-unsaved-1.json")
@@ -997,24 +847,9 @@ test "it says so for as long as its spare file can't be removed" with scenarios 
   })
 }
 
-// Sets the first project that the search finds aside, or brings it back.
-fn toggle(search: Str) -> Text { "l{search}\r{escape}" }
-
-fn places(process: HostProcess) -> List<Text> { reader.ranking_rows(screen(process)) }
-
-fn is_asking(process: HostProcess, left: Str, right: Str) -> Bool {
-  screen(process).lines().any(line => squeeze_spaces(line) == "│ {left} │ │ {right} │")
-}
-
-// Types the keys, and gives the program time to handle them all.
-fn type_all(process: HostProcess, keys: Str) {
-  process.type_text(keys)
-  scenarios.wait(3s)
-}
-
 test "what follows through a project that's set aside isn't asked, and it returns with its answers"
     with scenarios {
-  scenarios.run(main, autostart: false, () => {
+  machine.run(() => {
     process = launch_with_four()
     type_all(process, "121{toggle("dark")}")
     expect is_asking(process, "Billing", "Export")
@@ -1041,7 +876,7 @@ test "what follows through a project that's set aside isn't asked, and it return
 }
 
 test "the questions resume if the top needs filling" with scenarios {
-  scenarios.run(main, autostart: false, () => {
+  machine.run(() => {
     process = launch_with_four("plans --top 1")
     press(process, "121", "The top 1 is settled.")
     type_all(process, toggle("search"))
@@ -1053,7 +888,7 @@ test "the questions resume if the top needs filling" with scenarios {
 }
 
 test "a project is set aside in a file as soon as the dialog says so" with scenarios {
-  scenarios.run(main, autostart: false, () => {
+  machine.run(() => {
     process = launch_with_four()
     path = each(answers_file, first_spare)
     if path == first_spare { _ = edit_answers_file() }
@@ -1065,7 +900,7 @@ test "a project is set aside in a file as soon as the dialog says so" with scena
 }
 
 test "every project can be set aside, and bringing them back restores the ranking" with scenarios {
-  scenarios.run(main, autostart: false, () => {
+  machine.run(() => {
     process = launch_with_four()
     type_all(process, "=21")
     expect places(process)[..2] == ["1= Search", "1= Billing"]
@@ -1101,7 +936,7 @@ test "every project can be set aside, and bringing them back restores the rankin
 
 test "a project stays aside through a kill and --add, and its postponed pair keeps waiting"
     with scenarios {
-  scenarios.run(main, autostart: false, () => {
+  machine.run(() => {
     first = launch_with_four()
     press(first, "p", "Postponed: Search or Billing")
     press(first, "lbill\r", "Billing is set aside.")
@@ -1118,7 +953,7 @@ test "a project stays aside through a kill and --add, and its postponed pair kee
 }
 
 test "renamed projects keep their answers and places, in the next run too" with scenarios {
-  scenarios.run(main, autostart: false, () => {
+  machine.run(() => {
     first = launch_with_four()
     press(first, "121l{down}\r", "Billing is set aside.")
     press(first, "{down}{ctrl_r}{ctrl_u}billing\r", "Not renamed: that project is on the list, but")
@@ -1143,7 +978,7 @@ test "renamed projects keep their answers and places, in the next run too" with 
 }
 
 test "a rename is in a file as soon as the dialog says so" with scenarios {
-  scenarios.run(main, autostart: false, () => {
+  machine.run(() => {
     process = launch_with_four()
     path = each(answers_file, first_spare)
     if path == first_spare { _ = edit_answers_file() }
@@ -1166,7 +1001,7 @@ const ranking_after_reversal = """
   """
 
 test "the places, the question and ranking.txt follow a reversal at once" with scenarios {
-  scenarios.run(main, autostart: false, () => {
+  machine.run(() => {
     process = launch_with_four()
     press(process, "121w{ctrl_r}", "Reversed. Now Dark mode > Search.")
     expect not screen(process).contains("Withdraw an answer")
@@ -1177,7 +1012,7 @@ test "the places, the question and ranking.txt follow a reversal at once" with s
 
 test "a reversed answer is the newest in the next run too, and u doesn't bring the old one back"
     with scenarios {
-  scenarios.run(main, autostart: false, () => {
+  machine.run(() => {
     first = launch_with_four()
     press(first, "121wbilling{ctrl_r}", "Reversed. Now Billing > Search.")
     expected: List<Text> = ["1 Billing", "2 Search", "3 Dark mode", "4 Export"]
@@ -1199,7 +1034,7 @@ test "a reversed answer is the newest in the next run too, and u doesn't bring t
 
 test "a reversal resumes the questions if it unsettles the top, and stops them if it settles it"
     with scenarios {
-  scenarios.run(main, autostart: false, () => {
+  machine.run(() => {
     process = launch_with_four("plans --top 1")
     press(process, "121", "The top 1 is settled.")
     press(process, "w{down}{ctrl_r}", "Reversed. Now Export > Dark mode.")
@@ -1213,7 +1048,7 @@ test "a reversal resumes the questions if it unsettles the top, and stops them i
 }
 
 test "a Ctrl-R that reverses nothing changes no file" with scenarios {
-  scenarios.run(main, autostart: false, () => {
+  machine.run(() => {
     process = launch_with_four()
     type_all(process, "=21")
     expect places(process)[..2] == ["1= Search", "1= Billing"]
@@ -1231,7 +1066,7 @@ test "a Ctrl-R that reverses nothing changes no file" with scenarios {
 
 test "an answer about a project that's set aside is reversed, and the project stays aside"
     with scenarios {
-  scenarios.run(main, autostart: false, () => {
+  machine.run(() => {
     process = launch_with_four()
     press(process, "121p", "Postponed: Billing or Dark mode")
     press(process, "{toggle("dark")}w{ctrl_r}", "Reversed. Now Dark mode > Search.")
@@ -1244,7 +1079,7 @@ test "an answer about a project that's set aside is reversed, and the project st
 }
 
 test "a reversal is in a file as soon as the screen says so" with scenarios {
-  scenarios.run(main, autostart: false, () => {
+  machine.run(() => {
     process = launch_with_four()
     press(process, "1", "Search > Billing")
     path = each(answers_file, first_spare)
@@ -1259,7 +1094,7 @@ test "a reversal is in a file as soon as the screen says so" with scenarios {
 test "whatever fails during a reversal, the next run has the old answer or the reversed one"
     with scenarios {
   set_time_limit(120s)
-  scenarios.run(main, autostart: false, () => {
+  machine.run(() => {
     first = launch_with_four()
     press(first, "121wbilling", "│ billing")
     simulate(() => {
@@ -1285,7 +1120,7 @@ test "whatever fails during a reversal, the next run has the old answer or the r
 fn wording(process: HostProcess) -> Text { squeeze_spaces(screen(process)) }
 
 test "an earlier run's spare file that's renamed during a run keeps its answers" with scenarios {
-  scenarios.run(main, autostart: false, () => {
+  machine.run(() => {
     first = launch_with_four()
     press(first, "1", "Search > Billing")
     _ = edit_answers_file()
@@ -1318,7 +1153,7 @@ test "an earlier run's spare name never gets this run's work, and no name outlas
   turns: LaterTurns,
 ) with scenarios {
   set_time_limit(120s)
-  scenarios.run(main, autostart: false, () => {
+  machine.run(() => {
     var earlier = List<Text>()
     for index, was_there in were_there {
       if was_there { earlier.push(spare_names[index]) }
@@ -1363,7 +1198,7 @@ fn screen_at(process: HostProcess, size: (Int, Int), keys: Str = "") -> Text {
 }
 
 test "a short window says that the answers aren't on the disk, in a dialog too" with scenarios {
-  scenarios.run(main, autostart: false, () => {
+  machine.run(() => {
     process = launch_with_four()
     press(process, "1", "Search > Billing")
     scenarios.main_host().run_function(() => {
@@ -1376,7 +1211,7 @@ test "a short window says that the answers aren't on the disk, in a dialog too" 
 }
 
 test "a short window names the spare file, however long the folder's name is" with scenarios {
-  scenarios.run(main, autostart: false, () => {
+  machine.run(() => {
     folder = "p".repeat(200)
     first = launch_with_four(folder)
     press(first, "1", "Search > Billing")
@@ -1388,7 +1223,7 @@ test "a short window names the spare file, however long the folder's name is" wi
 }
 
 test "a first run doesn't replace a ranking.txt of mine, but a later one does" with scenarios {
-  scenarios.run(main, autostart: false, () => {
+  machine.run(() => {
     write_file(ranking_file, "My notes\n")
     write_list_of_four()
     refused = start_command("plans --add list.txt", has_terminal: true)
@@ -1420,11 +1255,9 @@ fn Found.put(self) {
   }
 }
 
-fn all_files() -> Map<Text, List<u8>> { scenarios.main_host().edit_disk(disk => copy disk.files) }
-
 test "in a folder with no work, a run is refused exactly when it would destroy something"
     with scenarios {
-  scenarios.run(main, autostart: false, () => {
+  machine.run(() => {
     for path in ["notes.txt", "plans/notes.txt"] { write_file(path, "My notes\n") }
     found = each(Found.all)
     found.put()
@@ -1453,7 +1286,7 @@ test "in a folder with no work, a run is refused exactly when it would destroy s
 const empty_name_field = "Type a name, or paste a list"
 
 test "a name that's already listed doesn't swallow the next one" with scenarios {
-  scenarios.run(main, autostart: false, () => {
+  machine.run(() => {
     process = launch_with_four()
     lines = "Alpha\rSearch\rBeta\rGamma\r"
     type_all(process, each("a{lines}", "a{marked_paste(lines)}\r"))
@@ -1469,7 +1302,7 @@ test "a name that's already listed doesn't swallow the next one" with scenarios 
 }
 
 test "nor does one that has a direction mark or is set aside" with scenarios {
-  scenarios.run(main, autostart: false, () => {
+  machine.run(() => {
     process = launch_with_four()
     type_all(process, toggle("billing"))
     type_all(process, "aBe\u{202e}ta\rGamma\rbilling\r\rDelta\r")
@@ -1482,7 +1315,7 @@ test "nor does one that has a direction mark or is set aside" with scenarios {
 }
 
 test "two lists are added in order, with one count" with scenarios {
-  scenarios.run(main, autostart: false, () => {
+  machine.run(() => {
     write_file("a.txt", "Search\nBilling")
     write_file("b.txt", "billing\nExport\nDark mode\n")
     process = launch("plans --add a.txt --add b.txt")
@@ -1493,7 +1326,7 @@ test "two lists are added in order, with one count" with scenarios {
 }
 
 test "if either of two lists is bad, it's named and no file changes" with scenarios {
-  scenarios.run(main, autostart: false, () => {
+  machine.run(() => {
     first = launch_with_four()
     press(first, "1", "Search > Billing")
     expect quit(first) == 0
@@ -1518,7 +1351,7 @@ test "every name in every list is added or counted, or else the bad list is name
   lists: ListFiles,
   flawed: (u8, Flaw)?,
 ) with scenarios {
-  scenarios.run(main, autostart: false, () => {
+  machine.run(() => {
     var arguments = "plans", distinct = List<Text>()
     for index, list in lists {
       names = list.numbers.map(number => "Project {number}")
@@ -1549,7 +1382,7 @@ test "every name in every list is added or counted, or else the bad list is name
 }
 
 test "--help says that --add can be repeated" with scenarios {
-  scenarios.run(main, autostart: false, () => {
+  machine.run(() => {
     help = run_command("--help").stdout
     expect help.lines().any(line => line.contains("--add") and line.contains("can be repeated"))
   })
