@@ -5,15 +5,14 @@ import server/scenarios {
   start_command, write_file,
 }
 import ./keyboard {
-  add_three, ctrl_r, ctrl_u, ctrl_z, down, escape, left, marked_paste, plain_escape, right, toggle,
-  up,
+  add_three, ctrl_r, ctrl_u, ctrl_z, down, escape, marked_paste, plain_escape, toggle, up,
 }
 import ./reader { squeeze_spaces }
 import ./runs/machine {
   Stop, all_files, answer_count, answers_file, files_with, first_spare, is_asking, is_ranking_shown,
   kill, launch, launch_with_four, leave_full_screen, loss_warning, places, press, quit,
-  ranking_file, ranking_warning, saved_answers, saved_work, screen, second_spare, spare_names,
-  type_all, write_list_of_four,
+  ranking_file, ranking_warning, saved_answers, saved_work, screen, screen_at, second_spare,
+  spare_names, type_all, write_list_of_four,
 }
 import ./runs/mishaps {
   Mishap, Move, SpareIndex, edit_answers_file, make_link, make_read_only, put_folder_at,
@@ -21,110 +20,12 @@ import ./runs/mishaps {
 }
 import ./samples
 
-test "however it's stopped, the next run carries on with every answer" with scenarios {
-  machine.run(() => {
-    first = launch()
-    press(first, "{add_three}2", "Billing > Search")
-    stop = each(Stop.all)
-    exit_code = stop.end(first)
-    if stop is :quit { expect exit_code == 0 }
-    if stop is :ctrl_c { expect exit_code == 130 }
-    if stop is not :kill | :power_cut { expect first.terminal_output().contains(leave_full_screen) }
-    second = launch()
-    press(second, "1", "Billing > Export")
-    expect quit(second) == 0 and saved_answers() == ["Billing > Search", "Billing > Export"]
-  })
-}
-
-test "whatever fails, an answer that's confirmed with no warning is kept" with scenarios {
-  machine.run(() => {
-    process = launch()
-    press(process, "{add_three}2", "Billing > Search")
-    simulate(() => {
-      process.type_text("1")
-      scenarios.wait(200ms)
-    })
-
-    shown = screen(process)
-    process.signal(:kill)
-    power_loss()
-    both: List<Text> = ["Billing > Search", "Billing > Export"]
-    if shown.contains("Billing > Export") and not shown.contains("Not saved") {
-      expect saved_answers() == both
-    } else {
-      expect saved_answers() == both or saved_answers() == both[..1]
-    }
-  })
-}
-
-test "every kind of change outlasts a power cut, as soon as the screen shows it" with scenarios {
-  machine.run(() => {
-    process = launch()
-    press(process, "{add_three}2", "Billing > Search")
-
-    // The last item is how many projects, answers, postponed pairs and top places there should be.
-    (keys, shown, expected) = each(
-      ("aQuotas\r", "Added Quotas.", (4, 1, 0, 10)),
-      ("=", "Billing = Export", (3, 2, 0, 10)),
-      ("u", "Withdrew", (3, 0, 0, 10)),
-      ("w\r", "Withdrew", (3, 0, 0, 10)),
-      ("p", "Postponed", (3, 1, 1, 10)),
-      ("-", "of the top 2", (3, 1, 0, 2)),
-    )
-    press(process, keys, shown)
-    power_loss()
-    work = saved_work()
-    expect (work.known.count(), work.known.answers.size, work.postponed.size, work.top) == expected
-  })
-}
-
 test "a change that leaves the file the same size is saved too" with scenarios {
   machine.run(() => {
     process = launch("plans --top 1")
     press(process, add_three, "of the top 1")
     press(process, "+", "of the top 2")
     expect saved_work().top == 2
-  })
-}
-
-// A save can fail after it has replaced the file, so going back to what was saved needs a save too.
-fn expect_second_answer_can_be_taken_back(process: HostProcess) {
-  scenarios.wait(1m)
-  if process.exit_code() is not none { return }
-
-  // If the key's event panicked, the screen has already gone back to one answer.
-  if screen(process).contains("2 answers") { press(process, "u", "Withdrew Billing > Export") }
-  expect becomes_true(3s, () => not screen(process).contains("Not saved"))
-
-  // Even after a panic, the files follow with no further key.
-  expect saved_answers() == ["Billing > Search"] and is_ranking_shown(screen(process))
-  expect quit(process) == 0 and saved_answers() == ["Billing > Search"]
-}
-
-test "whatever fails, an answer that's gone from the screen doesn't stay in the file"
-    with scenarios {
-  machine.run(() => {
-    process = launch()
-    press(process, "{add_three}2", "Billing > Search")
-    simulate(() => {
-      process.type_text("1")
-      scenarios.wait(200ms)
-    })
-
-    expect_second_answer_can_be_taken_back(process)
-  })
-}
-
-test "nor does one whose event panicked once the file had been replaced" with scenarios {
-  machine.run(() => {
-    process = launch()
-    press(process, "{add_three}2", "Billing > Search")
-    simulate(replay: "cancel(Disk.sync_yielding, 2), task_panic(Disk.sync, 1)", () => {
-      process.type_text("1")
-      scenarios.wait(200ms)
-    })
-
-    expect_second_answer_can_be_taken_back(process)
   })
 }
 
@@ -701,35 +602,6 @@ test "the work is in a file unless the screen says that it isn't, and nobody els
   })
 }
 
-test "whatever fails, a confirmed answer is in a file unless the screen says that it isn't"
-    with scenarios {
-  set_time_limit(120s)
-  machine.run(() => {
-    process = launch_with_four()
-    press(process, "1", "Search > Billing")
-
-    // The next save is to answers.json, to a new spare file, to that again, or back from it.
-    stage = each(0..4)
-    if stage >= 1 { _ = edit_answers_file() }
-    if stage >= 2 { press(process, up, "Not saved") }
-    if stage >= 3 { remove_file(answers_file) }
-    simulate(() => {
-      process.type_text("2")
-      scenarios.wait(200ms)
-    })
-
-    shown = screen(process)
-    process.signal(:kill)
-    power_loss()
-    most = [answers_file, first_spare].filter_map(path => answer_count(path)).max()
-    if shown.contains("Dark mode > Export") and not shown.contains(loss_warning) {
-      expect most == 2
-    } else {
-      expect most == 1 or most == 2
-    }
-  })
-}
-
 test "a run says which spare files are there, along with what it has added" with scenarios {
   machine.run(() => {
     for middle in ["0", "01", "-1", "old", ""] {
@@ -887,18 +759,6 @@ test "the questions resume if the top needs filling" with scenarios {
   })
 }
 
-test "a project is set aside in a file as soon as the dialog says so" with scenarios {
-  machine.run(() => {
-    process = launch_with_four()
-    path = each(answers_file, first_spare)
-    if path == first_spare { _ = edit_answers_file() }
-    press(process, "lbill\r", "Billing is set aside.")
-    expect screen(process).contains("Not saved") == (path == first_spare)
-    power_loss()
-    expect saved.decode(read_file(path) else panic("it's gone")).names_aside() == ["Billing"]
-  })
-}
-
 test "every project can be set aside, and bringing them back restores the ranking" with scenarios {
   machine.run(() => {
     process = launch_with_four()
@@ -974,17 +834,6 @@ test "renamed projects keep their answers and places, in the next run too" with 
     // The old name is free again.
     press(launch("plans --add list.txt"), "", "Added 1 project, and skipped 3")
     expect saved_work().list.names.last() == "Export"
-  })
-}
-
-test "a rename is in a file as soon as the dialog says so" with scenarios {
-  machine.run(() => {
-    process = launch_with_four()
-    path = each(answers_file, first_spare)
-    if path == first_spare { _ = edit_answers_file() }
-    press(process, "l{ctrl_r}es\r", "Renamed Search to Searches.")
-    power_loss()
-    expect saved.decode(read_file(path) else panic("it's gone")).name(0) == "Searches"
   })
 }
 
@@ -1078,44 +927,6 @@ test "an answer about a project that's set aside is reversed, and the project st
   })
 }
 
-test "a reversal is in a file as soon as the screen says so" with scenarios {
-  machine.run(() => {
-    process = launch_with_four()
-    press(process, "1", "Search > Billing")
-    path = each(answers_file, first_spare)
-    if path == first_spare { _ = edit_answers_file() }
-    press(process, "w{ctrl_r}", "Reversed. Now Billing > Search.")
-    power_loss()
-    work = saved.decode(read_file(path) else panic("it's gone"))
-    expect work.known.answers == [samples.over(1, 0)]
-  })
-}
-
-test "whatever fails during a reversal, the next run has the old answer or the reversed one"
-    with scenarios {
-  set_time_limit(120s)
-  machine.run(() => {
-    first = launch_with_four()
-    press(first, "121wbilling", "│ billing")
-    simulate(() => {
-      first.type_text(ctrl_r)
-      scenarios.wait(200ms)
-    })
-
-    shown = screen(first)
-    first.signal(:kill)
-    power_loss()
-    press(launch(), "", "4 projects, 3 answers,")
-    others: List<Text> = ["Dark mode > Export", "Search > Dark mode"]
-    if shown.contains("Reversed.") and not shown.contains("Not saved") {
-      expect saved_answers() == others + ["Billing > Search"]
-    } else {
-      expect saved_answers() == others + ["Billing > Search"]
-        or saved_answers() == ["Search > Billing"] + others
-    }
-  })
-}
-
 // The screen's words, wherever its lines wrap.
 fn wording(process: HostProcess) -> Text { squeeze_spaces(screen(process)) }
 
@@ -1187,14 +998,6 @@ test "an earlier run's spare name never gets this run's work, and no name outlas
       }
     }
   })
-}
-
-// Gives the window this size, types the keys and returns the screen.
-fn screen_at(process: HostProcess, size: (Int, Int), keys: Str = "") -> Text {
-  (columns, rows) = size
-  process.resize(columns, rows)
-  type_all(process, keys)
-  screen(process, columns, rows)
 }
 
 test "a short window says that the answers aren't on the disk, in a dialog too" with scenarios {

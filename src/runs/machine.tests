@@ -47,6 +47,14 @@ pub fn type_all(process: HostProcess, keys: Str) {
   scenarios.wait(3s)
 }
 
+// Gives the window this size, types the keys and returns the screen.
+pub fn screen_at(process: HostProcess, size: (Int, Int), keys: Str = "") -> Text {
+  (columns, rows) = size
+  process.resize(columns, rows)
+  type_all(process, keys)
+  screen(process, columns, rows)
+}
+
 pub fn launch(arguments: Str = "plans") -> HostProcess {
   process = start_command(arguments, has_terminal: true)
   press(process, "", "This One or That")
