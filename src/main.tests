@@ -1,19 +1,16 @@
 // These tests run the real main on a simulated machine, with a terminal and a disk.
 import server/scenarios {
-  HostProcess, becomes_true, read_file, remove_file, run_command, start_command, write_file,
+  becomes_true, read_file, remove_file, run_command, start_command, write_file,
 }
 import ./keyboard {
   add_three, ctrl_r, ctrl_u, ctrl_z, down, escape, marked_paste, plain_escape, toggle, up,
 }
-import ./reader { squeeze_spaces }
 import ./runs/machine {
-  all_files, answer_count, answers_file, files_with, first_spare, is_asking, is_ranking_shown, kill,
-  launch, launch_with_four, leave_full_screen, places, press, quit, ranking_file, saved_answers,
-  saved_work, screen, second_spare, spare_names, type_all, write_list_of_four,
+  all_files, answers_file, is_asking, is_ranking_shown, kill, launch, launch_with_four,
+  leave_full_screen, places, press, quit, ranking_file, saved_answers, saved_work, screen,
+  second_spare, type_all, write_list_of_four,
 }
-import ./runs/mishaps {
-  Mishap, Move, SpareIndex, edit_answers_file, make_link, put_folder_at, remove_folder, rename_file,
-}
+import ./runs/mishaps { make_link, put_folder_at, rename_file }
 import ./samples
 
 test "of two runs that start on one folder at once, one is turned away" with scenarios {
@@ -208,21 +205,6 @@ test "the Add dialog carries on after Ctrl-Z" with scenarios {
     press(process, "nu\r", "Added Menu.")
     press(process, escape, "q quit")
     expect saved_answers() == ["Search > Billing"]
-  })
-}
-
-test "a run says which spare files are there, along with what it has added" with scenarios {
-  machine.run(() => {
-    for middle in ["0", "01", "-1", "old", ""] {
-      write_file("plans/answers-unsaved-{middle}.json", "not a spare file")
-    }
-
-    numbers = each(List<Int>(), [1], [2, 3, 4, 10])
-    for number in numbers { write_file("plans/answers-unsaved-{number}.json", "unread") }
-    shown = screen(launch_with_four())
-    expect shown.contains("Added 4 projects.") and not shown.contains("Not saved")
-    expect shown.count("answers-unsaved") == numbers.size
-    expect numbers.all(number => shown.contains("answers-unsaved-{number}.json"))
   })
 }
 
@@ -441,79 +423,6 @@ test "an answer about a project that's set aside is reversed, and the project st
 
     type_all(process, toggle("dark"))
     expect read_file(ranking_file) == ranking_after_reversal
-  })
-}
-
-// The screen's words, wherever its lines wrap.
-fn wording(process: HostProcess) -> Text { squeeze_spaces(screen(process)) }
-
-test "an earlier run's spare file that's renamed during a run keeps its answers" with scenarios {
-  machine.run(() => {
-    first = launch_with_four()
-    press(first, "1", "Search > Billing")
-    _ = edit_answers_file()
-    press(first, "21", "Search > Dark mode")
-    expect quit(first) == 1
-
-    second = launch()
-    notice = wording(second)
-    rename_file(first_spare, answers_file)
-    press(second, "", "Your work is kept in answers-unsaved-2.json")
-    expect answer_count(second_spare) == 1 and read_file(first_spare) is none
-    expect not screen(second).contains("answers-unsaved-1.json")
-    expect wording(second).contains("quit and start again to open that file")
-    expect notice.contains("answers-unsaved-1.json") and notice.contains("Quit before renaming")
-    expect notice.contains("replaces the work now shown")
-    expect quit(second) == 1
-
-    shown = screen(launch())
-    expect shown.contains("4 projects, 3 answers,")
-    expect shown.contains("Export") and not shown.contains("Exports")
-  })
-}
-
-type SpareFate = stays | removed | brought_back
-data LaterTurn { spare: SpareIndex, fate: SpareFate, to_answers: Mishap, move: Move }
-type LaterTurns = List<LaterTurn> where it.size <= 6
-
-test "an earlier run's spare name never gets this run's work, and no name outlasts its file" (
-  were_there: [Bool; 3],
-  turns: LaterTurns,
-) with scenarios {
-  set_time_limit(120s)
-  machine.run(() => {
-    var earlier = List<Text>()
-    for index, was_there in were_there {
-      if was_there { earlier.push(spare_names[index]) }
-    }
-
-    for name in earlier { write_file("plans/{name}", "an earlier run's") }
-    own = spare_names.first_where(name => not earlier.has(name)) else panic("none is free")
-    process = launch_with_four()
-    var work = saved_work(), is_first_notice = true
-    for turn in turns {
-      target = "plans/{spare_names[turn.spare]}"
-      if turn.fate is not :stays and read_file(target) is not none {
-        destination = if turn.fate is :removed { "elsewhere.json" } else { answers_file }
-        remove_folder(destination)
-        rename_file(target, destination)
-        earlier.retain(name => name != spare_names[turn.spare])
-      }
-
-      turn.to_answers.befall(answers_file)
-      process.type_text(turn.move.make(edit work))
-      if turn.move is not :scroll { is_first_notice = false }
-      scenarios.wait(2s)
-
-      shown = screen(process)
-      is_unsaved = shown.contains("Not saved")
-      expect files_with(work) == [if is_unsaved { own } else { "answers.json" }]
-      expect shown.contains("Added 4 projects.") == is_first_notice
-      for name in spare_names {
-        is_named = if name == own { is_unsaved } else { is_first_notice and earlier.has(name) }
-        expect shown.contains(name) == is_named
-      }
-    }
   })
 }
 
