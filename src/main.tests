@@ -1,36 +1,16 @@
-// These tests run the real main on a simulated machine, with a terminal and a disk.
+// The command line, and whether a run may start. The other tests of whole runs are in runs/.
 import server/scenarios { read_file, run_command, start_command, write_file }
-import ./keyboard { add_three, ctrl_r }
+import ./keyboard { add_three }
 import ./runs/machine {
   all_files, answers_file, is_ranking_shown, launch, launch_with_four, press, quit, ranking_file,
   saved_answers, saved_work, screen, write_list_of_four,
 }
 import ./runs/mishaps { make_link, put_folder_at, rename_file }
 
-test "of two runs that start on one folder at once, one is turned away" with scenarios {
+test "--help says that --add can be repeated" with scenarios {
   machine.run(() => {
-    runs = [0, 1].map(_ => start_command("plans", has_terminal: true))
-    scenarios.wait(1s)
-    refused = runs.find_where(process => process.exit_code() == 1) else panic("both are running")
-    expect runs[refused].terminal_output().contains("another run is using")
-    press(runs[1 - refused], "{add_three}2", "Billing > Search")
-    expect quit(runs[1 - refused]) == 0 and saved_answers() == ["Billing > Search"]
-  })
-}
-
-test "a damaged file is left alone" with scenarios {
-  machine.run(() => {
-    write_file(answers_file, "shopping list")
-    result = run_command("plans")
-    expect result.exit_code == 1 and result.stderr.contains("plans/answers.json")
-    expect read_file(answers_file) == "shopping list"
-  })
-}
-
-test "it says so if there's no terminal" with scenarios {
-  machine.run(() => {
-    result = run_command("plans")
-    expect result.exit_code == 1 and result.stderr.contains("can't use the terminal")
+    help = run_command("--help").stdout
+    expect help.lines().any(line => line.contains("--add") and line.contains("can be repeated"))
   })
 }
 
@@ -59,35 +39,30 @@ test "a bad list or option is reported, and nothing is saved" with scenarios {
   })
 }
 
-// What a terminal sends for Alt and each ASCII key, and what some send for Alt and an arrow. After
-// Esc, the bytes [ and O begin other keys, and a second Esc is just Esc pressed twice.
-fn alt_keys() -> List<Text> {
-  var keys: List<Text> = ["\x1b\x1b[C", "\x1b\x1b[D"]
-  for byte in 0..128 {
-    if byte is not '[' | 'O' | 0x1b { keys.push("\x1b{Char(u8(byte))}") }
-  }
-
-  keys
+test "it says so if there's no terminal" with scenarios {
+  machine.run(() => {
+    result = run_command("plans")
+    expect result.exit_code == 1 and result.stderr.contains("can't use the terminal")
+  })
 }
 
-test "no key with Alt closes a dialog or changes the work" with scenarios {
+test "a damaged file is left alone" with scenarios {
   machine.run(() => {
-    process = launch()
-    press(process, "{add_three}2", "Billing > Search")
-    before = saved_work()
-    (opening, title) = each(
-      ("", "Ranking"),
-      ("aa", "Add projects"),
-      ("wa", "Withdraw an answer"),
-      ("la", "Projects"),
-      ("l{ctrl_r}", "Rename a project"),
-    )
-    press(process, opening, title)
-    for key in alt_keys() {
-      process.type_text(key)
-      scenarios.wait(200ms)
-      expect screen(process).contains(title) and saved_work() == before
-    }
+    write_file(answers_file, "shopping list")
+    result = run_command("plans")
+    expect result.exit_code == 1 and result.stderr.contains("plans/answers.json")
+    expect read_file(answers_file) == "shopping list"
+  })
+}
+
+test "of two runs that start on one folder at once, one is turned away" with scenarios {
+  machine.run(() => {
+    runs = [0, 1].map(_ => start_command("plans", has_terminal: true))
+    scenarios.wait(1s)
+    refused = runs.find_where(process => process.exit_code() == 1) else panic("both are running")
+    expect runs[refused].terminal_output().contains("another run is using")
+    press(runs[1 - refused], "{add_three}2", "Billing > Search")
+    expect quit(runs[1 - refused]) == 0 and saved_answers() == ["Billing > Search"]
   })
 }
 
@@ -149,12 +124,5 @@ test "in a folder with no work, a run is refused exactly when it would destroy s
     } else {
       expect exit_code is none and read_file(answers_file) is not none
     }
-  })
-}
-
-test "--help says that --add can be repeated" with scenarios {
-  machine.run(() => {
-    help = run_command("--help").stdout
-    expect help.lines().any(line => line.contains("--add") and line.contains("can be repeated"))
   })
 }
