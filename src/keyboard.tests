@@ -24,3 +24,22 @@ pub const add_three = "aSearch\rBilling\rExport\r{escape}"
 
 // Sets the first project that the search finds aside, or brings it back.
 pub fn toggle(search: Str) -> Text { "l{search}\r{escape}" }
+
+pub type Ascii = u8 where it < 128
+
+// Anything that can be typed or pasted without leaving a dialog.
+pub type Typing = key(Ascii) | enter | sequence(u8) | text(Text) | marked_paste(Text)
+
+// Esc and Ctrl-C are the two ways out of a dialog.
+fn without_exits(keys: Str) -> Text { keys.replace(plain_escape, "").replace(ctrl_c, "") }
+
+pub fn Typing.keys(self) -> Text {
+  sequences = [up, down, left, right, page_up, page_down, "\x1b[3~", "\x1b[Z", "\x1b\r", "\x1b\x7f"]
+  match self {
+    :key(byte) => without_exits("{Char(byte)}")
+    :enter => "\r"
+    :sequence(choice) => sequences[choice % sequences.size]
+    :text(text) => without_exits(text)
+    :marked_paste(text) => marked_paste(text.replace("\x1b[201~", ""))
+  }
+}

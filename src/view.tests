@@ -1,45 +1,16 @@
 // A Session runs the view with no terminal.
 import ./keyboard {
-  ctrl_c, ctrl_r, ctrl_u, ctrl_z, down, escape, left, marked_paste, page_down, page_up,
+  Typing, ctrl_r, ctrl_u, ctrl_z, down, escape, left, marked_paste, page_down, page_up,
   plain_escape, right, up,
 }
 import ./model
 import ./order { Answer }
 import ./reader { ranking_rows, squeeze_spaces }
 import ./samples { over, tie }
+import ./screens/sessions {
+  answers, app_with, app_with_four, draw, long_app, press, press_each, press_in, render,
+}
 import ./survey { Choice }
-
-fn app_with(names: [Text]) -> App {
-  var state = App {}
-  for name in names { state.work.add_project(name) }
-  state
-}
-
-fn answers(state: App) -> List<Text> {
-  state.work.known.answers.map(answer => report.answer_text(state.work, answer))
-}
-
-fn draw(edit session: ui.Session, edit state: App) -> tui.Frame {
-  session.render((edit provider) => with ui.View = edit provider {
-    show(edit state, ranking.rank(state.work.known), (edit _) => {})
-  })
-}
-
-fn render(edit session: ui.Session, edit state: App) -> Text {
-  draw(edit session, edit state).text()
-}
-
-// Types the keys into a session that keeps its focus and scrolling, and returns the screen's text.
-fn press_in(edit session: ui.Session, edit state: App, keys: Str) -> Text {
-  session.send_keys(keys)
-  render(edit session, edit state)
-}
-
-// Types the keys, and returns the text on the screen.
-fn press(edit state: App, keys: Str) -> Text {
-  var session = ui.Session.new((80, 24))
-  press_in(edit session, edit state, keys)
-}
 
 test "projects are added one after another, and a q in a name doesn't quit" {
   var state = App {}
@@ -105,25 +76,7 @@ test "a digit in a new name isn't an answer" {
   expect answers(state).is_empty() and state.work.name(2) == "V2"
 }
 
-type Ascii = u8 where it < 128
-
-type Typing = key(Ascii) | enter | sequence(u8) | text(Text) | marked_paste(Text)
-
 type Typings = List<Typing> where it.size <= 20
-
-fn Typing.keys(self) -> Text {
-  sequences = [up, down, left, right, page_up, page_down, "\x1b[3~", "\x1b[Z", "\x1b\r", "\x1b\x7f"]
-  match self {
-    :key(byte) => without_exits("{Char(byte)}")
-    :enter => "\r"
-    :sequence(choice) => sequences[choice % sequences.size]
-    :text(text) => without_exits(text)
-    :marked_paste(text) => marked_paste(text.replace("\x1b[201~", ""))
-  }
-}
-
-// Esc and Ctrl-C are the two ways out of the dialog.
-fn without_exits(keys: Str) -> Text { keys.replace(plain_escape, "").replace(ctrl_c, "") }
 
 test "whatever is typed or pasted in the Add dialog, it stays open and no answer changes" (
   typings: Typings,
@@ -209,17 +162,6 @@ test "it says so if a withdrawn answer has other support" {
   _ = press(edit state, "1p22")
   expect answers(state) == ["A > B", "C > B", "C > A"]
   expect press(edit state, "w{down}\r").contains("Withdrew C > B, but it still follows")
-}
-
-// Sixty projects, part of the way to their top ten.
-fn long_app() -> App {
-  var state = App {}
-  for number in 0..60 { state.work.add_project("Project {number}") }
-  for turn in 0..90 {
-    state.answer(if turn % 3 == 0 { :left } else { :right })
-  }
-
-  state
 }
 
 test "scrolling shows every line of the saved ranking, in order" {
@@ -443,8 +385,6 @@ test "a warning that comes and goes doesn't disturb the typing" {
   expect state.typed == "Menus"
 }
 
-fn app_with_four() -> App { app_with(samples.four_projects) }
-
 // Returns the lines under the Projects dialog's search, with single spaces, on 80 columns.
 fn dialog_rows(screen: Str) -> List<Text> {
   lines = (screen.cut_text(" Projects ").1 else panic("there's no dialog in {screen}")).lines()
@@ -547,18 +487,6 @@ fn top_ten(state: App) -> List<Size> {
   }
 
   standings[..10].map(standing => standing.project)
-}
-
-// Types each piece, with a frame after each or only after the last, as when keys come quickly.
-fn press_each(edit state: App, pieces: [Str]) -> Text {
-  var session = ui.Session.new((80, 24))
-  is_quick = each(false, true)
-  for keys in pieces {
-    session.send_keys(keys)
-    if not is_quick { _ = render(edit session, edit state) }
-  }
-
-  render(edit session, edit state)
 }
 
 test "Ctrl-R edits the selected name from its end, whether or not it's set aside" {
