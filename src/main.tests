@@ -2,10 +2,33 @@
 import server/scenarios { read_file, run_command, start_command, write_file }
 import ./keyboard { add_three }
 import ./runs/machine {
-  all_files, answers_file, is_ranking_shown, launch, launch_with_four, press, quit, ranking_file,
-  saved_answers, saved_work, screen, write_list_of_four,
+  Stop, all_files, answers_file, is_ranking_shown, launch, launch_with_four, press, quit,
+  ranking_file, saved_answers, saved_work, screen, type_all, write_list_of_four,
 }
 import ./runs/mishaps { make_link, put_folder_at, rename_file }
+
+test "a run makes its folder, has nothing to ask about one project, and says where the ranking is"
+    with scenarios {
+  machine.run(() => {
+    write_file("list.txt", "Search\n")
+    first = launch("a/b/p --add list.txt")
+    expect screen(first).contains("It takes two projects to choose between.")
+    expect read_file("a/b/p/ranking.txt")
+      == "1 project, 0 answers, 1 of the top 1 settled\n\n1  Search\n"
+    expect saved.decode(read_file("a/b/p/answers.json") else panic("nothing was saved")).top == 10
+
+    before = all_files()
+    for key in ["1", "2", "=", "p", "+", "-"] {
+      type_all(first, key)
+      expect all_files() == before
+    }
+
+    farewell = "The ranking is in a/b/p/ranking.txt"
+    expect quit(first) == 0 and first.terminal_output().contains(farewell)
+    second = launch("a/b/p")
+    expect Stop.ctrl_c.end(second) == 130 and not second.terminal_output().contains(farewell)
+  })
+}
 
 test "--help says that --add can be repeated" with scenarios {
   machine.run(() => {

@@ -1,10 +1,12 @@
 // Setting projects aside and renaming them, as the screen, the files and the next run show it.
-import server/scenarios { read_file }
+import server/scenarios { read_file, write_file }
 import /src/keyboard { ctrl_r, ctrl_u, down, escape, plain_escape, toggle, up }
 import /src/questions
+import /src/saved
+import /src/survey { Survey }
 import ./machine {
-  is_asking, is_ranking_shown, kill, launch, launch_with_four, places, press, quit, ranking_file,
-  saved_answers, saved_work, screen, type_all,
+  answers_file, is_asking, is_ranking_shown, kill, launch, launch_with_four, places, press, quit,
+  ranking_file, saved_answers, saved_work, screen, type_all,
 }
 
 test "what follows through a project that's set aside isn't asked, and it returns with its answers"
@@ -122,5 +124,24 @@ test "renamed projects keep their answers and places, in the next run too" with 
     // The old name is free again.
     press(launch("plans --add list.txt"), "", "Added 1 project, and skipped 3")
     expect saved_work().list.names.last() == "Export"
+  })
+}
+
+test "a name is refused as set aside only if every other project that looks like it is"
+    with scenarios {
+  machine.run(() => {
+    names: List<Text> = ["Search", "Search\u{200b}", "Export"]
+    var work = Survey.new()
+    for name in names { work.restore_project(name) }
+    work.toggle_aside(0)
+    write_file(answers_file, saved.encode(work))
+
+    process = launch()
+    press(process, "asearch\r", "Not added: that project is already on the list.")
+    type_all(process, "{escape}l{down}{ctrl_r}{ctrl_u}")
+    press(process, "search\r", "Not renamed: that project is on the list, but set aside.")
+    type_all(process, "{escape}\r{escape}")
+    press(process, "asearch\r", "Not added: that project is on the list, but set aside.")
+    expect saved_work().list.names == names and saved_work().names_aside() == names[..2]
   })
 }

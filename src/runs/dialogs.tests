@@ -1,7 +1,27 @@
 // What holds for every dialog.
 import server/scenarios
-import /src/keyboard { add_three, ctrl_r }
-import ./machine { launch, press, saved_work, screen }
+import /src/keyboard { add_three, ctrl_r, escape }
+import /src/samples
+import ./machine { launch, launch_with_four, press, saved_work, screen }
+
+test "nothing that's typed in one dialog is left for the next" with scenarios {
+  machine.run(() => {
+    process = launch_with_four()
+    press(process, "1aAlerts", "│ Alerts")
+    press(process, "{escape}w", "Withdraw an answer")
+    expect screen(process).contains("Type to search")
+    expect screen(process).contains("1  Search > Billing")
+
+    press(process, "zzz", "No answers found.")
+    press(process, "{escape}l", "Ctrl-R rename")
+    expect screen(process).contains("Type to search")
+
+    press(process, "exp", "│ exp")
+    press(process, "{escape}a", "Type a name, or paste a list")
+    press(process, "\r{escape}", "q quit")
+    expect saved_work().list.names == samples.four_projects
+  })
+}
 
 // What a terminal sends for Alt and each ASCII key, and what some send for Alt and an arrow. After
 // Esc, the bytes [ and O begin other keys, and a second Esc is just Esc pressed twice.

@@ -25,6 +25,26 @@ test "a run says which spare files are there, along with what it has added" with
   })
 }
 
+test "the notice stops naming a spare file that goes, even if it comes back" with scenarios {
+  machine.run(() => {
+    write_file(first_spare, "an earlier run's")
+    write_file(second_spare, "another's")
+    process = launch_with_four()
+    expect wording(process)
+      .contains("in answers-unsaved-1.json, answers-unsaved-2.json. Quit before renaming one")
+
+    for (from, to) in [(first_spare, "moved.json"), ("moved.json", first_spare)] {
+      rename_file(from, to)
+      scenarios.wait(2s)
+      expect wording(process).contains("in answers-unsaved-2.json. Quit before renaming it")
+      expect not screen(process).contains("answers-unsaved-1.json")
+    }
+
+    expect quit(process) == 0
+    expect read_file(first_spare) == "an earlier run's" and read_file(second_spare) == "another's"
+  })
+}
+
 test "an earlier run's spare file that's renamed during a run keeps its answers" with scenarios {
   machine.run(() => {
     first = launch_with_four()

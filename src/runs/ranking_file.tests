@@ -6,10 +6,12 @@ import /src/report
 import /src/samples
 import /src/saved
 import ./machine {
-  Stop, answers_file, first_spare, is_ranking_shown, kill, launch, launch_with_four, press, quit,
-  ranking_file, ranking_warning, saved_answers, saved_work, screen,
+  Stop, answer_count, answers_file, first_spare, is_ranking_shown, kill, launch, launch_with_four,
+  press, quit, ranking_file, ranking_warning, saved_answers, saved_work, screen, type_all,
 }
-import ./mishaps { Mishap, make_link, make_read_only, put_folder_at, remove_folder }
+import ./mishaps {
+  Mishap, edit_answers_file, make_link, make_read_only, put_folder_at, remove_folder,
+}
 
 test "ranking.txt is kept up to date without s" with scenarios {
   machine.run(() => {
@@ -80,6 +82,26 @@ test "a run begins by saving the ranking, even if it can't save the answers" wit
     if is_read_only { make_read_only("plans/answers.json") }
     expect screen(launch()).contains("Not saved") == is_read_only
     expect scenarios.holds(read_file(ranking_file), "\n1  Billing\n2  Search\n")
+  })
+}
+
+test "while the work goes to a spare file, ranking.txt waits for s, even on leaving"
+    with scenarios {
+  machine.run(() => {
+    process = launch_with_four()
+    press(process, "1", "Search > Billing")
+    edited = edit_answers_file()
+    type_all(process, "2")
+    expect read_file(ranking_file)?.starts_with("4 projects, 1 answer,") == true
+
+    press(process, "s", "Saved the ranking in plans/ranking.txt")
+    expect read_file(ranking_file)?.starts_with("4 projects, 2 answers,") == true
+    expect screen(process).contains("answers-unsaved-1.json")
+
+    type_all(process, "1")
+    expect quit(process) == 1 and answer_count(first_spare) == 3
+    expect read_file(ranking_file)?.starts_with("4 projects, 2 answers,") == true
+    expect read_file(answers_file) == edited
   })
 }
 
