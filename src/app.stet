@@ -9,9 +9,8 @@ pub type Dialog = closed | adding | withdrawing | listing | renaming(project: Si
 
 // How the last attempt to save the answers went.
 pub type AnswersSave =
-  | done
-  // They're in answers.json, but this run's spare file couldn't be removed.
-  | spare_left(reason: LogLine)
+  // They're in answers.json. If this run's spare file couldn't then be removed, this says why.
+  | saved(spare_left: LogLine?)
   | in_spare(reason: LogLine, name: Text)
   | not_on_disk(reason: LogLine, spare_reason: LogLine)
 
@@ -42,7 +41,7 @@ pub data App {
   // The names that the Add dialog has refused since it opened, the latest last.
   refusals: List<Refusal> = [],
   notice: Notice = Notice {},
-  answers_save: AnswersSave = :done,
+  answers_save: AnswersSave = :saved(none),
   ranking_save: RankingSave = :not_tried,
 }
 

@@ -42,7 +42,7 @@ fn autosave(folder: Path, edit state: App, standings: [Standing]) {
 
 fn try_saving(folder: Path, work: Survey) -> AnswersSave {
   // There's a warning that it's not saved unless this work is in answers.json.
-  claim (result is :done | :spare_left(_))
+  claim (result is :saved(_))
     == any workspace.save_changes(_, given) returned _ { identical(given, work) }
 
   // The spare file that a warning names has this work, and is only removed once answers.json does.
@@ -64,19 +64,19 @@ fn try_saving(folder: Path, work: Survey) -> AnswersSave {
     return :in_spare("{e}", name)
   }
 
-  workspace.remove_spare(folder) catch e { return :spare_left("{e}") }
-  :done
+  workspace.remove_spare(folder) catch e { return :saved("{e}") }
+  :saved(none)
 }
 
 // Once it has been written, ranking.txt follows answers.json, and so waits while that isn't saved.
 fn keep_ranking(folder: Path, edit state: App, document: Str) {
   // With no warning of a failed save, this ranking has just been written, or read in the file.
-  claim if state.answers_save is :done | :spare_left(_) and state.ranking_save is not :failed(_) {
+  claim if state.answers_save is :saved(_) and state.ranking_save is not :failed(_) {
     workspace.has_ranking(folder, document) returned true
       or workspace.save_ranking(folder, document) returned _
   }
 
-  is_waiting = state.answers_save is :in_spare(_, _) | :not_on_disk(_, _)
+  is_waiting = state.answers_save is not :saved(_)
   if state.ranking_save is :done and (is_waiting or workspace.has_ranking(folder, document)) {
     return
   }
@@ -119,9 +119,13 @@ fn run_on_screen(folder: Path, edit state: App) -> ui.Ending {
 }
 
 fn save_on_leaving(folder: Path, work: Survey) {
-  outcome = try_saving(folder, work)
-  match outcome {
-    :done | :spare_left(_) => workspace.save_ranking(folder, report.document(work))
+  match try_saving(folder, work) {
+    :saved(spare_left) => {
+      workspace.save_ranking(folder, report.document(work))
+      if spare_left is some(reason) {
+        fail Unusable { message: "the answers are saved, but the spare file is left: {reason}" }
+      }
+    }
     :in_spare(reason, name) => {
       spare = workspace.spare_path(folder, name)
       fail Unusable { message: "can't save the answers, so they're in {spare.display()}: {reason}" }
@@ -130,10 +134,6 @@ fn save_on_leaving(folder: Path, work: Survey) {
       Console.print(saved.encode(work))
       fail Unusable { message: "can't save the answers, so they're printed above: {reason}" }
     }
-  }
-
-  if outcome is :spare_left(reason) {
-    fail Unusable { message: "the answers are saved, but the spare file is left: {reason}" }
   }
 }
 

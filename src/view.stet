@@ -68,8 +68,8 @@ fn notice_text(notice: Notice) -> Text {
 fn warnings(state: App) {
   whereabouts(state.answers_save)
   match state.answers_save {
-    :done => {}
-    :spare_left(reason) => warn("Can't remove the spare file, which isn't needed now: {reason}")
+    :saved(none) => {}
+    :saved(some(reason)) => warn("Can't remove the spare file, which isn't needed now: {reason}")
     :in_spare(reason, _) => warn("Not saved: {reason}")
     :not_on_disk(reason, spare_reason) => {
       warn("Not saved: {reason}\nNor in a spare file: {spare_reason}")
@@ -83,7 +83,7 @@ fn warnings(state: App) {
 // off anything longer.
 fn whereabouts(outcome: AnswersSave) {
   match outcome {
-    :done | :spare_left(_) => {}
+    :saved(_) => {}
     :in_spare(_, name) => ui.with_size(height: :fixed(1), (columns, _) => {
       sentence = "Your work is kept in {name}."
       warn(if sentence.size <= columns { sentence } else { "Kept in {name}." })
