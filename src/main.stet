@@ -8,6 +8,7 @@ import screen_io { ScreenIo }
 import terminal
 import extra/term_ui as ui
 import ./app { AnswersSave, App, Notice }
+import ./lists
 import ./questions { Top }
 import ./ranking { Standing }
 import ./report
@@ -146,8 +147,8 @@ fn run(options: Options) -> ui.Ending {
   var state = App { work: workspace.load(folder) }
   if options.top is some(top) { state.work.top = top }
   if not options.add.is_empty() {
-    lists = options.add.map(list => list.path())
-    state.notice = Notice(workspace.add_lists(folder, lists, edit state.work))
+    paths = options.add.map(list => list.path())
+    state.notice = Notice(lists.add_all(folder, paths, edit state.work))
   }
 
   workspace.refuse_foreign_ranking(folder)

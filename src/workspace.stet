@@ -1,8 +1,7 @@
-// The folder that holds a survey's files, and the lists that are added to it.
+// The folder that holds a survey's files. Only this module reads or writes any file.
 part spares
 
 import io
-import ./projects
 import ./saved
 import ./survey { Survey }
 
@@ -49,20 +48,8 @@ pub fn refuse_foreign_ranking(folder: Path) {
   }
 }
 
-// Adds a project for each line of each file, and returns a notice. It skips those that are already
-// there, so the same list can be added again after it has grown.
-pub fn add_lists(folder: Path, lists: [Path], edit work: Survey) -> Text {
-  count_before = work.known.count()
-  var skipped = 0
-  for list in lists { skipped += add_list(folder, list, edit work) }
-
-  added = work.known.count() - count_before
-  notice = "Added {added.with_noun("project", "projects")}"
-  if skipped == 0 { "{notice}." } else { "{notice}, and skipped {skipped} already on the list." }
-}
-
-// Returns how many names it skipped.
-fn add_list(folder: Path, list: Path, edit work: Survey) -> Int {
+// Reads a list of projects, which can't be one of the folder's own files.
+pub fn read_list(folder: Path, list: Path) -> Text {
   if io.is_same_file(list, ranking_path(folder)) {
     fail Unusable { message: "{list.display()} would be overwritten by the ranking" }
   }
@@ -71,20 +58,7 @@ fn add_list(folder: Path, list: Path, edit work: Survey) -> Int {
     fail Unusable { message: "{list.display()} has the answers, and isn't a list of projects" }
   }
 
-  var skipped = 0
-  for index, line in projects.lines_of(io.read_text(list)) {
-    work.add_project(line) catch problem {
-      match problem {
-        :blank => {}
-        :taken | :set_aside => skipped += 1
-        :unprintable | :line_break => fail Unusable {
-          message: "line {index + 1} of {list.display()}: {problem.message}",
-        }
-      }
-    }
-  }
-
-  skipped
+  io.read_text(list)
 }
 
 // The versions of answers.json that this run has loaded or written, and that may still be there.
