@@ -1,28 +1,6 @@
 // The spare files, which hold a run's work while answers.json can't be saved.
 part of workspace
 
-// The spare file that this run has written, or has tried to. As with answers.json, it's only this
-// run's for as long as it has one of this run's versions.
-shared port OwnSpare = SpareFile { name, is_own, is_synced, may_hold, holds, forget }
-default OwnSpare = SpareFile {}
-
-type SpareFile { taken_name: Text? = none, written: OwnVersions = OwnVersions {} }
-
-fn SpareFile.name(self) -> Text? { @taken_name }
-
-fn SpareFile.is_own(self, contents: [u8]) -> Bool { @written.is_own(contents) }
-
-fn SpareFile.is_synced(self) -> Bool { @written.is_synced() }
-
-fn SpareFile.may_hold(edit self, take name: Text, take versions: List<List<u8>>) {
-  @taken_name = name
-  @written.may_hold(versions)
-}
-
-fn SpareFile.holds(edit self, take contents: List<u8>) { @written.holds(contents) }
-
-fn SpareFile.forget(edit self) { self = SpareFile {} }
-
 // The spare files that were in the folder when this run started. The user knows those names as
 // other work, so this run doesn't use them even once they're free.
 shared port EarlierSpares = SpareNames { has, remember }
@@ -48,7 +26,9 @@ spec fn is_spare_of(work: Survey, folder: Path, name: Str, path: Path, contents:
 spec fn was_read_as_own(target: Path) -> Bool {
   any io.read(path, _) returned found {
     path == target
-      and any OwnSpare.is_own(contents) returned is_own { is_own and contents == found }
+      and any OwnFiles.is_own(role, contents) returned is_own {
+        role is :spare and is_own and contents == found
+      }
   }
 }
 
@@ -70,11 +50,9 @@ pub fn save_spare(folder: Path, work: Survey) -> Text {
 
   contents = saved.encode(work).into_bytes()
   (name, found) = read_own_spare(folder) else return save_new_spare(folder, contents)
-  if found == contents and OwnSpare.is_synced() { return name }
+  if found == contents and OwnFiles.is_synced(:spare) { return name }
 
-  OwnSpare.may_hold(name, [contents, found])
-  io.save(spare_path(folder, name), contents)
-  OwnSpare.holds(contents)
+  save_own(:spare, name, spare_path(folder, name), contents, found)
   name
 }
 
@@ -83,9 +61,7 @@ fn save_new_spare(folder: Path, contents: [u8]) -> Text {
   while is_taken(folder, spare_name(number)) { number += 1 }
 
   name = spare_name(number)
-  OwnSpare.may_hold(name, [copy contents])
-  io.save_new(spare_path(folder, name), contents, wait: 0s)
-  OwnSpare.holds(contents)
+  save_own(:spare, name, spare_path(folder, name), contents, none)
   name
 }
 
@@ -98,17 +74,17 @@ pub fn remove_spare(folder: Path) {
   claim never uses files except [files.read, io.remove]
 
   if read_own_spare(folder) is some((name, _)) { io.remove(spare_path(folder, name)) }
-  OwnSpare.forget()
+  OwnFiles.forget(:spare)
 }
 
 // Returns the name and the contents of this run's spare file, unless it's been removed or changed.
 fn read_own_spare(folder: Path) -> (Text, List<u8>)? {
-  name = try OwnSpare.name()
+  name = try OwnFiles.name(:spare)
   found = io.read(spare_path(folder, name)) catch io.Error { reason: :missing | :is_folder, .. } {
     return none
   }
 
-  if OwnSpare.is_own(found) { (name, found) } else { none }
+  if OwnFiles.is_own(:spare, found) { (name, found) } else { none }
 }
 
 // A file that can't be looked up isn't known to be gone.

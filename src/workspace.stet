@@ -1,9 +1,11 @@
 // The folder that holds a survey's files. Only this module reads or writes any file.
-part spares
+part own_files, spares
 
 import io
 import ./saved
 import ./survey { Survey }
+
+const answers_name = "answers.json"
 
 pub data Unusable { message: LogLine }
 
@@ -28,7 +30,7 @@ pub fn load(folder: Path) -> Survey {
   }
 
   contents = read_answers(folder) else return Survey.new()
-  OnDisk.may_hold([contents])
+  OwnFiles.may_hold(:answers, answers_name, [contents])
   saved.decode(contents) catch e {
     fail Unusable { message: "{answers_path(folder).display()}: {e.reason}" }
   }
@@ -61,28 +63,6 @@ pub fn read_list(folder: Path, list: Path) -> Text {
   io.read_text(list)
 }
 
-// The versions of answers.json that this run has loaded or written, and that may still be there.
-// There can be two, since a failed save leaves either the old one or the new. They're kept out of
-// the screen's state, since that's put back after a panic and the file isn't.
-shared port OnDisk = OwnVersions { is_own, is_synced, may_hold, holds }
-default OnDisk = OwnVersions {}
-
-type OwnVersions { versions: List<List<u8>> = [], is_last_save_done: Bool = false }
-
-fn OwnVersions.is_own(self, contents: [u8]) -> Bool {
-  @versions.any(version => version == contents)
-}
-
-fn OwnVersions.is_synced(self) -> Bool { @is_last_save_done }
-
-fn OwnVersions.may_hold(edit self, take versions: List<List<u8>>) {
-  self = OwnVersions { versions }
-}
-
-fn OwnVersions.holds(edit self, take contents: List<u8>) {
-  self = OwnVersions { versions: [contents], is_last_save_done: true }
-}
-
 // The lock only keeps out other runs, so this looks at what the file really has.
 pub fn save_changes(folder: Path, work: Survey) {
   // It only succeeds if it writes this work, or has just read it in the file.
@@ -100,39 +80,37 @@ pub fn save_changes(folder: Path, work: Survey) {
     io.read(target, _) failed io.Error { reason: :missing, .. }
       or any io.read(path, _) returned found {
         path == target
-          and ((any OnDisk.is_own(contents) returned is_own { is_own and contents == found })
-            or any OwnSpare.is_own(contents) returned is_own { is_own and contents == found })
+          and any OwnFiles.is_own(_, contents) returned is_own { is_own and contents == found }
       }
   }
 
-  claim before io.save(_, _, _) { OnDisk.may_hold called }
-  claim before OnDisk.holds(contents) {
+  claim before io.save(_, _, _) { OwnFiles.may_hold(role: :answers) called }
+  claim before OwnFiles.holds(_, _, contents) {
     any io.save(_, written, _) returned _ { written == contents }
   }
 
   path = answers_path(folder)
   contents = saved.encode(work).into_bytes()
-  var possible: List<List<u8>> = [contents]
-  if read_answers(folder) is some(found) {
+  existing = read_answers(folder)
+  if existing is some(found) {
     // The user may have renamed this run's spare file to answers.json.
-    if not OnDisk.is_own(found) and not OwnSpare.is_own(found) {
+    if not OwnFiles.is_own(:answers, found) and not OwnFiles.is_own(:spare, found) {
       advice: LogLine =
         "which has to be moved away first, or quit and start again to open that file"
       fail Unusable { message: "something else changed {path.display()}, {advice}" }
     }
 
     // Before a spare file is removed, this run has to have synced the work here itself.
-    if found == contents and OnDisk.is_synced() and OwnSpare.name() is none { return }
-    possible.push(found)
+    if found == contents and OwnFiles.is_synced(:answers) and OwnFiles.name(:spare) is none {
+      return
+    }
   }
 
   if spare_at(folder, path) is some(name) {
     fail Unusable { message: "{path.display()} and {name} are the same file" }
   }
 
-  OnDisk.may_hold(possible)
-  io.save(path, contents)
-  OnDisk.holds(contents)
+  save_own(:answers, answers_name, path, contents, existing)
 }
 
 fn read_answers(folder: Path) -> List<u8>? {
@@ -166,7 +144,7 @@ pub fn save_ranking(folder: Path, document: Str) {
 
 // If the path leads to answers.json or to a spare file, returns that file's name.
 fn answers_at(folder: Path, path: Path) -> Text? {
-  if io.is_same_file(path, answers_path(folder)) { "answers.json" } else { spare_at(folder, path) }
+  if io.is_same_file(path, answers_path(folder)) { answers_name } else { spare_at(folder, path) }
 }
 
 pub fn ranking_path(folder: Path) -> Path { "{folder}/ranking.txt" }
