@@ -1,6 +1,6 @@
 // All of the user's work: the projects, the answers, and how many places she wants settled.
 import ./order { Answer, Order, follows }
-import ./projects { BadName, Projects }
+import ./projects { Projects }
 import ./questions { Pair, Top }
 import ./ranking { Standing }
 
@@ -56,7 +56,7 @@ pub fn Survey.add_project(edit self, name: Str) {
     @list.names == old @list.names
   }
 
-  @list.add(name) catch problem { fail @explained(problem, name) }
+  @list.add(name, @known.is_aside)
   @known.add_project()
 }
 
@@ -78,14 +78,7 @@ pub fn Survey.rename(edit self, project: Size, name: Str) {
     identical(self, old self)
   }
 
-  @list.rename(project, name) catch problem { fail @explained(problem, name, renamed: project) }
-}
-
-// The list of names doesn't know which projects are set aside.
-fn Survey.explained(self, problem: BadName, name: Str, renamed: Size? = none) -> BadName {
-  is_aside = problem is :taken
-    and @list.lookalikes(name).all(other => other == renamed or @known.is_aside[other])
-  if is_aside { :set_aside } else { problem }
+  @list.rename(project, name, @known.is_aside)
 }
 
 pub fn Survey.restore_project(edit self, name: Str) {

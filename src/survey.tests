@@ -1,4 +1,5 @@
 import ./model { Step }
+import ./projects { BadName }
 import ./samples { over, survey_of, tie }
 
 test "a postponement outlasts other answers, withdrawals and new projects" {
