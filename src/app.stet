@@ -105,7 +105,7 @@ spec fn is_accounted_for(typed: Str, names: [Text], refusals: [Refusal]) -> Bool
 }
 
 pub fn App.answer(edit self, choice: Choice) {
-  claim if (old @work).question() is some(asked) {
+  claim if (old @work).question((old @work).standings()) is some(asked) {
     @work.known.answers.last() is some(given)
       and survey.expresses(given, asked, choice)
       and @work.known.answers == old @work.known.answers + [given]
@@ -120,16 +120,16 @@ pub fn App.answer(edit self, choice: Choice) {
 
 pub fn App.postpone(edit self) {
   claim @work.known.answers == old @work.known.answers
-  claim if (old @work).question() is some(asked) {
+  claim if (old @work).question((old @work).standings()) is some(asked) {
     @work.postponed == (old @work.postponed).filter(waiting => waiting != asked) + [asked]
   } else {
     identical(self, old self)
   }
 
-  pair = @work.question() else return
+  pair = @work.question(@work.standings()) else return
   @work.postpone(pair)
   @notice = Notice(
-    if @work.question() == pair {
+    if @work.question(@work.standings()) == pair {
       "No other question can help until this one is answered."
     } else {
       "Postponed: {@work.name(pair.left)} or {@work.name(pair.right)}"

@@ -33,8 +33,10 @@ const save_interval = 1s
 // Saving comes before drawing, so an answer that the screen confirms is already on the disk. After
 // a failure the user can go on, under a warning, while the save is tried again.
 fn autosave(folder: Path, edit state: App, standings: [Standing]) {
+  proved require standings == state.work.standings()
+
   state.answers_save = try_saving(folder, state.work)
-  keep_ranking(folder, edit state, report.document_with(state.work, standings))
+  keep_ranking(folder, edit state, report.document(state.work, standings))
 
   // Every pass looks at the files, so the timer only has to cause one. It runs even when all is
   // saved, since something else may change them.
@@ -93,7 +95,7 @@ fn try_saving_ranking(folder: Path, edit state: App, document: Str) {
 }
 
 fn save_on_request(folder: Path, edit state: App) {
-  try_saving_ranking(folder, edit state, report.document(state.work))
+  try_saving_ranking(folder, edit state, report.document(state.work, state.work.standings()))
   state.notice = if state.ranking_save is :done {
     Notice("Saved the ranking in {workspace.ranking_path(folder).display()}")
   } else {
@@ -105,7 +107,7 @@ fn run_on_screen(folder: Path, edit state: App) -> ui.Ending {
   (ending, received) = terminal.full_screen(time_to_stop, screen => with ScreenIo = screen.io() {
     ui.run(edit state, (edit draft, edit provider) => with ui.View = edit provider {
       // Ranking is the slow part of a pass, so the file, the question and the screen share it.
-      standings = ranking.rank(draft.work.known)
+      standings = draft.work.standings()
       autosave(folder, edit draft, standings)
       draft.notice.earlier_spares.retain(name => not workspace.is_spare_gone(folder, name))
       view.show(edit draft, standings, (edit current) => save_on_request(folder, edit current))
@@ -122,7 +124,7 @@ fn run_on_screen(folder: Path, edit state: App) -> ui.Ending {
 fn save_on_leaving(folder: Path, work: Survey) {
   match try_saving(folder, work) {
     :saved(spare_left) => {
-      workspace.save_ranking(folder, report.document(work))
+      workspace.save_ranking(folder, report.document(work, work.standings()))
       if spare_left is some(reason) {
         fail Unusable { message: "the answers are saved, but the spare file is left: {reason}" }
       }

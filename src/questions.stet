@@ -39,13 +39,8 @@ pub spec fn is_top_settled(known: Order, top: Int) -> Bool {
 }
 
 // `postponed` has the pair that has waited longest first.
-pub fn next_pair(known: Order, top: Top, postponed: [Pair] = []) -> Pair? {
-  next_pair_with(known, ranking.rank(known), top, postponed)
-}
-
-// The same, for a caller that has already ranked the projects.
-pub fn next_pair_with(known: Order, standings: [Standing], top: Top, postponed: [Pair]) -> Pair? {
-  proved require ranking.is_ranking(known, standings)
+pub fn next_pair(known: Order, standings: [Standing], top: Top, postponed: [Pair]) -> Pair? {
+  proved require standings == ranking.rank(known)
   require postponed.all(pair => pair.right < known.count())
 
   claim if result is some(pair) { is_worth_asking(known, top, pair.left, pair.right) }

@@ -2,10 +2,14 @@ import random
 import ./model { Step }
 import ./samples { order_of, over, tie }
 
+fn ask(known: Order, top: Top, postponed: [Pair] = []) -> Pair? {
+  next_pair(known, ranking.rank(known), top, postponed)
+}
+
 // Answers by these scores until the questions stop, and returns how many there were.
 fn interview(edit known: Order, scores: [Int], top: Top) -> Int {
   var asked = 0
-  while next_pair(known, top) is some(pair) {
+  while ask(known, top) is some(pair) {
     known.record(samples.answer_by(scores, pair.left, pair.right))
     asked += 1
   }
@@ -21,16 +25,16 @@ fn expect_true_top(known: Order, scores: [Int], top: Top) {
 }
 
 test "there's nothing to ask about fewer than two projects" {
-  expect next_pair(order_of(each(0, 1), []), 10) is none
+  expect ask(order_of(each(0, 1), []), 10) is none
 }
 
 test "projects that are out of the top aren't compared" {
   known = order_of(3, [over(0, 1), over(0, 2)])
-  expect next_pair(known, 1) is none and next_pair(known, 2) == Pair(1, 2)
+  expect ask(known, 1) is none and ask(known, 2) == Pair(1, 2)
 }
 
 test "a tie can fill the top places" {
-  expect next_pair(order_of(4, [tie(0, 1), over(0, 2), over(1, 3)]), 2) is none
+  expect ask(order_of(4, [tie(0, 1), over(0, 2), over(1, 3)]), 2) is none
 }
 
 // Sorting all sixty would take about 280.
@@ -63,7 +67,7 @@ test "no pair is asked that all rankings that fit the answers agree on" (steps: 
   known = model.order_after(steps)
   possible = model.rankings(known.count(), known.answers)
   for top in 1..=known.count() {
-    if next_pair(known, top) is some(pair) {
+    if ask(known, top) is some(pair) {
       expect model.relation(possible, pair.left, pair.right) == :open
       expect not known.is_aside[pair.left] and not known.is_aside[pair.right]
     } else {
@@ -73,27 +77,27 @@ test "no pair is asked that all rankings that fit the answers agree on" (steps: 
 }
 
 test "after a pair is postponed, other projects go first" {
-  expect next_pair(order_of(4, []), 4, [Pair(0, 1)]) == Pair(2, 3)
+  expect ask(order_of(4, []), 4, [Pair(0, 1)]) == Pair(2, 3)
 }
 
 test "other projects go first, even if the leader has already met them all" {
-  expect next_pair(order_of(5, [over(2, 3), over(2, 4)]), 5, [Pair(0, 1)]) == Pair(3, 4)
+  expect ask(order_of(5, [over(2, 3), over(2, 4)]), 5, [Pair(0, 1)]) == Pair(3, 4)
 }
 
 test "a postponed pair isn't asked once it's implied, or no longer matters" {
-  expect next_pair(order_of(3, [over(0, 1), over(1, 2)]), 3, [Pair(0, 2)]) is none
-  expect next_pair(order_of(3, [over(0, 1), over(0, 2)]), 1, [Pair(1, 2)]) is none
+  expect ask(order_of(3, [over(0, 1), over(1, 2)]), 3, [Pair(0, 2)]) is none
+  expect ask(order_of(3, [over(0, 1), over(0, 2)]), 1, [Pair(1, 2)]) is none
 }
 
 test "a postponed pair with a project that's set aside holds back no other, and keeps its turn" {
   var known = order_of(4, [])
   known.toggle_aside(1)
-  expect next_pair(known, 4, [Pair(0, 1)]) == Pair(0, 2)
+  expect ask(known, 4, [Pair(0, 1)]) == Pair(0, 2)
 
   var three = order_of(3, [])
   queue = [Pair(0, 1), Pair(0, 2), Pair(1, 2)]
   three.toggle_aside(1)
-  expect next_pair(three, 3, queue) == Pair(0, 2)
+  expect ask(three, 3, queue) == Pair(0, 2)
   three.toggle_aside(1)
-  expect next_pair(three, 3, queue) == Pair(0, 1)
+  expect ask(three, 3, queue) == Pair(0, 1)
 }

@@ -63,35 +63,8 @@ pub fn standing_of(known: Order, project: Size) -> Standing {
   Standing { project, best, worst, is_tied }
 }
 
-// Lists every remaining project, the most important first. An unsettled one goes by the middle of
-// its range.
-pub fn rank(known: Order) -> List<Standing> {
-  claim result.size == known.remaining().size and result.all_distinct(standing => standing.project)
-  claim every project in 0..known.count() {
-    known.is_aside[project] or any standing in result { standing.project == project }
-  }
-
-  claim every standing in result { is_right(known, standing) }
-
-  // No project is listed after one that it's known to be above.
-  claim every later in 0..result.size {
-    every earlier in 0..later {
-      known.relation(result[later].project, result[earlier].project) is not :above
-    }
-  }
-
-  claim every later in 0..result.size {
-    every earlier in 0..later {
-      result[earlier].best + result[earlier].worst <= result[later].best + result[later].worst
-    }
-  }
-
-  var standings = known.remaining().map(project => standing_of(known, project))
-  standings.sort_by(standing => (standing.middle_doubled(), standing.best))
-  standings
-}
-
-// What `rank` claims of its result.
+// Every remaining project is listed once, with its right places, in order of the middles of their
+// ranges. None is listed after one that it's known to be above.
 pub spec fn is_ranking(known: Order, standings: [Standing]) -> Bool {
   standings.size == known.remaining().size
     and standings.all_distinct(standing => standing.project)
@@ -99,11 +72,27 @@ pub spec fn is_ranking(known: Order, standings: [Standing]) -> Bool {
       known.is_aside[project] or any standing in standings { standing.project == project }
     })
     and (every standing in standings { is_right(known, standing) })
+    and (every later in 0..standings.size {
+      every earlier in 0..later {
+        standings[earlier].best + standings[earlier].worst
+          <= standings[later].best + standings[later].worst
+      }
+    })
     and every later in 0..standings.size {
       every earlier in 0..later {
         known.relation(standings[later].project, standings[earlier].project) is not :above
       }
     }
+}
+
+// Lists the remaining projects, the most important first. This is slow for a long list, so the
+// question and the document are given its result, and each requires exactly that.
+pub fn rank(known: Order) -> List<Standing> {
+  claim is_ranking(known, result)
+
+  var standings = known.remaining().map(project => standing_of(known, project))
+  standings.sort_by(standing => (standing.middle_doubled(), standing.best))
+  standings
 }
 
 // Counts only the pairs of remaining projects.

@@ -63,10 +63,9 @@ pub fn progress(work: Survey, standings: [Standing]) -> Text {
 }
 
 // The whole ranking as a text file, with a line for each project.
-pub fn document(work: Survey) -> Text { document_with(work, ranking.rank(work.known)) }
+pub fn document(work: Survey, standings: [Standing]) -> Text {
+  proved require standings == work.standings()
 
-// The same, for a caller that has already ranked this work.
-pub fn document_with(work: Survey, standings: [Standing]) -> Text {
   places = place_column(standings)
   var rows = ""
   for row, standing in standings { rows.add("{places[row]}  {work.name(standing.project)}\n") }

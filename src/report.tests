@@ -1,11 +1,11 @@
 import random
 import ./model { Step }
 import ./reader { Line }
-import ./samples { over, survey_of, tie }
+import ./samples { document_of, over, survey_of, tie }
 
 test "the saved ranking marks ties and unsettled places, and explains the marks" {
   names = ["Export", "Search", "Quotas", "Billing", "Themes"]
-  expect document(survey_of(names, [tie(1, 3), over(3, 2), over(1, 0), over(0, 4)])) == """
+  expect document_of(survey_of(names, [tie(1, 3), over(3, 2), over(1, 0), over(0, 4)])) == """
     5 projects, 4 answers, 2 of the top 5 settled
 
     1=    Search
@@ -21,27 +21,27 @@ test "the saved ranking marks ties and unsettled places, and explains the marks"
 }
 
 test "a settled ranking has no marks" {
-  expect document(survey_of(["A", "B"], [over(1, 0)]))
+  expect document_of(survey_of(["A", "B"], [over(1, 0)]))
     == "2 projects, 1 answer, 2 of the top 2 settled\n\n1  B\n2  A\n"
-  expect document(Survey.new()) == "0 projects, 0 answers, 0 of the top 0 settled\n\n"
+  expect document_of(Survey.new()) == "0 projects, 0 answers, 0 of the top 0 settled\n\n"
 }
 
 test "the projects that are set aside come last, in the order added, after one blank line" {
   var work = survey_of(["A", "B", "C"], [tie(0, 1), over(1, 2)])
   work.toggle_aside(2)
-  expect document(work).ends_with("\n1=  B\n\n= marks a tie.\n\nSet aside:\n  C\n")
+  expect document_of(work).ends_with("\n1=  B\n\n= marks a tie.\n\nSet aside:\n  C\n")
   work.toggle_aside(0)
-  expect document(work)
+  expect document_of(work)
     == "1 project, 2 answers, 1 of the top 1 settled\n\n1  B\n\nSet aside:\n  A\n  C\n"
   work.toggle_aside(1)
-  expect document(work)
+  expect document_of(work)
     == "0 projects, 2 answers, 0 of the top 0 settled\n\nSet aside:\n  A\n  B\n  C\n"
 }
 
 fn progress_of(answers: [Answer], top: Top) -> Text {
   var work = survey_of(["A", "B", "C", "D"], answers)
   work.top = top
-  progress(work, ranking.rank(work.known))
+  progress(work, work.standings())
 }
 
 test "a settled place below the top isn't counted" {
@@ -57,7 +57,7 @@ test "a tie that runs past the top doesn't make up for unsettled places above it
 
 // Reads ranking.txt back, and checks its heading, legend and ending against its lines and the work.
 fn read_document(work: Survey) -> List<Line> {
-  text = document(work)
+  text = document_of(work)
   (ranked, ending) = text.cut_text("\n\nSet aside:\n")
   aside = reader.names_aside(work.list.names, work.known.is_aside)
   expect (ending is none) == aside.is_empty()
@@ -101,7 +101,7 @@ test "so does a long one, after each change on the way to its top" (seed: u64) {
   for project in 0..scores.size { work.add_project("Project {project}") }
   work.top = rng.below(scores.size) + 1
 
-  while work.question() is some(pair) {
+  while samples.question_of(work) is some(pair) {
     work.record(samples.answer_by(scores, pair.left, pair.right))
     if rng.below(8) == 0 { work.withdraw(rng.below(work.known.answers.size)) }
     if rng.below(8) == 0 { work.toggle_aside(rng.below(scores.size)) }

@@ -1,5 +1,7 @@
 // Short ways to write the tests' examples.
 import ./order { Answer, Order }
+import ./questions { Pair }
+import ./report
 import ./survey { Survey }
 
 // With these, the keys 1, 2, 1 give Search > Billing, Dark mode > Export and Search > Dark mode.
@@ -18,6 +20,10 @@ pub fn survey_of(names: [Str], answers: [Answer]) -> Survey {
   for answer in answers { work.record(answer) }
   work
 }
+
+pub fn question_of(work: Survey) -> Pair? { work.question(work.standings()) }
+
+pub fn document_of(work: Survey) -> Text { report.document(work, work.standings()) }
 
 pub fn over(first: Size, second: Size) -> Answer { Answer { first, second } }
 

@@ -1,3 +1,4 @@
+import ./samples
 import ./survey { Choice }
 
 type Step =
@@ -29,7 +30,7 @@ test "a survey is the same after it's saved and read back" (steps: List<Step>) {
     match step {
       :add(name) => work.add_project(name) catch _ {}
       :answer(choice) => _ = work.answer(choice)
-      :postpone => if work.question() is some(pair) { work.postpone(pair) }
+      :postpone => if samples.question_of(work) is some(pair) { work.postpone(pair) }
       :withdraw(index) => if index < work.known.answers.size { work.withdraw(Size(index)) }
       :reverse(choice) => if not work.known.answers.is_empty() {
         _ = work.reverse(Int(choice) % work.known.answers.size) catch _ {}
@@ -48,7 +49,7 @@ test "so is a long one" {
   work.top = 60
   for number in 0..60 { work.add_project("Project {number}") }
   for turn in 0..90 {
-    if turn % 4 == 0 and work.question() is some(pair) { work.postpone(pair) }
+    if turn % 4 == 0 and samples.question_of(work) is some(pair) { work.postpone(pair) }
     _ = work.answer(if turn % 10 == 0 { :equal } else if turn % 3 == 0 { :left } else { :right })
   }
 

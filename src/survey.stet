@@ -109,7 +109,11 @@ pub fn Survey.toggle_aside(edit self, project: Size) {
   @known.toggle_aside(project)
 }
 
-pub fn Survey.question(self) -> Pair? {
+pub fn Survey.standings(self) -> List<Standing> { ranking.rank(@known) }
+
+pub fn Survey.question(self, standings: [Standing]) -> Pair? {
+  proved require standings == @standings()
+
   claim if result is some(pair) {
     questions.is_worth_asking(@known, @top, pair.left, pair.right)
   }
@@ -126,16 +130,7 @@ pub fn Survey.question(self) -> Pair? {
 
   claim if result is some(pair) { questions.puts_others_first(@known, @top, @postponed, pair) }
 
-  questions.next_pair(@known, @top, @postponed)
-}
-
-// The same, for a caller that has already ranked this work.
-pub fn Survey.question_with(self, standings: [Standing]) -> Pair? {
-  proved require standings == ranking.rank(@known)
-
-  claim result == @question()
-
-  questions.next_pair_with(@known, standings, @top, @postponed)
+  questions.next_pair(@known, standings, @top, @postponed)
 }
 
 // Whether `given` is about this pair, and says what the user chose.
@@ -150,13 +145,12 @@ pub spec fn expresses(given: Answer, pair: Pair, choice: Choice) -> Bool {
 
 // Answers the current question, and returns the answer. Returns none if there's no question.
 pub fn Survey.answer(edit self, choice: Choice) -> Answer? {
-  claim (result is none) == ((old self).question() is none)
-  claim if (old self).question() is some(asked) and result is some(given) {
-    expresses(given, asked, choice)
-  }
+  spec question = (old self).question((old self).standings())
+  claim (result is none) == (question is none)
+  claim if question is some(asked) and result is some(given) { expresses(given, asked, choice) }
 
   // Whatever an answer's fields mean, the chosen project ends up above the other.
-  claim if (old self).question() is some(asked) {
+  claim if question is some(asked) {
     @known.relation(asked.left, asked.right) == match choice {
       :left => :above
       :right => :below
@@ -173,7 +167,7 @@ pub fn Survey.answer(edit self, choice: Choice) -> Answer? {
 
   claim identical(@list, old @list) and @top == old @top and @known.is_aside == old @known.is_aside
 
-  pair = try @question()
+  pair = try @question(@standings())
   given = match choice {
     :left => Answer { first: pair.left, second: pair.right }
     :right => Answer { first: pair.right, second: pair.left }

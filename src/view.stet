@@ -15,7 +15,7 @@ const settled_style = Style { color: :green }
 const unsettled_style = Style { color: :yellow }
 
 pub fn show(edit state: App, standings: [Standing], save_ranking: fn(edit App)) {
-  proved require standings == ranking.rank(state.work.known)
+  proved require standings == state.work.standings()
 
   ui.row(gap: 2, padding: (1, 0), () => {
     ui.label("This One or That", style: bold)
@@ -26,7 +26,7 @@ pub fn show(edit state: App, standings: [Standing], save_ranking: fn(edit App)) 
 
   // A dialog could cover the warnings, so it shows them itself.
   if state.dialog is :closed { warnings(state) }
-  if state.work.question_with(standings) is some(pair) {
+  if state.work.question(standings) is some(pair) {
     question(state.work, pair)
   } else {
     no_question(state.work)

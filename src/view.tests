@@ -1,6 +1,7 @@
 // The main screen: its question, its top and its ranking. The other tests are in screens/.
 import ./keyboard { down, escape, left, page_down, page_up, plain_escape, right, up }
 import ./reader { ranking_rows, squeeze_spaces }
+import ./samples
 import ./screens/sessions {
   answers, app_with, app_with_four, draw, long_app, press, press_in, render,
 }
@@ -28,7 +29,7 @@ test "postponed pairs come back in turn when nothing else is left" {
   queue = state.work.postponed
   expect queue.size == 3 and answers(state).is_empty()
   for pair in queue + queue {
-    expect state.work.question() == pair
+    expect samples.question_of(state.work) == pair
     _ = press(edit state, "p")
   }
 }
@@ -82,7 +83,7 @@ test "only a settled place is green, and only a project that's out of the top is
 
 test "scrolling shows every line of the saved ranking, in order" {
   var state = long_app(), session = ui.Session.new((80, 24))
-  lines = report.document(state.work).lines()[2..62].map(line => squeeze_spaces(line))
+  lines = samples.document_of(state.work).lines()[2..62].map(line => squeeze_spaces(line))
 
   // The keys also have to work once a dialog has given the focus back.
   first_page = ranking_rows(

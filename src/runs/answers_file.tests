@@ -2,7 +2,6 @@
 import io
 import server/scenarios { becomes_true, read_file, remove_file, set_disk_fault, write_file }
 import /src/keyboard { add_three }
-import /src/report
 import /src/samples
 import /src/saved
 import ./machine {
@@ -98,7 +97,7 @@ test "whatever happens to the files while no key is pressed, they soon have the 
     mishap.befall(each(answers_file, ranking_file))
     scenarios.wait(2s)
     kill(process)
-    expect not files_with(work).is_empty() and read_file(ranking_file) == report.document(work)
+    expect not files_with(work).is_empty() and read_file(ranking_file) == samples.document_of(work)
   })
 }
 

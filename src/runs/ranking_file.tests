@@ -2,7 +2,6 @@
 import sim
 import server/scenarios { power_loss, read_file, remove_file, set_disk_fault, write_file }
 import /src/keyboard { add_three, ctrl_r, escape, up }
-import /src/report
 import /src/samples
 import /src/saved
 import ./machine {
@@ -68,7 +67,7 @@ test "a ranking that a kill left out of date is replaced by the next run" with s
 
     second = launch()
     _ = each(Stop.quit, Stop.ctrl_c).end(second)
-    expect read_file(ranking_file) == report.document(saved_work())
+    expect read_file(ranking_file) == samples.document_of(saved_work())
     expect saved_answers() == ["Search > Billing", "Search > Export"]
   })
 }

@@ -5,8 +5,8 @@ import /src/keyboard {
   Typing, ctrl_r, ctrl_u, ctrl_z, down, escape, left, marked_paste, plain_escape,
 }
 import /src/questions { Pair }
-import /src/ranking
 import /src/reader { squeeze_spaces }
+import /src/samples
 import ./sessions { app_with_four, long_app, press, press_each, press_in }
 
 // Returns the lines under the Projects dialog's search, with single spaces, on 80 columns.
@@ -57,7 +57,7 @@ test "a project that's far down the list can be set aside" {
 
 // Answers until the questions stop. Each has to be about an open pair of remaining projects.
 fn answer_by(edit state: App, scores: [Int]) {
-  while state.work.question() is some(pair) {
+  while samples.question_of(state.work) is some(pair) {
     known = state.work.known
     expect not known.is_aside[pair.left] and not known.is_aside[pair.right]
     expect known.relation(pair.left, pair.right) == :open
@@ -66,7 +66,7 @@ fn answer_by(edit state: App, scores: [Int]) {
 }
 
 fn top_ten(state: App) -> List<Size> {
-  standings = ranking.rank(state.work.known)
+  standings = state.work.standings()
   for row in 0..10 {
     expect standings[row].best == row + 1 == standings[row].worst
   }
@@ -84,7 +84,7 @@ test "a top ten is filled from sixty projects, with nothing asked twice, and the
 
   keys = [1, 4, 7].map(row => "l{truth[row].zero_pad(2)}\r{escape}").join("")
   _ = press(edit state, keys)
-  expect state.work.question() is not none
+  expect samples.question_of(state.work) is not none
   answer_by(edit state, scores)
   expect top_ten(state) == [0, 2, 3, 5, 6, 8, 9, 10, 11, 12].map(row => truth[row])
 

@@ -2,7 +2,6 @@
 import extra/term_ui as ui
 import extra/tui
 import /src/app { App }
-import /src/ranking
 import /src/report
 import /src/samples
 import /src/view
@@ -32,7 +31,7 @@ pub fn answers(state: App) -> List<Text> {
 
 pub fn draw(edit session: ui.Session, edit state: App) -> tui.Frame {
   session.render((edit provider) => with ui.View = edit provider {
-    view.show(edit state, ranking.rank(state.work.known), (edit _) => {})
+    view.show(edit state, state.work.standings(), (edit _) => {})
   })
 }
 

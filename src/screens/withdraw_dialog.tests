@@ -3,15 +3,16 @@ import extra/term_ui as ui
 import /src/app { App }
 import /src/keyboard { ctrl_r, down, escape, plain_escape, up }
 import /src/reader { ranking_rows }
+import /src/samples
 import ./sessions { answers, app_with, app_with_four, long_app, press, press_each, press_in }
 
 test "u withdraws the newest answer, and its question comes back" {
   var state = app_with(["A", "B", "C", "D"])
   expect press(edit state, "u").contains("There's no answer to withdraw.")
   _ = press(edit state, "12")
-  asked = state.work.question()
+  asked = samples.question_of(state.work)
   expect press(edit state, "1u").contains("Withdrew A > D. 2 pairs are open again.")
-  expect answers(state) == ["A > B", "D > C"] and state.work.question() == asked
+  expect answers(state) == ["A > B", "D > C"] and samples.question_of(state.work) == asked
 }
 
 test "u still withdraws an answer, and counts the remaining pairs that are open again" {
