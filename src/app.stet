@@ -17,15 +17,13 @@ pub type AnswersSave =
 // How the last attempt to save the ranking went.
 pub type RankingSave = not_tried | done | failed(reason: Text)
 
-pub data Notice {
-  // The spare files that earlier runs left, and that are still there. Only a run's first notice has
-  // any.
-  earlier_spares: List<Text> = [],
+pub type Notice =
+  | blank
   // What came of the last thing that the user did.
-  text: Text = "",
-}
-
-pub fn Notice.new(take text: Text) -> Notice { Notice { text } }
+  | outcome(Text)
+  // A run's first notice. It has the spare files that earlier runs left and that are still there,
+  // and what came of --add.
+  | opening(earlier_spares: List<Text>, added: Text?)
 
 pub data Refusal { name: Text, problem: BadName }
 
@@ -40,7 +38,7 @@ pub data App {
   selected: Size = 0,
   // The names that the Add dialog has refused since it opened, the latest last.
   refusals: List<Refusal> = [],
-  notice: Notice = Notice {},
+  notice: Notice = :blank,
   answers_save: AnswersSave = :saved(none),
   ranking_save: RankingSave = :not_tried,
 }
@@ -52,7 +50,7 @@ pub fn App.open(edit self, dialog: Dialog) {
   @typed.clear()
   @selected = 0
   @refusals.clear()
-  @notice = Notice {}
+  @notice = :blank
 }
 
 // Adds a project for each typed line, so that a list can be pasted. Even a refused line leaves the
@@ -89,9 +87,9 @@ pub fn App.add_typed(edit self) {
   }
 
   @notice = match added {
-    [] => Notice {}
-    [name] => Notice("Added {name}.")
-    else => Notice("Added {added.size} projects.")
+    [] => :blank
+    [name] => :outcome("Added {name}.")
+    else => :outcome("Added {added.size} projects.")
   }
 }
 
@@ -115,7 +113,7 @@ pub fn App.answer(edit self, choice: Choice) {
   }
 
   given = @work.answer(choice) else return
-  @notice = Notice(report.answer_text(@work, given))
+  @notice = :outcome(report.answer_text(@work, given))
 }
 
 pub fn App.postpone(edit self) {
@@ -128,7 +126,7 @@ pub fn App.postpone(edit self) {
 
   pair = @work.question(@work.standings()) else return
   @work.postpone(pair)
-  @notice = Notice(
+  @notice = :outcome(
     if @work.question(@work.standings()) == pair {
       "No other question can help until this one is answered."
     } else {
@@ -180,7 +178,7 @@ pub fn App.toggle_selected(edit self) {
   project = @selected_project() else return
   @work.toggle_aside(project)
   name = @work.name(project)
-  @notice = Notice(
+  @notice = :outcome(
     if @work.known.is_aside[project] { "{name} is set aside." } else { "Brought back {name}." }
   )
 }
@@ -196,7 +194,7 @@ pub fn App.begin_renaming(edit self) {
   project = @selected_project() else return
   @dialog = :renaming(project)
   @new_name = @work.name(project)
-  @notice = Notice {}
+  @notice = :blank
 }
 
 // A name that's refused stays in the input to be corrected.
@@ -206,12 +204,12 @@ pub fn App.rename(edit self, project: Size) {
 
   former = Text(@work.name(project))
   @work.rename(project, @new_name) catch problem {
-    @notice = Notice("Not renamed: {problem.message}.")
+    @notice = :outcome("Not renamed: {problem.message}.")
     return
   }
 
   @return_to_list(project)
-  @notice = Notice("Renamed {former} to {@work.name(project)}.")
+  @notice = :outcome("Renamed {former} to {@work.name(project)}.")
 }
 
 // Selects the project, and empties the search if that would hide it.
@@ -219,7 +217,7 @@ pub fn App.return_to_list(edit self, project: Size) {
   claim identical(@work, old @work) and @dialog is :listing
 
   @dialog = :listing
-  @notice = Notice {}
+  @notice = :blank
   if not @matching_projects().has(project) { @typed.clear() }
   @selected = @matching_projects().find(project) else panic("an empty search finds every project")
 }
@@ -254,7 +252,11 @@ pub fn App.withdraw_newest(edit self) {
   }
 
   count = @work.known.answers.size
-  if count == 0 { @notice = Notice("There's no answer to withdraw.") } else { @withdraw(count - 1) }
+  if count == 0 {
+    @notice = :outcome("There's no answer to withdraw.")
+  } else {
+    @withdraw(count - 1)
+  }
 }
 
 fn App.withdraw(edit self, index: Size) {
@@ -267,7 +269,7 @@ fn App.withdraw(edit self, index: Size) {
   reopened = ranking.open_pair_count(@work.known) - open_before
 
   // With projects set aside, an answer can lose its support though no remaining pair is reopened.
-  @notice = Notice(
+  @notice = :outcome(
     if @work.known.relation(given.first, given.second) is not :open {
       "Withdrew {withdrawn}, but it still follows from your other answers."
     } else {
@@ -291,7 +293,7 @@ pub fn App.reverse_selected(edit self) {
   index = @matching_answers().get(@selected) else return
   former = report.answer_text(@work, @work.known.answers[index])
   opposite = @work.reverse(index) catch problem {
-    @notice = Notice(match problem {
+    @notice = :outcome(match problem {
       :tie => `An answer of "equal" can't be reversed: it has no other way round.`
       :implied => "Not reversed: your other answers also imply {former}."
     })
@@ -300,7 +302,7 @@ pub fn App.reverse_selected(edit self) {
   }
 
   @open(:closed)
-  @notice = Notice("Reversed. Now {report.answer_text(@work, opposite)}.")
+  @notice = :outcome("Reversed. Now {report.answer_text(@work, opposite)}.")
 }
 
 pub fn App.widen_top(edit self) {

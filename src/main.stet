@@ -97,9 +97,15 @@ fn try_saving_ranking(folder: Path, edit state: App, document: Str) {
 fn save_on_request(folder: Path, edit state: App) {
   try_saving_ranking(folder, edit state, report.document(state.work, state.work.standings()))
   state.notice = if state.ranking_save is :done {
-    Notice("Saved the ranking in {workspace.ranking_path(folder).display()}")
+    :outcome("Saved the ranking in {workspace.ranking_path(folder).display()}")
   } else {
-    Notice {}  // The warning says why, and goes away once it's saved.
+    :blank  // The warning says why, and goes away once it's saved.
+  }
+}
+
+fn forget_missing_spares(folder: Path, edit notice: Notice) {
+  if edit notice is :opening(earlier_spares, _) {
+    earlier_spares.retain(name => not workspace.is_spare_gone(folder, name))
   }
 }
 
@@ -109,7 +115,7 @@ fn run_on_screen(folder: Path, edit state: App) -> ui.Ending {
       // Ranking is the slow part of a pass, so the file, the question and the screen share it.
       standings = draft.work.standings()
       autosave(folder, edit draft, standings)
-      draft.notice.earlier_spares.retain(name => not workspace.is_spare_gone(folder, name))
+      forget_missing_spares(folder, edit draft.notice)
       view.show(edit draft, standings, (edit current) => save_on_request(folder, edit current))
     })
   }) catch e {
@@ -148,13 +154,11 @@ fn run(options: Options) -> ui.Ending {
   _lock = workspace.lock(folder)
   var state = App { work: workspace.load(folder) }
   if options.top is some(top) { state.work.top = top }
-  if not options.add.is_empty() {
-    paths = options.add.map(list => list.path())
-    state.notice = Notice(lists.add_all(folder, paths, edit state.work))
-  }
+  paths = options.add.map(list => list.path())
+  added = if paths.is_empty() { none } else { some(lists.add_all(folder, paths, edit state.work)) }
 
   workspace.refuse_foreign_ranking(folder)
-  state.notice.earlier_spares = workspace.find_earlier_spares(folder)
+  state.notice = :opening(workspace.find_earlier_spares(folder), added)
 
   ending = run_on_screen(folder, edit state)
   save_on_leaving(folder, state.work)

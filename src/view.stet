@@ -56,14 +56,23 @@ pub fn show(edit state: App, standings: [Standing], save_ranking: fn(edit App)) 
   }
 }
 
-// The spare files come first, since a short window cuts off the end.
 fn notice_text(notice: Notice) -> Text {
-  if notice.earlier_spares.is_empty() { return notice.text }
-  which = if notice.earlier_spares.size == 1 { "it" } else { "one" }
-  spares = "An earlier run left unsaved work in {notice.earlier_spares.join(", ")}.\n"
-    + "Quit before renaming {which} to answers.json. Renaming replaces the work now shown."
-  if notice.text.is_empty() { spares } else { "{spares}\n{notice.text}" }
+  match notice {
+    :blank => ""
+    :outcome(text) => text
+    :opening([], added) => added else ""
+    :opening(earlier_spares, added) => {
+      which = if earlier_spares.size == 1 { "it" } else { "one" }
+      spares = "An earlier run left unsaved work in {earlier_spares.join(", ")}.\n"
+        + "Quit before renaming {which} to answers.json. Renaming replaces the work now shown."
+
+      // The spare files come first, since a short window cuts off the end.
+      if added is some(text) { "{spares}\n{text}" } else { spares }
+    }
+  }
 }
+
+fn dialog_notice(notice: Notice) { ui.text(notice_text(notice), style: notice_style) }
 
 fn warnings(state: App) {
   whereabouts(state.answers_save)
@@ -164,7 +173,7 @@ fn add_dialog(edit state: App) {
     warnings(state)
     hint = "Type a name, or paste a list"
     if ui.text_input("name", edit state.typed, placeholder: hint, max_rows: 5) { state.add_typed() }
-    ui.text(state.notice.text, style: notice_style)
+    dialog_notice(state.notice)
     refusals(state.refusals)
     ui.label("Enter add  Esc done", style: muted)
     if ui.is_pressed(:escape) { state.open(:closed) }
@@ -213,7 +222,7 @@ fn withdraw_dialog(edit state: App) {
       ui.text("{"{index + 1}".pad_start(4)}  {text}")
     })
 
-    if not state.notice.text.is_empty() { ui.text(state.notice.text, style: notice_style) }
+    if state.notice is not :blank { dialog_notice(state.notice) }
     ui.label("↑ ↓ choose  Enter withdraw  Ctrl-R reverse  Esc cancel", style: muted)
     if is_entered { state.withdraw_selected() }
     if ui.is_pressed(:char('r'), mods: :ctrl) { state.reverse_selected() }
@@ -233,7 +242,7 @@ fn projects_dialog(edit state: App, standings: [Standing]) {
       ui.text("{places[project]}  {state.work.name(project)}")
     })
 
-    ui.text(state.notice.text, style: notice_style)
+    dialog_notice(state.notice)
     is_aside = matching.get(state.selected) is some(project) and state.work.known.is_aside[project]
     action = if is_aside { "bring back" } else { "set aside" }
     ui.label("↑ ↓ choose  Enter {action}  Ctrl-R rename  Esc done", style: muted)
@@ -249,7 +258,7 @@ fn rename_dialog(edit state: App, project: Size) {
 
     // A field of one row would turn a pasted line break into a space, and it has to be refused.
     is_entered = ui.text_input("new name", edit state.new_name, max_rows: 5)
-    ui.text(state.notice.text, style: notice_style)
+    dialog_notice(state.notice)
     ui.label("Enter accept  Esc cancel", style: muted)
     if is_entered { state.rename(project) }
     if ui.is_pressed(:escape) { state.return_to_list(project) }

@@ -1,9 +1,10 @@
 // The spare files that earlier runs left, and the notice that names them.
 import server/scenarios { HostProcess, read_file, write_file }
+import /src/keyboard { escape }
 import /src/reader { squeeze_spaces }
 import ./machine {
   answer_count, answers_file, files_with, first_spare, launch, launch_with_four, press, quit,
-  saved_work, screen, second_spare, spare_names,
+  saved_work, screen, second_spare, spare_names, type_all,
 }
 import ./mishaps { Mishap, Move, SpareIndex, edit_answers_file, remove_folder, rename_file }
 
@@ -42,6 +43,16 @@ test "the notice stops naming a spare file that goes, even if it comes back" wit
 
     expect quit(process) == 0
     expect read_file(first_spare) == "an earlier run's" and read_file(second_spare) == "another's"
+  })
+}
+
+test "opening a dialog clears the notice" with scenarios {
+  machine.run(() => {
+    write_file(first_spare, "an earlier run's")
+    process = launch_with_four()
+    expect screen(process).contains("answers-unsaved-1.json")
+    type_all(process, "{each("a", "w", "l")}{escape}")
+    expect screen(process).contains("q quit") and not screen(process).contains("answers-unsaved")
   })
 }
 
