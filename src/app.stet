@@ -1,11 +1,9 @@
 // The state of the interface, and what the user can do to it. Nothing here draws or saves.
-import unicode
-import ./projects { BadName }
+import ./dialogs { Dialog, NewNames, Refusal, Renaming, Search }
+import ./projects
 import ./ranking
 import ./report
 import ./survey { Choice, Survey }
-
-pub type Dialog = closed | adding | withdrawing | listing | renaming(project: Size)
 
 // How the last attempt to save the answers went.
 pub type AnswersSave =
@@ -25,61 +23,81 @@ pub type Notice =
   // and what came of --add.
   | opening(earlier_spares: List<Text>, added: Text?)
 
-pub data Refusal { name: Text, problem: BadName }
-
 pub data App {
   work: Survey = Survey.new(),
-  dialog: Dialog = :closed,
-  // What has been typed in the open dialog.
-  typed: Text = "",
-  // The name that's being edited. Meanwhile `typed` keeps the search.
-  new_name: Text = "",
-  // A position in `matching_answers` or `matching_projects`.
-  selected: Size = 0,
-  // The names that the Add dialog has refused since it opened, the latest last.
-  refusals: List<Refusal> = [],
+  dialog: Dialog? = none,
   notice: Notice = :blank,
   answers_save: AnswersSave = :saved(none),
   ranking_save: RankingSave = :not_tried,
 }
 
-pub fn App.open(edit self, dialog: Dialog) {
+// These three return the open dialog's state, and are only for a dialog of the right kind.
+pub fn App.new_names(self) -> edit NewNames {
+  match edit @dialog {
+    some(:adding(names)) => names
+    else => panic("the Add dialog isn't open")
+  }
+}
+
+pub fn App.search(self) -> edit Search {
+  match edit @dialog {
+    some(:withdrawing(search) | :listing(search)) => search
+    else => panic("no dialog with a search is open")
+  }
+}
+
+pub fn App.renaming(self) -> edit Renaming {
+  match edit @dialog {
+    some(:renaming(renaming)) => renaming
+    else => panic("the Rename dialog isn't open")
+  }
+}
+
+pub fn App.open(edit self, take dialog: Dialog) {
   claim identical(@work, old @work)
 
-  @dialog = dialog
-  @typed.clear()
-  @selected = 0
-  @refusals.clear()
-  @notice = :blank
+  (@dialog, @notice) = (dialog, :blank)
+}
+
+pub fn App.close_dialog(edit self) {
+  claim identical(@work, old @work)
+
+  (@dialog, @notice) = (none, :blank)
 }
 
 // Adds a project for each typed line, so that a list can be pasted. Even a refused line leaves the
 // input, since a paste can arrive as plain keys and its next name would be joined to that.
 pub fn App.add_typed(edit self) {
+  require @dialog is some(:adding(_))
+
+  spec before = (old self).new_names()
   claim @work.known.answers == old @work.known.answers and @work.postponed == old @work.postponed
   claim (old @work.list.names).is_prefix_of(@work.list.names)
 
   // If the dialog closed, whatever is typed next would count as commands.
-  claim @dialog == old @dialog
+  claim @dialog is some(:adding(_))
 
   // Each name makes one project or one refusal, and nothing is left for the next to join.
-  claim @typed.is_empty()
-  claim @work.list.names.size + @refusals.size
-    == old @work.list.names.size + old @refusals.size + names_in(old @typed).size
-  claim every name in names_in(old @typed) { is_accounted_for(name, @work.list.names, @refusals) }
+  claim @new_names().typed.is_empty()
+  claim @work.list.names.size + @new_names().refusals.size
+    == old @work.list.names.size + before.refusals.size + names_in(before.typed).size
+  claim every name in names_in(before.typed) {
+    is_accounted_for(name, @work.list.names, @new_names().refusals)
+  }
 
-  lines = names_in(@typed)
-  @typed.clear()
+  lines = names_in(@new_names().typed)
+  @new_names().typed.clear()
   if lines.is_empty() { return }
 
+  edit refusals = @new_names().refusals
   var added = List<Text>()
   for done, line in lines {
-    invariant @work.list.names.size + @refusals.size
-      == old @work.list.names.size + old @refusals.size + done
-    invariant every name in lines[..done] { is_accounted_for(name, @work.list.names, @refusals) }
+    invariant @work.list.names.size + refusals.size
+      == old @work.list.names.size + before.refusals.size + done
+    invariant every name in lines[..done] { is_accounted_for(name, @work.list.names, refusals) }
 
     @work.add_project(line) catch problem {
-      @refusals.push(Refusal { name: projects.tidy(line), problem })
+      refusals.push(Refusal { name: projects.tidy(line), problem })
       continue
     }
 
@@ -135,34 +153,10 @@ pub fn App.postpone(edit self) {
   )
 }
 
-// Returns the indexes of the answers that have every typed word, the newest first.
-pub fn App.matching_answers(self) -> List<Size> {
-  search = projects.appearance(@typed)
-  var matching = List<Size>()
-  for index, given in reverse @work.known.answers {
-    text = projects.appearance(report.answer_text(@work, given))
-    if has_every_word(text, search) { matching.push(index) }
-  }
-
-  matching
+pub fn App.selected_project(self) -> Size? {
+  some(:listing(search)) = @dialog else return none
+  search.matching_projects(@work).get(search.selected)
 }
-
-// Returns the projects whose names have every typed word, in the order added.
-pub fn App.matching_projects(self) -> List<Size> {
-  search = projects.appearance(@typed)
-  var matching = List<Size>()
-  for project, text in @work.list.appearances {
-    if has_every_word(text, search) { matching.push(project) }
-  }
-
-  matching
-}
-
-fn has_every_word(text: Str, search: Str) -> Bool {
-  unicode.words(search).all(word => text.contains(word))
-}
-
-pub fn App.selected_project(self) -> Size? { @matching_projects().get(@selected) }
 
 // Sets the selected project aside, or brings it back.
 pub fn App.toggle_selected(edit self) {
@@ -186,40 +180,47 @@ pub fn App.toggle_selected(edit self) {
 pub fn App.begin_renaming(edit self) {
   claim identical(@work, old @work)
   claim if (old self).selected_project() is some(project) {
-    @dialog == :renaming(project)
+    @dialog is some(:renaming(renaming)) and renaming.project == project
   } else {
     identical(self, old self)
   }
 
   project = @selected_project() else return
-  @dialog = :renaming(project)
-  @new_name = @work.name(project)
-  @notice = :blank
+  @open(:renaming(Renaming { project, typed: @work.name(project), search: @search() }))
 }
 
 // A name that's refused stays in the input to be corrected.
-pub fn App.rename(edit self, project: Size) {
-  claim (@dialog is :listing and survey.is_renaming(old @work, project, old @new_name, @work))
+pub fn App.rename(edit self) {
+  require @dialog is some(:renaming(_))
+
+  spec before = (old self).renaming()
+  claim (@dialog is some(:listing(_))
+      and survey.is_renaming(old @work, before.project, before.typed, @work))
     or identical(self, App { ..old self, notice: @notice })
 
+  project = @renaming().project
   former = Text(@work.name(project))
-  @work.rename(project, @new_name) catch problem {
+  @work.rename(project, @renaming().typed) catch problem {
     @notice = :outcome("Not renamed: {problem.message}.")
     return
   }
 
-  @return_to_list(project)
+  @return_to_list()
   @notice = :outcome("Renamed {former} to {@work.name(project)}.")
 }
 
-// Selects the project, and empties the search if that would hide it.
-pub fn App.return_to_list(edit self, project: Size) {
-  claim identical(@work, old @work) and @dialog is :listing
+// Goes from the Rename dialog back to the Projects dialog, with that project selected.
+pub fn App.return_to_list(edit self) {
+  claim identical(@work, old @work) and @dialog is some(:listing(_))
 
-  @dialog = :listing
-  @notice = :blank
-  if not @matching_projects().has(project) { @typed.clear() }
-  @selected = @matching_projects().find(project) else panic("an empty search finds every project")
+  var search = @renaming().search
+  search.select_project(@work, @renaming().project)
+  @open(:listing(search))
+}
+
+pub fn App.selected_answer(self) -> Size? {
+  some(:withdrawing(search)) = @dialog else return none
+  search.matching_answers(@work).get(search.selected)
 }
 
 // Whether the only change is that the answer at `index` is gone.
@@ -233,14 +234,14 @@ pub spec fn is_withdrawal(before: Survey, index: Int, after: Survey) -> Bool {
 }
 
 pub fn App.withdraw_selected(edit self) {
-  claim if (old self).matching_answers().get(old @selected) is some(index) {
+  claim if (old self).selected_answer() is some(index) {
     is_withdrawal(old @work, index, @work)
   } else {
     identical(self, old self)
   }
 
-  index = @matching_answers().get(@selected) else return
-  @open(:closed)
+  index = @selected_answer() else return
+  @close_dialog()
   @withdraw(index)
 }
 
@@ -280,9 +281,9 @@ fn App.withdraw(edit self, index: Size) {
 
 // If the selected answer can't be reversed, the dialog stays open and says why.
 pub fn App.reverse_selected(edit self) {
-  claim if (old self).matching_answers().get(old @selected) is some(index) {
+  claim if (old self).selected_answer() is some(index) {
     if survey.can_reverse(old @work.known.answers, index) {
-      survey.is_reversal(old @work, index, @work) and @dialog is :closed
+      survey.is_reversal(old @work, index, @work) and @dialog is none
     } else {
       identical(self, App { ..old self, notice: @notice })
     }
@@ -290,7 +291,7 @@ pub fn App.reverse_selected(edit self) {
     identical(self, old self)
   }
 
-  index = @matching_answers().get(@selected) else return
+  index = @selected_answer() else return
   former = report.answer_text(@work, @work.known.answers[index])
   opposite = @work.reverse(index) catch problem {
     @notice = :outcome(match problem {
@@ -301,7 +302,7 @@ pub fn App.reverse_selected(edit self) {
     return
   }
 
-  @open(:closed)
+  @close_dialog()
   @notice = :outcome("Reversed. Now {report.answer_text(@work, opposite)}.")
 }
 

@@ -1,7 +1,8 @@
 // What the screen shows, and what each key does.
 import extra/term_ui as ui
 import extra/tui { Run, Style }
-import ./app { AnswersSave, App, Notice, Refusal }
+import ./app { AnswersSave, App, Notice }
+import ./dialogs { NewNames, Refusal, Search }
 import ./questions { Pair }
 import ./ranking { Standing }
 import ./report
@@ -25,7 +26,7 @@ pub fn show(edit state: App, standings: [Standing], save_ranking: fn(edit App)) 
   ui.separator()
 
   // A dialog could cover the warnings, so it shows them itself.
-  if state.dialog is :closed { warnings(state) }
+  if state.dialog is none { warnings(state) }
   if state.work.question(standings) is some(pair) {
     question(state.work, pair)
   } else {
@@ -33,7 +34,7 @@ pub fn show(edit state: App, standings: [Standing], save_ranking: fn(edit App)) 
   }
 
   ui.text(
-    if state.dialog is :closed { notice_text(state.notice) } else { "" },
+    if state.dialog is none { notice_text(state.notice) } else { "" },
     style: notice_style,
     align: :center,
   )
@@ -43,15 +44,15 @@ pub fn show(edit state: App, standings: [Standing], save_ranking: fn(edit App)) 
   ui.key_help()
 
   match state.dialog {
-    :closed => main_keys(edit state, save_ranking)
-    :adding => add_dialog(edit state)
-    :withdrawing => withdraw_dialog(edit state)
-    :listing => projects_dialog(edit state, standings)
-    :renaming(project) => rename_dialog(edit state, project)
+    none => main_keys(edit state, save_ranking)
+    some(:adding(_)) => add_dialog(edit state)
+    some(:withdrawing(_)) => withdraw_dialog(edit state)
+    some(:listing(_)) => projects_dialog(edit state, standings)
+    some(:renaming(_)) => rename_dialog(edit state)
   }
 
   // A small dialog can cut its warnings off or scroll them away, so the last row repeats this one.
-  if state.dialog is not :closed {
+  if state.dialog is not none {
     ui.overlay(:bottom_left, width: :fill, () => whereabouts(state.answers_save))
   }
 }
@@ -108,10 +109,10 @@ fn main_keys(edit state: App, save_ranking: fn(edit App)) {
   if ui.is_pressed(:right) or ui.is_pressed(:char('2')) { state.answer(:right) }
   if ui.is_pressed(:char('=')) or ui.is_pressed(:char('e')) { state.answer(:equal) }
   if ui.is_pressed(:char('p')) or ui.is_pressed(:char(' ')) { state.postpone() }
-  if ui.is_pressed(:char('a'), help: "add") { state.open(:adding) }
-  if ui.is_pressed(:char('l'), help: "projects") { state.open(:listing) }
+  if ui.is_pressed(:char('a'), help: "add") { state.open(:adding(NewNames {})) }
+  if ui.is_pressed(:char('l'), help: "projects") { state.open(:listing(Search {})) }
   if ui.is_pressed(:char('u'), help: "undo") { state.withdraw_newest() }
-  if ui.is_pressed(:char('w'), help: "withdraw") { state.open(:withdrawing) }
+  if ui.is_pressed(:char('w'), help: "withdraw") { state.open(:withdrawing(Search {})) }
   if ui.is_pressed(:char('+'), help: "more places") { state.widen_top() }
   if ui.is_pressed(:char('-'), help: "fewer") { state.narrow_top() }
   if ui.is_pressed(:char('s'), help: "save") { save_ranking(edit state) }
@@ -172,11 +173,14 @@ fn add_dialog(edit state: App) {
   ui.dialog("add", "Add projects", width: :percent(80), gap: 1, () => {
     warnings(state)
     hint = "Type a name, or paste a list"
-    if ui.text_input("name", edit state.typed, placeholder: hint, max_rows: 5) { state.add_typed() }
+    if ui.text_input("name", edit state.new_names().typed, placeholder: hint, max_rows: 5) {
+      state.add_typed()
+    }
+
     dialog_notice(state.notice)
-    refusals(state.refusals)
+    refusals(state.new_names().refusals)
     ui.label("Enter add  Esc done", style: muted)
-    if ui.is_pressed(:escape) { state.open(:closed) }
+    if ui.is_pressed(:escape) { state.close_dialog() }
 
     // Among plain keys the input would drop this line break, and so join two names.
     ui.on_event(event => {
@@ -204,8 +208,8 @@ fn refusals(refused: [Refusal]) {
 
 // Returns true at Enter. Typing selects the first match.
 fn search_field(edit state: App) -> Bool {
-  is_entered = ui.text_input("search", edit state.typed, placeholder: "Type to search")
-  if ui.has_changed("searched", state.typed) { state.selected = 0 }
+  is_entered = ui.text_input("search", edit state.search().typed, placeholder: "Type to search")
+  if ui.has_changed("searched", state.search().typed) { state.search().selected = 0 }
   ui.separator()
   is_entered
 }
@@ -214,19 +218,25 @@ fn withdraw_dialog(edit state: App) {
   ui.dialog("withdraw", "Withdraw an answer", width: :percent(90), height: :percent(80), () => {
     warnings(state)
     is_entered = search_field(edit state)
-    matching = state.matching_answers()
+    matching = state.search().matching_answers(state.work)
     if matching.is_empty() { ui.label("No answers found.") }
-    state.selected = ui.list("answers", matching.size, state.selected, takes_focus: false, row => {
-      index = matching[row]
-      text = report.answer_text(state.work, state.work.known.answers[index])
-      ui.text("{"{index + 1}".pad_start(4)}  {text}")
-    })
+    state.search().selected = ui.list(
+      "answers",
+      matching.size,
+      state.search().selected,
+      takes_focus: false,
+      row => {
+        index = matching[row]
+        text = report.answer_text(state.work, state.work.known.answers[index])
+        ui.text("{"{index + 1}".pad_start(4)}  {text}")
+      },
+    )
 
     if state.notice is not :blank { dialog_notice(state.notice) }
     ui.label("↑ ↓ choose  Enter withdraw  Ctrl-R reverse  Esc cancel", style: muted)
     if is_entered { state.withdraw_selected() }
     if ui.is_pressed(:char('r'), mods: :ctrl) { state.reverse_selected() }
-    if ui.is_pressed(:escape) { state.open(:closed) }
+    if ui.is_pressed(:escape) { state.close_dialog() }
   })
 }
 
@@ -234,33 +244,40 @@ fn projects_dialog(edit state: App, standings: [Standing]) {
   ui.dialog("projects", "Projects", width: :percent(90), height: :percent(80), () => {
     warnings(state)
     is_entered = search_field(edit state)
-    matching = state.matching_projects()
+    matching = state.search().matching_projects(state.work)
     places = report.place_by_project(state.work, standings)
     if matching.is_empty() { ui.label("No projects found.") }
-    state.selected = ui.list("projects", matching.size, state.selected, takes_focus: false, row => {
-      project = matching[row]
-      ui.text("{places[project]}  {state.work.name(project)}")
-    })
+    state.search().selected = ui.list(
+      "projects",
+      matching.size,
+      state.search().selected,
+      takes_focus: false,
+      row => {
+        project = matching[row]
+        ui.text("{places[project]}  {state.work.name(project)}")
+      },
+    )
 
     dialog_notice(state.notice)
-    is_aside = matching.get(state.selected) is some(project) and state.work.known.is_aside[project]
+    is_aside =
+      matching.get(state.search().selected) is some(project) and state.work.known.is_aside[project]
     action = if is_aside { "bring back" } else { "set aside" }
     ui.label("↑ ↓ choose  Enter {action}  Ctrl-R rename  Esc done", style: muted)
     if is_entered { state.toggle_selected() }
     if ui.is_pressed(:char('r'), mods: :ctrl) { state.begin_renaming() }
-    if ui.is_pressed(:escape) { state.open(:closed) }
+    if ui.is_pressed(:escape) { state.close_dialog() }
   })
 }
 
-fn rename_dialog(edit state: App, project: Size) {
+fn rename_dialog(edit state: App) {
   ui.dialog("rename", "Rename a project", width: :percent(80), gap: 1, () => {
     warnings(state)
 
     // A field of one row would turn a pasted line break into a space, and it has to be refused.
-    is_entered = ui.text_input("new name", edit state.new_name, max_rows: 5)
+    is_entered = ui.text_input("new name", edit state.renaming().typed, max_rows: 5)
     dialog_notice(state.notice)
     ui.label("Enter accept  Esc cancel", style: muted)
-    if is_entered { state.rename(project) }
-    if ui.is_pressed(:escape) { state.return_to_list(project) }
+    if is_entered { state.rename() }
+    if ui.is_pressed(:escape) { state.return_to_list() }
   })
 }

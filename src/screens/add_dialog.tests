@@ -14,7 +14,7 @@ test "projects are added one after another, and a q in a name doesn't quit" {
 test "entering a blank line adds nothing, and leaves the dialog open" {
   var state = App {}
   expect press(edit state, "a{each("", "  ", "\u{200b}")}\r").contains("Add projects")
-  expect state.work.list.names.is_empty() and state.typed.is_empty()
+  expect state.work.list.names.is_empty() and state.new_names().typed.is_empty()
 }
 
 test "a digit in a new name isn't an answer" {
@@ -27,7 +27,8 @@ test "each line of a pasted list is a project, and one that's refused is reporte
   var state = App {}
   list = marked_paste("Search\r\rBilling\r\u{200b}\rsearch\rExport\r")
   screen = press(edit state, "a{list}\r")
-  expect state.work.list.names == ["Search", "Billing", "Export"] and state.typed.is_empty()
+  expect state.work.list.names == ["Search", "Billing", "Export"]
+    and state.new_names().typed.is_empty()
   expect screen.contains("Added 3 projects.") and screen.contains("1 name was refused: search")
   expect screen.contains("Not added: that project is already on the list.")
 }
@@ -83,7 +84,7 @@ test "however names arrive, each becomes its own project or is counted as refuse
 
   pieces.push("\r")
   screen = press_each(edit state, pieces.map(piece => piece[..]))
-  expect state.work.list.names[4..] == added and state.typed.is_empty()
+  expect state.work.list.names[4..] == added and state.new_names().typed.is_empty()
   if refused.last() is some(latest) {
     expect screen.contains(" {refused.size.with_noun("name was", "names were")} refused")
     expect screen.contains(": {latest.text.cut_text("\u{202e}").0}")
@@ -102,7 +103,7 @@ test "whatever is typed or pasted in the Add dialog, it stays open and no answer
   _ = press_in(edit session, edit state, "1a")
   for typing in typings {
     expect press_in(edit session, edit state, typing.keys()).contains("Add projects")
-    expect state.dialog is :adding
+    expect state.dialog is some(:adding(_))
     expect answers(state) == ["A > B"] and state.work.postponed.is_empty() and state.work.top == 10
 
     // Ctrl-Z suspends the program. A Session can't be resumed, so a new one carries on its state.
@@ -111,5 +112,5 @@ test "whatever is typed or pasted in the Add dialog, it stays open and no answer
 
   // A project can have the dialog's title as its name.
   expect press_in(edit session, edit state, plain_escape).contains("q quit")
-    and state.dialog is :closed
+    and state.dialog is none
 }

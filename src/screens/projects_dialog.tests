@@ -35,7 +35,7 @@ test "l lists every project in the order added, with its place or as set aside" 
 test "a project is found by the words of its name, and Enter does nothing if none is" {
   var state = app_with_four()
   expect press(edit state, "lMODE ark\r{escape}laside\r").contains("No projects found.")
-  expect state.work.names_aside() == ["Dark mode"] and state.dialog is :listing
+  expect state.work.names_aside() == ["Dark mode"] and state.dialog is some(:listing(_))
 
   var empty = App {}
   expect press(edit empty, "l\r{ctrl_r}").contains("No projects found.")
@@ -44,7 +44,7 @@ test "a project is found by the words of its name, and Enter does nothing if non
 test "Enter keeps the search and the selection, so a second Enter brings the project back" {
   var state = app_with_four(), session = ui.Session.new((80, 24))
   _ = press_in(edit session, edit state, "121l{down}{down}R{down}\r")
-  expect state.work.names_aside() == ["Export"] and state.typed == "R"
+  expect state.work.names_aside() == ["Export"] and state.search().typed == "R"
   expect dialog_rows(press_in(edit session, edit state, "\r"))
     == ["1 Search", "3-4? Export", "2-3? Dark mode", "Brought back Export."]
 }
@@ -97,7 +97,7 @@ test "Ctrl-R edits the selected name from its end, whether or not it's set aside
   (keys, aside) = each(("", ""), ("\r", "Billings"))
   _ = press_each(edit state, ["l{down}{keys}", ctrl_r, left, escape, ctrl_r, "s\r"])
   expect state.work.list.names == ["Search", "Billings", "Export", "Dark mode"]
-  expect state.work.names_aside().join(", ") == aside and state.dialog is :listing
+  expect state.work.names_aside().join(", ") == aside and state.dialog is some(:listing(_))
 }
 
 test "after a rename the project is still selected, and the search is kept unless it would hide it" {
@@ -105,7 +105,7 @@ test "after a rename the project is still selected, and the search is kept unles
     each(("Reports\r", "Reports", "r"), ("CSV\r", "CSV", ""), ("CSV{escape}", "Export", "r"))
   var state = app_with_four()
   _ = press_each(edit state, ["lr", down, ctrl_r, ctrl_u, ending, "\r"])
-  expect state.work.names_aside() == [name] and state.typed == search
+  expect state.work.names_aside() == [name] and state.search().typed == search
 }
 
 test "a refused name stays to be corrected, with the reason" {
@@ -119,7 +119,7 @@ test "a refused name stays to be corrected, with the reason" {
   )
   var state = app_with_four()
   expect press(edit state, "l{ctrl_r}{keys}\r").contains(reason)
-  expect state.new_name == typed and state.dialog == :renaming(0)
+  expect state.renaming().typed == typed and state.renaming().project == 0
   expect state.work == app_with_four().work
 }
 
@@ -145,11 +145,11 @@ test "whatever I do in the Projects dialog, it stays open and nothing that's kno
       :enter => "\r"
       :down => down
       :rename => ctrl_r
-      :cancel => if state.dialog is :renaming(_) { escape } else { "" }
+      :cancel => if state.dialog is some(:renaming(_)) { escape } else { "" }
     }
 
     _ = press_in(edit session, edit state, keys)
-    expect state.dialog is :listing | :renaming(_)
+    expect state.dialog is some(:listing(_) | :renaming(_))
     expect state.work.known.answers == before.known.answers and state.work.known.count() == 4
     expect state.work.postponed == before.postponed and state.work.top == before.top
     for a in 0..4 {

@@ -19,12 +19,14 @@ test "no dialog hides a warning" {
 
 test "a warning that comes and goes doesn't disturb the typing" {
   var state = app_with(["A", "B"]), session = ui.Session.new((80, 24))
-  _ = press_in(edit session, edit state, "{each("a", "w", "l")}Mnu{left}{left}")
+  opening = each("a", "w", "l")
+  _ = press_in(edit session, edit state, "{opening}Mnu{left}{left}")
   state.ranking_save = :failed("it's a folder")
   _ = press_in(edit session, edit state, "e")
   state.ranking_save = :done
   _ = press_in(edit session, edit state, "{right}{right}s")
-  expect state.typed == "Menus"
+  typed = if opening == "a" { state.new_names().typed } else { state.search().typed }
+  expect typed == "Menus"
 }
 
 // README.md gives 40 by 8 as the smallest window.

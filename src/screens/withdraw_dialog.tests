@@ -81,7 +81,7 @@ test "Ctrl-R reverses the answer that's chosen from the list, or found by search
   var state = app_with_four()
   expect press(edit state, "121w").contains("Enter withdraw  Ctrl-R reverse  Esc cancel")
   screen = press_each(edit state, [each("{down}{down}", "{down}BILL sea"), ctrl_r])
-  expect screen.contains("Reversed. Now Billing > Search.") and state.dialog is :closed
+  expect screen.contains("Reversed. Now Billing > Search.") and state.dialog is none
   expect answers(state) == ["Dark mode > Export", "Search > Dark mode", "Billing > Search"]
 }
 
@@ -91,7 +91,7 @@ test "an answer that others imply isn't reversed, and the dialog says why and ca
   before = copy state
   screen = press_in(edit session, edit state, ctrl_r)
   expect screen.contains("Not reversed: your other answers also imply C > B.")
-  expect state == App { ..before, notice: state.notice } and state.dialog is :withdrawing
+  expect state == App { ..before, notice: state.notice } and state.dialog is some(:withdrawing(_))
 
   // Once C > A is reversed, C > B has no other support.
   expect press_in(edit session, edit state, "{up}{ctrl_r}").contains("Reversed. Now A > C.")
@@ -104,7 +104,7 @@ test "Enter and Esc still work after a refused reversal, whose reason goes with 
   expect press_in(edit session, edit state, "=w{ctrl_r}").contains("can't be reversed")
   (key, count) = each(("\r", 0), (plain_escape, 1))
   expect not press_in(edit session, edit state, key).contains("can't be reversed")
-  expect state.dialog is :closed and answers(state).size == count
+  expect state.dialog is none and answers(state).size == count
 }
 
 test "Ctrl-R does nothing with no answer selected, on the main screen or with Alt" {
