@@ -206,67 +206,74 @@ fn refusals(refused: [Refusal]) {
   })
 }
 
-// Returns true at Enter. Typing selects the first match.
-fn search_field(edit state: App) -> Bool {
-  is_entered = ui.text_input("search", edit state.search().typed, placeholder: "Type to search")
-  if ui.has_changed("searched", state.search().typed) { state.search().selected = 0 }
-  ui.separator()
-  is_entered
-}
-
 fn withdraw_dialog(edit state: App) {
-  ui.dialog("withdraw", "Withdraw an answer", width: :percent(90), height: :percent(80), () => {
-    warnings(state)
-    is_entered = search_field(edit state)
-    matching = state.search().matching_answers(state.work)
-    if matching.is_empty() { ui.label("No answers found.") }
-    state.search().selected = ui.list(
-      "answers",
-      matching.size,
-      state.search().selected,
-      takes_focus: false,
-      row => {
-        index = matching[row]
-        text = report.answer_text(state.work, state.work.known.answers[index])
-        ui.text("{"{index + 1}".pad_start(4)}  {text}")
-      },
-    )
+  key = search_dialog("Withdraw an answer", edit state, (edit current) => {
+    matching = current.search().matching_answers(current.work)
+    _ = match_list(edit current, matching, "No answers found.", (work, index) => {
+      number = "{index + 1}".pad_start(4)
+      "{number}  {report.answer_text(work, work.known.answers[index])}"
+    })
 
-    if state.notice is not :blank { dialog_notice(state.notice) }
+    if current.notice is not :blank { dialog_notice(current.notice) }
     ui.label("↑ ↓ choose  Enter withdraw  Ctrl-R reverse  Esc cancel", style: muted)
-    if is_entered { state.withdraw_selected() }
-    if ui.is_pressed(:char('r'), mods: :ctrl) { state.reverse_selected() }
-    if ui.is_pressed(:escape) { state.close_dialog() }
   })
+
+  if key is :enter { state.withdraw_selected() }
+  if key is :ctrl_r { state.reverse_selected() }
 }
 
 fn projects_dialog(edit state: App, standings: [Standing]) {
-  ui.dialog("projects", "Projects", width: :percent(90), height: :percent(80), () => {
-    warnings(state)
-    is_entered = search_field(edit state)
-    matching = state.search().matching_projects(state.work)
-    places = report.place_by_project(state.work, standings)
-    if matching.is_empty() { ui.label("No projects found.") }
-    state.search().selected = ui.list(
-      "projects",
-      matching.size,
-      state.search().selected,
-      takes_focus: false,
-      row => {
-        project = matching[row]
-        ui.text("{places[project]}  {state.work.name(project)}")
-      },
-    )
+  places = report.place_by_project(state.work, standings)
+  key = search_dialog("Projects", edit state, (edit current) => {
+    matching = current.search().matching_projects(current.work)
+    selected = match_list(edit current, matching, "No projects found.", (work, project) => {
+      "{places[project]}  {work.name(project)}"
+    })
 
-    dialog_notice(state.notice)
-    is_aside =
-      matching.get(state.search().selected) is some(project) and state.work.known.is_aside[project]
+    dialog_notice(current.notice)
+    is_aside = selected is some(project) and current.work.known.is_aside[project]
     action = if is_aside { "bring back" } else { "set aside" }
     ui.label("↑ ↓ choose  Enter {action}  Ctrl-R rename  Esc done", style: muted)
-    if is_entered { state.toggle_selected() }
-    if ui.is_pressed(:char('r'), mods: :ctrl) { state.begin_renaming() }
+  })
+
+  if key is :enter { state.toggle_selected() }
+  if key is :ctrl_r { state.begin_renaming() }
+}
+
+// The keys that act on the selected match.
+type MatchKey = enter | ctrl_r
+
+// A dialog with a search above its contents. Typing selects the first match, and Esc closes it.
+fn search_dialog(title: Str, edit state: App, contents: fn(edit App)) -> MatchKey? {
+  var key: MatchKey? = none
+  ui.dialog(title, title, width: :percent(90), height: :percent(80), () => {
+    warnings(state)
+    edit search = state.search()
+    if ui.text_input("search", edit search.typed, placeholder: "Type to search") { key = :enter }
+    if ui.has_changed("searched", search.typed) { search.selected = 0 }
+    ui.separator()
+    contents(edit state)
+    if ui.is_pressed(:char('r'), mods: :ctrl) { key = :ctrl_r }
     if ui.is_pressed(:escape) { state.close_dialog() }
   })
+
+  key
+}
+
+// Lists the answers or the projects that match the search, and returns the selected one.
+fn match_list(
+  edit state: App,
+  matching: [Size],
+  if_none: Str,
+  describe: fn(Survey, Size) -> Text,
+) -> Size? {
+  if matching.is_empty() { ui.label(if_none) }
+  selected = ui.list("matches", matching.size, state.search().selected, takes_focus: false, row => {
+    ui.text(describe(state.work, matching[row]))
+  })
+
+  state.search().selected = selected
+  matching.get(selected)
 }
 
 fn rename_dialog(edit state: App) {
