@@ -10,7 +10,7 @@ There are none.
 4. A place is shown as settled only if no further answer could change it.
 5. The questions go on until the top places are settled, and then they stop.
 6. A project that's set aside never takes a place or appears in a question. The others' places are exactly those that all my standing answers allow among them.
-7. Nothing that I type or paste in the Add or Projects dialog changes an answer, or what's known about any pair.
+7. Nothing that I do in the Add or Projects dialog, even a paste, changes an answer, or what's known about any pair.
 8. Each name that I enter, or list for `--add`, becomes its own project unless I'm told otherwise. Two names are never joined, with one exception: in a paste that arrives as plain keys, a vertical tab is the key Ctrl-K and a form feed is Ctrl-L, so neither ends a name.
 9. Reversing an answer changes no other answer, no project, and not how many places I've asked for. However the program stops, the next run has either the old answer or the reversed one, and never both or neither.
 10. An answer that the screen has confirmed is in a file in my folder, however the program stops, unless the screen says that it isn't on the disk. While answers.json can't be saved, any window of at least 40 by 8 says that, or names the spare file.
@@ -40,6 +40,7 @@ There are none.
 - The Add dialog counts a name each time that it's refused, and doesn't count blank lines. It shows up to three rows of the latest.
 - The Projects dialog searches only the names, and not the places or the words "set aside". After a rename the project is still selected, and the search is emptied if it would hide it.
 - A reversal is refused even if the other answers imply the old order only through a tie or a project that's set aside. The Withdraw dialog says why.
+- If a bug stops a change, the screen goes back to how it was and says so. The files follow within a second.
 - A notice stays until the next one replaces it, as at an answer, or a dialog opens or closes. That goes for the notice of earlier runs' spare files too. `+` and `-` leave a notice there, even "No other question can help" once another can.
 - The notice of earlier runs' spare files stops naming a file within a second of its going, and doesn't name it again if it comes back. Those files aren't read.
 
