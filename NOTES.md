@@ -52,7 +52,7 @@ There are none.
 
 ### Files
 - ranking.txt is written at the start of a run, just after each save of answers.json, and at `s`. A kill between the two saves leaves it one change behind until the next run.
-- If the answers or the ranking can't be saved, or a run can't remove its spare file, a warning stays on the screen, it's tried each second, and leaving fails. While the answers can't be saved, ranking.txt waits for `s`.
+- If the answers or the ranking can't be saved, or a run can't remove its spare file, a warning stays on the screen, it's tried each second, and leaving fails.
 - During a run, an answers.json that's removed is written again within a second, and so is a ranking.txt that's removed or changed.
 - If something else changes answers.json, the answers count as not saved until it's moved away, or this run's spare file is renamed to it.
 - If a run's spare file is removed or changed from outside, it's no longer that run's, and the work goes to a spare file that's chosen afresh.
