@@ -27,10 +27,6 @@ proof fn place_is_within_row(known: Order, standings: [Standing], row: Int) {
   earlier = standings[..row].map(standing => Int(standing.project))
   prove every other in above { earlier.has(other) } by {
     prove any standing in standings { standing.project == other }
-    if standings.find_where(standing => standing.project == other) is some(at) {
-      prove at < row
-      prove earlier[at] == other
-    }
   }
 
   pigeonhole(above, other => other, earlier)
